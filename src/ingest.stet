@@ -1,0 +1,65 @@
+// The route that scrapers post snapshots to.
+import error
+import json { Json }
+import time
+import server/http { Request, Response, SignedIn }
+import server/verbs { Verbs }
+import ./snapshot { Container, Count, Counters }
+import ./state { database, State }
+
+// A snapshot can't be removed, and one from a clock that's far ahead would distort all that comes
+// before it.
+const max_clock_lead = 10m
+
+pub fn add_routes(edit router: http.Router<Text>) {
+  router.with(http.Options { max_body: 4 << 20 }, group => group.write("POST /snapshots", post))
+}
+
+data Posted {
+  container: Container,
+  at: time.Timestamp,
+  periods: Count,
+  throttled_periods: Count,
+  throttled_usec: Count,
+}
+
+type PostedList = List<Posted> where it.size <= 5_000, "can't have more than 5000 snapshots"
+data Batch is Json { snapshots: PostedList }
+data Receipt is Json { stored: Int = 0, duplicates: Int = 0 }
+
+// Saves the whole batch, or none of it.
+fn post(caller: SignedIn<Text>, request: Request, batch: Batch) -> Response {
+  database.write(request, caller, (state, tx) => {
+    var receipt = Receipt {}
+    for index, posted in batch.snapshots {
+      field = "snapshots[{index}]"
+      at = time_of(posted, field, tx.now)
+      match state.record(posted.container, at, counters_of(posted, field)) {
+        :stored => receipt.stored += 1
+        :duplicate => receipt.duplicates += 1
+        :conflict => {
+          fail error.with_field(error.conflict("has other counters stored for its time"), field)
+        }
+      }
+    }
+
+    http.json_of(200, receipt)
+  })
+}
+
+fn time_of(posted: Posted, field: Str, now: Moment) -> snapshot.Instant {
+  if posted.at.moment() > now + max_clock_lead {
+    fail error.with_field(error.bad_request("is in the future"), "{field}.at")
+  }
+
+  snapshot.instant_in("{field}.at", posted.at)
+}
+
+fn counters_of(posted: Posted, field: Str) -> Counters {
+  Posted { periods, throttled_periods, throttled_usec, .. } = posted
+  if throttled_periods > periods {
+    fail error.with_field(error.bad_request("can't exceed periods"), "{field}.throttled_periods")
+  }
+
+  Counters { periods, throttled_periods, throttled_usec }
+}

@@ -1,0 +1,26 @@
+const idle = Counters { periods: 5, throttled_periods: 0, throttled_usec: 0 }
+const busy = Counters { periods: 5, throttled_periods: 5, throttled_usec: 900 }
+
+// Returns whether the rules allow this edit to a State that has one snapshot.
+fn is_allowed(make_edit: fn(edit State)) -> Bool {
+  var before = State {}
+  _ = before.record("web", 10, idle)
+  var after = copy before, tx = saved_state.fake_tx("scraper", Moment.epoch())
+  make_edit(edit after)
+  saved_state.run_rules(before, after, edit tx)
+  tx.broken_rule is none
+}
+
+test "a snapshot is never changed or removed" {
+  expect is_allowed(state => { _ = state.record("web", 5, idle) })
+  expect not is_allowed(state => state.snapshots.put(("web", 10), busy))
+  expect not is_allowed(state => state.snapshots.remove(("web", 10)))
+}
+
+test "the first counters for a container and a time are the ones that are kept" {
+  var state = State {}
+  expect state.record("web", 10, idle) == :stored
+  expect state.record("web", 10, busy) == :conflict
+  expect state.record("web", 10, idle) == :duplicate
+  expect state.record("db", 10, busy) == :stored
+}
