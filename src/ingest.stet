@@ -4,6 +4,7 @@ import json { Json }
 import time
 import server/http { Request, Response, SignedIn }
 import server/verbs { Verbs }
+import ./access { Scraper }
 import ./snapshot { Container, Count, Counters }
 import ./state { database, State }
 
@@ -12,7 +13,8 @@ import ./state { database, State }
 const max_clock_lead = 10m
 
 pub fn add_routes(edit router: http.Router<Text>) {
-  router.with(http.Options { max_body: 4 << 20 }, group => group.write("POST /snapshots", post))
+  options = http.Options { caller_kinds: ["team_key"], max_body: 4 << 20 }
+  router.with(options, group => group.write("POST /snapshots", post))
 }
 
 data Posted {
@@ -28,8 +30,8 @@ data Batch is Json { snapshots: PostedList }
 data Receipt is Json { stored: Int = 0, duplicates: Int = 0 }
 
 // Saves the whole batch, or none of it.
-fn post(caller: SignedIn<Text>, request: Request, batch: Batch) -> Response {
-  database.write(request, caller, (state, tx) => {
+fn post(scraper: Scraper, request: Request, batch: Batch) -> Response {
+  database.write(request, scraper.caller, (state, tx) => {
     var receipt = Receipt {}
     for index, posted in batch.snapshots {
       field = "snapshots[{index}]"

@@ -10,12 +10,15 @@ import server/http
 import server/members
 import server/saved_state
 import server/saved_state_disk
+import ./access
 import ./accounts
 import ./ingest
+import ./keys
 import ./state { database }
 
 fn add_routes(edit router: http.Router<Text>) {
   accounts.add_routes(edit router)
+  keys.add_routes(edit router)
   ingest.add_routes(edit router)
   router.health("/healthz", () => true)
 }
@@ -28,12 +31,12 @@ fn main() {
   system.private_file_modes()  // so that this machine's other users can't read what it saves
   host = settings.host("HOST") else "127.0.0.1"
   port = settings.port("PORT") else 8080
-  http_config = http.Config { max_body: 65_536 }
+  http_config = http.Config { max_body: 65_536, logged_params: ["id"] }
 
   // Check the settings first, since opening the data may upgrade it, and that can't be undone.
   http_config.validate(host)
   with saved_state.Store = saved_state_disk.open(database) {
-    members.add_admin_from_env("ADMIN_NAME", "ADMIN_PASSWORD", database)
+    members.add_admin_from_env("ADMIN_NAME", "ADMIN_PASSWORD", database, access.operator_role)
     cores.each(config.core_count(port), _ => {
       http.serve(
         host,

@@ -2,7 +2,7 @@
 // 09:00 on 2027-03-01.
 import json
 import tasks
-import server/scenarios { Reply, TestClient, anonymous, as_user, power_loss, start }
+import server/scenarios { Reply, TestClient, anonymous, as_user, move_clock, power_loss, start }
 
 const password = "a long password"
 
@@ -14,6 +14,16 @@ fn log_in() -> TestClient {
   login = json.object().put("name", "olga").put("password", password).finish()
   as_user("olga").with_login(anonymous().post("/login", login))
 }
+
+fn create_key(operator: TestClient, purpose: Str) -> Reply {
+  operator.post("/keys", json.object().put("purpose", purpose).put("label", "test").finish())
+}
+
+fn holder_of(key: Reply) -> TestClient {
+  as_user(key.text_at("id")).with_login(key, token_at: "key")
+}
+
+fn with_new_key(purpose: Str) -> TestClient { holder_of(create_key(log_in(), purpose)) }
 
 fn reading(container: Str, at: Str, periods: Int, throttled: Int, usec: Int = 0) -> Text {
   json.object()
@@ -33,7 +43,7 @@ const noon = "2027-02-01T12:00:00Z"
 
 test "a snapshot outlasts a power failure, and is stored once" with scenarios {
   with_server(() => {
-    scraper = log_in()
+    scraper = with_new_key("scraper")
     expect post(scraper, [reading("web", noon, 9, 3)]).body == `{"stored":1,"duplicates":0}`
     power_loss()
     start([])
@@ -44,7 +54,7 @@ test "a snapshot outlasts a power failure, and is stored once" with scenarios {
 
 test "one bad snapshot refuses its whole batch, and is named" with scenarios {
   with_server(() => {
-    scraper = log_in()
+    scraper = with_new_key("scraper")
     good = reading("web", noon, 9, 3)
     for (bad, status, field) in [
       (reading("web", noon, 9, 4), 409, "snapshots[1]"),
@@ -64,7 +74,7 @@ test "one bad snapshot refuses its whole batch, and is named" with scenarios {
 
 test "when two scrapers disagree about the same moment, only one is stored" with scenarios {
   with_server(() => {
-    scraper = log_in()
+    scraper = with_new_key("scraper")
     statuses = simulate(only: [], () => {
       tasks.map_index(2, i => post(scraper, [reading("web", noon, 9, i)]).status())
     })
@@ -75,12 +85,58 @@ test "when two scrapers disagree about the same moment, only one is stored" with
 
 test "whatever fails, an acknowledged batch is kept, and no batch is kept in part" with scenarios {
   with_server(() => {
-    scraper = log_in()
+    scraper = with_new_key("scraper")
     batches = [0, 1].map(i => [reading("web{i}", noon, 9, 3), reading("db{i}", noon, 9, 3)])
     replies = simulate(() => tasks.map_index(2, i => post(scraper, batches[i])))
     for i, reply in replies {
       kept = post(scraper, batches[i]).int_at("duplicates")
       expect kept == 2 or (kept == 0 and reply.end is not :status(200))
     }
+  })
+}
+
+test "only a scraper's key can post, and only until it's revoked" with scenarios {
+  with_server(() => {
+    operator = log_in()
+    key = create_key(operator, "scraper")
+    batch = [reading("web", noon, 9, 3)]
+    expect post(anonymous(), batch).status() == 401
+    expect post(operator, batch).status() == 401
+    expect post(with_new_key("dashboard"), batch).status() == 403
+    expect post(holder_of(key), batch).int_at("stored") == 1
+
+    expect operator.get("/keys").text_at("scraper.0.id") == key.text_at("id")
+    expect operator.delete("/keys/{key.text_at("id")}").status() == 204
+    expect operator.delete("/keys/{key.text_at("id")}").status() == 404
+    expect post(holder_of(key), batch).status() == 401
+  })
+}
+
+test "only an operator manages keys, and an old session needs the password" with scenarios {
+  with_server(() => {
+    operator = log_in()
+    key = create_key(operator, each("scraper", "dashboard"))
+    for client in [anonymous(), holder_of(key)] {
+      expect create_key(client, "scraper").status() == 401
+      expect client.get("/keys").status() == 401
+      expect client.delete("/keys/{key.text_at("id")}").status() == 401
+    }
+
+    move_clock(11m)
+    expect create_key(operator, "scraper").status() == 403
+    confirmed = `{"purpose":"scraper","label":"test","password":"a long password"}`
+    expect operator.post("/keys", confirmed).status() == 201
+    expect operator.delete("/keys/{key.text_at("id")}").status() == 204
+  })
+}
+
+test "a new password ends the operator's sessions, but not the scrapers' keys" with scenarios {
+  with_server(() => {
+    (operator, scraper) = (log_in(), with_new_key("scraper"))
+    changed =
+      operator.post("/password", `{"password":"a long password","new_password":"a longer one"}`)
+    expect operator.get("/keys").status() == 401
+    expect as_user("olga").with_login(changed).get("/keys").status() == 200
+    expect post(scraper, [reading("web", noon, 9, 3)]).status() == 200
   })
 }

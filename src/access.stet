@@ -1,0 +1,30 @@
+// Who may do what. An operator has a session, and scrapers and dashboards have keys.
+import error
+import json { Json }
+import server/api_keys
+import server/http { SignedIn }
+import server/verbs { NoDatabase }
+import ./state { database }
+
+// A key belongs to the team that's named after its purpose, so it outlasts a change to the account
+// of the operator who made it.
+pub type Purpose = scraper | dashboard
+pub Purpose is Json
+
+pub const operator_role = 1
+pub type Operator = verbs.HasRole<Text, operator_role>
+
+pub check Scraper { pub readonly caller: SignedIn<Text> }
+
+pub Scraper is verbs.Caller<Text> {
+  checks = ["scraper key"]
+
+  fn admit(take by: SignedIn<Text>, _given: (), edit _tx: NoDatabase) -> Scraper {
+    if not has_key_for(by, :scraper) { fail error.forbidden("this needs a scraper's key") }
+    Scraper { caller: by }
+  }
+}
+
+fn has_key_for(caller: SignedIn<Text>, purpose: Purpose) -> Bool {
+  api_keys.team_of(database.members(), caller) is some(team) and team == purpose.name
+}
