@@ -13,6 +13,8 @@ pub type Count = Int where it >= 0
 pub data Counters { periods: Count, throttled_periods: Count, throttled_usec: Count }
   where throttled_periods <= periods
 
+pub data Snapshot { at: Instant, counters: Counters }
+
 // Drops anything finer than a microsecond.
 pub fn instant_in(field: Str, timestamp: time.Timestamp) -> Instant {
   error.check_field(field, Instant.of(timestamp.moment().micros()), "can't be before 1970")
