@@ -1,0 +1,28 @@
+// Cuts a range of time into intervals.
+import ./snapshot { Instant }
+
+// A number of microseconds.
+pub type Resolution = Instant where it > 0
+
+// The time from `start` until just before `end`, cut at each multiple of `resolution` since 1970.
+// So a moment is in the same interval whatever the range is, and only the first and the last
+// interval can be short.
+pub data Grid { start: Instant, end: Instant, resolution: Resolution } where start < end
+
+pub fn Grid.interval_count(self) -> Int { (@end - 1) / @resolution - @start / @resolution + 1 }
+
+// Each interval runs from one edge to the next, so they can't overlap or leave a gap.
+pub fn Grid.edges(self) -> List<Instant> {
+  claim result.size == @interval_count() + 1 and result.size >= 2
+  claim result[0] == @start and result[result.size - 1] == @end
+  claim every i in 1..result.size { 0 < result[i] - result[i - 1] <= @resolution }
+  claim every i in 1..result.size - 1 { result[i] % @resolution == 0 }
+
+  var edges: List<Instant> = [@start]
+  for multiple in @start / @resolution + 1..(@end - 1) / @resolution + 1 {
+    edges.push(multiple * @resolution)
+  }
+
+  edges.push(@end)
+  edges
+}
