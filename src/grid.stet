@@ -9,6 +9,8 @@ pub type Resolution = Instant where it > 0
 // interval can be short.
 pub data Grid { start: Instant, end: Instant, resolution: Resolution } where start < end
 
+pub const day = 86_400_000_000
+
 pub fn Grid.interval_count(self) -> Int { (@end - 1) / @resolution - @start / @resolution + 1 }
 
 // Each interval runs from one edge to the next, so they can't overlap or leave a gap.
@@ -25,4 +27,14 @@ pub fn Grid.edges(self) -> List<Instant> {
 
   edges.push(@end)
   edges
+}
+
+// The same grid, cut at each midnight UTC as well.
+pub fn Grid.days(self) -> List<Grid> {
+  midnights = Grid { ..self, resolution: day }.edges()
+  List.filled_by(midnights.size - 1, i => Grid {
+    ..self,
+    start: midnights[i],
+    end: midnights[i + 1],
+  })
 }

@@ -9,3 +9,8 @@ test "a range can end at the last instant" {
   last = 253_402_300_799_999_999
   expect Grid { start: 0, end: last, resolution: last - 1 }.edges() == [0, last - 1, last]
 }
+
+expect Grid { start: 5, end: day + 7, resolution: 10 }.days() == [
+  Grid { start: 5, end: day, resolution: 10 },
+  Grid { start: day, end: day + 7, resolution: 10 },
+]

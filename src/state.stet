@@ -2,11 +2,13 @@
 // is sent.
 import server/saved_state { Tx }
 import server/store
-import ./snapshot { Container, Counters, Instant }
+import ./snapshot { Container, Counters, Instant, Snapshot }
 
 // The table is on disk because it only grows.
-pub type State { snapshots: store.Table<(Text, Int), Counters, store.OnDisk> = store.Table() }
+pub type State { snapshots: store.Table<(Text, Instant), Counters, store.OnDisk> = store.Table() }
 pub State is store.Tables
+
+pub fn State.new() -> State { State {} }
 
 pub const database = saved_state.Database<State>.new()
 
@@ -20,6 +22,30 @@ pub fn State.record(edit self, container: Container, at: Instant, counters: Coun
 
   @snapshots.insert((container, at), counters)
   :stored
+}
+
+// The snapshots that bear on the time from `start` until `end`, in order: those taken in it, and
+// the nearest on each side, however far away that is.
+pub fn State.snapshots_around(
+  self,
+  container: Container,
+  start: Instant,
+  end: Instant,
+) -> List<Snapshot> {
+  first = @last_time_before(container, start) else start
+  var found = List<Snapshot>()
+  for row in @snapshots.all().under(container).from((container, first)) {
+    at = row.key().1
+    found.push(Snapshot { at, counters: row.value() })
+    if at >= end { break }
+  }
+
+  found
+}
+
+fn State.last_time_before(self, container: Container, at: Instant) -> Instant? {
+  keys = @snapshots.all().under(container).before((container, at)).reversed().limit(1).keys()
+  keys.first().map(key => key.1)
 }
 
 pub State is saved_state.Stored {

@@ -24,6 +24,20 @@ pub spec fn Usage.amount(self, counter: Counter) -> Int {
   }
 }
 
+// Extends the interval over the one that follows it.
+pub fn Usage.extend(edit self, next: Usage) {
+  claim every counter: Counter {
+    @amount(counter) == (old self).amount(counter) + next.amount(counter)
+  }
+
+  @periods += next.periods
+  @throttled_periods += next.throttled_periods
+  @throttled_usec += next.throttled_usec
+  @covered_usec += next.covered_usec
+  @scrapes += next.scrapes
+  @restarts += next.restarts
+}
+
 pub spec fn in_order(snapshots: [Snapshot]) -> Bool {
   every j in 0..snapshots.size {
     every i in 0..j { snapshots[i].at < snapshots[j].at }
