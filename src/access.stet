@@ -25,6 +25,21 @@ pub Scraper is verbs.Caller<Text> {
   }
 }
 
+// An operator, or a dashboard.
+pub check Reader {}
+
+pub Reader is verbs.Caller<Text> {
+  checks = ["operator or dashboard key"]
+
+  fn admit(take by: SignedIn<Text>, _given: (), edit _tx: NoDatabase) -> Reader {
+    if by.role < operator_role and not has_key_for(by, :dashboard) {
+      fail error.forbidden("this needs a dashboard's key")
+    }
+
+    Reader {}
+  }
+}
+
 fn has_key_for(caller: SignedIn<Text>, purpose: Purpose) -> Bool {
   api_keys.team_of(database.members(), caller) is some(team) and team == purpose.name
 }

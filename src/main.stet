@@ -14,12 +14,14 @@ import ./access
 import ./accounts
 import ./ingest
 import ./keys
+import ./query
 import ./state { database }
 
 fn add_routes(edit router: http.Router<Text>) {
   accounts.add_routes(edit router)
   keys.add_routes(edit router)
   ingest.add_routes(edit router)
+  query.add_routes(edit router)
   router.health("/healthz", () => true)
 }
 

@@ -140,3 +140,84 @@ test "a new password ends the operator's sessions, but not the scrapers' keys" w
     expect post(scraper, [reading("web", noon, 9, 3)]).status() == 200
   })
 }
+
+fn histories(client: TestClient, containers: [Text], from: Str, to: Str, resolution: Str) -> Reply {
+  wanted = json.object()
+    .put("containers", containers)
+    .put("from", from)
+    .put("to", to)
+    .put("resolution", resolution)
+  client.post("/histories", wanted.finish())
+}
+
+const five_past = "2027-02-01T12:05:00Z"
+
+test "a history spreads a missed scrape, skips a restart and covers just its range" with scenarios {
+  with_server(() => {
+    (scraper, dashboard) = (with_new_key("scraper"), with_new_key("dashboard"))
+    expect post(scraper, [
+      reading("web", noon, 1000, 100, 5000),
+      reading("web", "2027-02-01T12:02:00Z", 2200, 401, 8010),
+      reading("web", "2027-02-01T12:03:00Z", 50, 5, 70),
+      reading("web", "2027-02-01T12:04:00Z", 650, 5, 70),
+    ]).status() == 200
+
+    (from, to) = ("2027-02-01T12:00:30Z", "2027-02-01T12:04:00.000001Z")
+    reply = histories(dashboard, ["web", "no \"such\""], from, to, "1m")
+    expect reply.header("content-type").starts_with("application/json")
+    expect reply.body
+      == `{"edges":["2027-02-01T12:00:30Z","2027-02-01T12:01:00Z",`
+        + `"2027-02-01T12:02:00Z","2027-02-01T12:03:00Z","2027-02-01T12:04:00Z",`
+        + `"2027-02-01T12:04:00.000001Z"],"histories":[{"container":"web",`
+        + `"periods":[300,600,null,600,null],"throttled_periods":[75,151,null,0,null],`
+        + `"throttled_usec":[750,1510,null,0,null],"covered_usec":[30000000,60000000,0,60000000,0],`
+        + `"scrapes":[0,0,1,1,1],"restarts":[0,0,0,1,0]},{"container":"no \"such\"",`
+        + `"periods":[null,null,null,null,null],"throttled_periods":[null,null,null,null,null],`
+        + `"throttled_usec":[null,null,null,null,null],"covered_usec":[0,0,0,0,0],`
+        + `"scrapes":[0,0,0,0,0],"restarts":[0,0,0,0,0]}]}`
+
+    url = "/histories?container=web&container=no%20%22such%22&from={from}&to={to}&resolution=1m"
+    expect dashboard.get(url).body == reply.body
+  })
+}
+
+test "a range or a resolution that can't be served is refused, and named" with scenarios {
+  with_server(() => {
+    dashboard = with_new_key("dashboard")
+    for (from, to, resolution, field) in [
+      (noon, noon, "1m", "to"),
+      (five_past, noon, "1m", "to"),
+      (noon, "2028-03-07T12:00:01Z", "1d", "to"),
+      ("1969-12-31T23:59:59Z", "1970-01-02T00:00:00Z", "1h", "from"),
+      (noon, "2027-02-01T12:00:01.0000001Z", "1m", "to"),
+      (noon, five_past, "0s", "resolution"),
+      (noon, five_past, "-1m", "resolution"),
+      (noon, five_past, "often", "resolution"),
+      (noon, "2027-02-01T12:01:40.001Z", "1ms", "resolution"),
+    ] {
+      reply = histories(dashboard, ["web"], from, to, resolution)
+      expect reply.status() == 400 and reply.text_at("field") == field
+    }
+
+    expect histories(dashboard, [], noon, five_past, "1m").status() == 400
+    expect dashboard.get("/histories?from={noon}&to={five_past}&resolution=1m").status() == 400
+    expect histories(dashboard, ["web"], noon, "2028-03-07T12:00:00Z", "10y").int_at("edges.size")
+      == 2
+  })
+}
+
+test "only a dashboard or an operator can read a history" with scenarios {
+  with_server(() => {
+    for (client, status) in [
+      (anonymous(), 401),
+      (with_new_key("scraper"), 403),
+      (with_new_key("dashboard"), 200),
+      (log_in(), 200),
+    ] {
+      expect histories(client, ["web"], noon, five_past, "1m").status() == status
+      expect client.get("/histories?container=web&from={noon}&to={five_past}&resolution=1m")
+          .status()
+        == status
+    }
+  })
+}

@@ -19,3 +19,7 @@ pub data Snapshot { at: Instant, counters: Counters }
 pub fn instant_in(field: Str, timestamp: time.Timestamp) -> Instant {
   error.check_field(field, Instant.of(timestamp.moment().micros()), "can't be before 1970")
 }
+
+pub fn timestamp_of(instant: Instant) -> time.Timestamp {
+  time.Timestamp.of(Moment.checked_from_micros(instant) else panic("a Moment holds any Instant"))
+}

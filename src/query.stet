@@ -1,0 +1,129 @@
+// The routes that dashboards read histories from.
+import error
+import json { Json }
+import time
+import server/http
+import server/verbs { Verbs }
+import ./access { Reader }
+import ./grid { day, Grid, Resolution }
+import ./history
+import ./snapshot { Container, Instant }
+import ./state { database }
+import ./usage { Usage }
+
+const max_days = 400
+const max_intervals = 100_000
+
+pub fn add_routes(edit router: http.Router<Text>) {
+  options = http.Options { caller_kinds: ["_", "team_key"], max_body: 1 << 20, cpu: 20s }
+  router.with(options, group => {
+    group.stream("GET /histories", by_url)
+    group.stream("POST /histories", by_body)  // Hundreds of names don't fit in a URL.
+  })
+}
+
+type Containers = List<Container> where 1 <= it.size <= 1_000, "must name 1 to 1000 containers"
+
+data InUrl is http.Query {
+  container: Containers,
+  from: time.Timestamp,
+  to: time.Timestamp,
+  resolution: Text,
+}
+
+data InBody is Json {
+  containers: Containers,
+  from: time.Timestamp,
+  to: time.Timestamp,
+  resolution: Text,
+}
+
+fn by_url(_: Reader, edit out: http.Stream, wanted: InUrl) {
+  send(edit out, wanted.container, grid_for(wanted.from, wanted.to, wanted.resolution))
+}
+
+fn by_body(_: Reader, edit out: http.Stream, wanted: InBody) {
+  send(edit out, wanted.containers, grid_for(wanted.from, wanted.to, wanted.resolution))
+}
+
+fn grid_for(from: time.Timestamp, to: time.Timestamp, resolution_text: Str) -> Grid {
+  (start, end) = (exact_instant("from", from), exact_instant("to", to))
+  if end <= start { refuse("to", "must be after from") }
+  if end - start > max_days * day { refuse("to", "must be within {max_days} days of from") }
+
+  resolution = error.check_field(
+    "resolution",
+    parse_resolution(resolution_text),
+    "must be a positive length of time, such as 100ms, 5m or 1d",
+  )
+  grid = Grid { start, end, resolution }
+  if grid.interval_count() > max_intervals {
+    refuse("resolution", "would make more than {max_intervals} intervals")
+  }
+
+  grid
+}
+
+// Rounding would answer for another range than the one that was asked for.
+fn exact_instant(field: Str, timestamp: time.Timestamp) -> Instant {
+  if time.Timestamp.of(timestamp.moment()) != timestamp {
+    refuse(field, "can't be finer than a microsecond")
+  }
+
+  snapshot.instant_in(field, timestamp)
+}
+
+fn parse_resolution(text: Str) -> Resolution? {
+  duration = try time.parse_duration(text)
+  Resolution.of(duration.micros())
+}
+
+fn refuse(field: Str, reason: error.Sentence) {
+  fail error.with_field(error.bad_request(reason), field)
+}
+
+// Each container is read from one version of the store, which isn't held while the client reads.
+fn send(edit out: http.Stream, containers: [Container], grid: Grid) {
+  out.send_with(http.json(200, ""), to => {
+    to.add("\{\"edges\":{edges_json(grid)},\"histories\":[")
+    for i, container in containers {
+      if i > 0 { to.add(",") }
+      intervals = history.history_of(database.state(), container, grid)
+      to.add(history_json(container, intervals))
+    }
+
+    to.add("]}")
+  })
+}
+
+fn edges_json(grid: Grid) -> Text {
+  json.encode(grid.edges().map(edge => snapshot.timestamp_of(edge)))
+}
+
+// This has a column for each field, which takes a fraction of the space of an object for each
+// interval. It's written by hand because the library would put an i128 in quotes.
+fn history_json(container: Str, intervals: [Usage]) -> Text {
+  var text = "\{\"container\":{json.quote(container)}"
+  add_column(edit text, "periods", intervals, it => if_covered(it, it.periods))
+  add_column(edit text, "throttled_periods", intervals, it => if_covered(it, it.throttled_periods))
+  add_column(edit text, "throttled_usec", intervals, it => if_covered(it, it.throttled_usec))
+  add_column(edit text, "covered_usec", intervals, it => i128(it.covered_usec))
+  add_column(edit text, "scrapes", intervals, it => i128(it.scrapes))
+  add_column(edit text, "restarts", intervals, it => i128(it.restarts))
+  text + "}"
+}
+
+// A 0 would say that the container wasn't throttled, when nothing is known.
+fn if_covered(usage: Usage, amount: i128) -> i128? {
+  if usage.covered_usec > 0 { amount } else { none }
+}
+
+fn add_column(edit text: Text, name: Str, intervals: [Usage], cell: fn(Usage) -> i128?) {
+  text.add(",\"{name}\":[")
+  for i, usage in intervals {
+    if i > 0 { text.push(',') }
+    if cell(usage) is some(amount) { text.add("{amount}") } else { text.add("null") }
+  }
+
+  text.push(']')
+}
