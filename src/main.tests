@@ -1,5 +1,6 @@
 // These tests run the real server on a simulated network, disk and clock, which starts just after
 // 09:00 on 2027-03-01.
+import gzip
 import json
 import tasks
 import server/scenarios { Reply, TestClient, anonymous, as_user, move_clock, power_loss, start }
@@ -219,5 +220,17 @@ test "only a dashboard or an operator can read a history" with scenarios {
           .status()
         == status
     }
+  })
+}
+
+test "a history is compressed for a client that accepts gzip" with scenarios {
+  with_server(() => {
+    dashboard = with_new_key("dashboard")
+    plain = histories(dashboard, ["web"], noon, five_past, "1s")
+    packed =
+      histories(dashboard.with_header("accept-encoding", "gzip"), ["web"], noon, five_past, "1s")
+    expect packed.header("content-encoding") == "gzip"
+    expect packed.bytes().size < plain.bytes().size / 5
+    expect gzip.decompress(packed.bytes(), 1 << 20) == plain.bytes()
   })
 }

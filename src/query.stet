@@ -2,7 +2,8 @@
 import error
 import json { Json }
 import time
-import server/http
+import server/compression
+import server/http { Request }
 import server/verbs { Verbs }
 import ./access { Reader }
 import ./grid { day, Grid, Resolution }
@@ -38,12 +39,12 @@ data InBody is Json {
   resolution: Text,
 }
 
-fn by_url(_: Reader, edit out: http.Stream, wanted: InUrl) {
-  send(edit out, wanted.container, grid_for(wanted.from, wanted.to, wanted.resolution))
+fn by_url(_: Reader, edit out: http.Stream, request: Request, wanted: InUrl) {
+  send(edit out, request, wanted.container, grid_for(wanted.from, wanted.to, wanted.resolution))
 }
 
-fn by_body(_: Reader, edit out: http.Stream, wanted: InBody) {
-  send(edit out, wanted.containers, grid_for(wanted.from, wanted.to, wanted.resolution))
+fn by_body(_: Reader, edit out: http.Stream, request: Request, wanted: InBody) {
+  send(edit out, request, wanted.containers, grid_for(wanted.from, wanted.to, wanted.resolution))
 }
 
 fn grid_for(from: time.Timestamp, to: time.Timestamp, resolution_text: Str) -> Grid {
@@ -83,16 +84,17 @@ fn refuse(field: Str, reason: error.Sentence) {
 }
 
 // Each container is read from one version of the store, which isn't held while the client reads.
-fn send(edit out: http.Stream, containers: [Container], grid: Grid) {
-  out.send_with(http.json(200, ""), to => {
-    to.add("\{\"edges\":{edges_json(grid)},\"histories\":[")
+fn send(edit out: http.Stream, request: Request, containers: [Container], grid: Grid) {
+  // Compression can't give a secret away here, since a history holds none.
+  compression.send_gzipped(request, edit out, http.json(200, ""), add => {
+    add("\{\"edges\":{edges_json(grid)},\"histories\":[")
     for i, container in containers {
-      if i > 0 { to.add(",") }
+      if i > 0 { add(",") }
       intervals = history.history_of(database.state(), container, grid)
-      to.add(history_json(container, intervals))
+      add(history_json(container, intervals))
     }
 
-    to.add("]}")
+    add("]}")
   })
 }
 
