@@ -14,6 +14,10 @@ pub Purpose is Json
 pub const operator_role = 1
 pub type Operator = verbs.HasRole<Text, operator_role>
 
+// A route takes keys only if it's added under one of these.
+pub const for_scrapers = http.Options { caller_kinds: ["team_key"] }
+pub const for_readers = http.Options { caller_kinds: ["_", "team_key"] }
+
 pub check Scraper { pub readonly caller: SignedIn<Text> }
 
 pub Scraper is verbs.Caller<Text> {

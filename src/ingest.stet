@@ -13,7 +13,7 @@ import ./state { database, State }
 const max_clock_lead = 10m
 
 pub fn add_routes(edit router: http.Router<Text>) {
-  options = http.Options { caller_kinds: ["team_key"], max_body: 4 << 20 }
+  options = http.Options { ..access.for_scrapers, max_body: 4 << 20 }
   router.with(options, group => group.write("POST /snapshots", post))
 }
 

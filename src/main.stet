@@ -12,6 +12,7 @@ import server/saved_state
 import server/saved_state_disk
 import ./access
 import ./accounts
+import ./containers
 import ./ingest
 import ./keys
 import ./query
@@ -21,6 +22,7 @@ fn add_routes(edit router: http.Router<Text>) {
   accounts.add_routes(edit router)
   keys.add_routes(edit router)
   ingest.add_routes(edit router)
+  containers.add_routes(edit router)
   query.add_routes(edit router)
   router.health("/healthz", () => true)
 }

@@ -207,7 +207,7 @@ test "a range or a resolution that can't be served is refused, and named" with s
   })
 }
 
-test "only a dashboard or an operator can read a history" with scenarios {
+test "only a dashboard or an operator can read" with scenarios {
   with_server(() => {
     for (client, status) in [
       (anonymous(), 401),
@@ -215,6 +215,7 @@ test "only a dashboard or an operator can read a history" with scenarios {
       (with_new_key("dashboard"), 200),
       (log_in(), 200),
     ] {
+      expect client.get("/containers").status() == status
       expect histories(client, ["web"], noon, five_past, "1m").status() == status
       expect client.get("/histories?container=web&from={noon}&to={five_past}&resolution=1m")
           .status()
@@ -232,5 +233,25 @@ test "a history is compressed for a client that accepts gzip" with scenarios {
     expect packed.header("content-encoding") == "gzip"
     expect packed.bytes().size < plain.bytes().size / 5
     expect gzip.decompress(packed.bytes(), 1 << 20) == plain.bytes()
+  })
+}
+
+test "containers are listed by name, in pages" with scenarios {
+  with_server(() => {
+    (scraper, dashboard) = (with_new_key("scraper"), with_new_key("dashboard"))
+    expect dashboard.get("/containers").body == `{"containers":[],"next":null}`
+    for at in [five_past, noon] {
+      _ = post(
+        scraper,
+        ["shop/web2", "mail", "shop/web", "zoo"].map(name => reading(name, at, 9, 3)),
+      )
+    }
+
+    expect dashboard.get("/containers").int_at("containers.size") == 4
+    expect dashboard.get("/containers?prefix=shop/&limit=1").body
+      == `{"containers":[{"container":"shop/web","first_at":"2027-02-01T12:00:00Z",`
+        + `"last_at":"2027-02-01T12:05:00Z"}],"next":"shop/web"}`
+    rest = dashboard.get("/containers?prefix=shop/&limit=1&after=shop/web")
+    expect rest.text_at("containers.0.container") == "shop/web2" and rest.contains(`"next":null`)
   })
 }

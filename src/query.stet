@@ -16,7 +16,7 @@ const max_days = 400
 const max_intervals = 100_000
 
 pub fn add_routes(edit router: http.Router<Text>) {
-  options = http.Options { caller_kinds: ["_", "team_key"], max_body: 1 << 20, cpu: 20s }
+  options = http.Options { ..access.for_readers, max_body: 1 << 20, cpu: 20s }
   router.with(options, group => {
     group.stream("GET /histories", by_url)
     group.stream("POST /histories", by_body)  // Hundreds of names don't fit in a URL.

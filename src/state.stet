@@ -48,6 +48,17 @@ fn State.last_time_before(self, container: Container, at: Instant) -> Instant? {
   keys.first().map(key => key.1)
 }
 
+pub data Seen { container: Text, first: Instant, last: Instant }
+
+// The first container after `previous` whose name starts with `prefix`. It takes two lookups,
+// however many snapshots there are.
+pub fn State.next_container(self, prefix: Str, previous: Str) -> Seen? {
+  oldest = @snapshots.all().with_prefix(prefix).after(some(previous)).limit(1).keys()
+  (container, first) = try oldest.first()
+  newest = @snapshots.all().under(container).reversed().limit(1).keys()
+  Seen { container, first, last: newest[0].1 }
+}
+
 pub State is saved_state.Stored {
   keeps_members = true
 
