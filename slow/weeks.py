@@ -1,0 +1,58 @@
+#!/usr/bin/env python3
+"""Stores four weeks of scrapes of 300 containers, and times their histories while scraping goes on.
+
+Run it with the built program's path in PROGRAM, and a free port in PORT.
+"""
+import concurrent.futures
+import os
+import random
+import sys
+import time
+
+sys.path.insert(0, os.path.join(os.path.dirname(os.path.abspath(__file__)), "..", "test", "support"))
+from service import DAY, Service, at, check_totals, timed
+
+END = 28 * DAY
+COUNTERS = ["periods", "throttled_periods", "throttled_usec"]
+rng = random.Random(1)
+names = [f"shop/web-{i:03}/app" for i in range(300)]
+latest = {name: (0, 0, 0) for name in names}
+totals = {name: dict.fromkeys(COUNTERS, 0) for name in names}
+
+
+def scrape(second):
+    """Returns a snapshot of each container. A few have restarted."""
+    snapshots, stamp = [], at(second)
+    for name in names:
+        if second > 0 and rng.random() < 0.0001:
+            latest[name] = (0, 0, 0)
+        elif second > 0:
+            throttled = rng.randrange(601)
+            change = (600, throttled, throttled * 31_417)
+            latest[name] = tuple(a + b for a, b in zip(latest[name], change))
+            if second <= END:
+                for counter, amount in zip(COUNTERS, change):
+                    totals[name][counter] += amount
+        snapshots.append({"container": name, "at": stamp, **dict(zip(COUNTERS, latest[name]))})
+    return snapshots
+
+
+with Service() as service, concurrent.futures.ThreadPoolExecutor(1) as pool:
+    scraper, dashboard = service.new_key("scraper"), service.new_key("dashboard")
+    seconds = [second for second in range(0, END + 1, 60) if second in (0, END) or rng.random() > 0.05]
+    with timed(f"storing {len(seconds) * len(names)} snapshots"):
+        for i in range(0, len(seconds), 16):
+            batch = [snapshot for second in seconds[i:i + 16] for snapshot in scrape(second)]
+            service.post("/snapshots", scraper, {"snapshots": batch})
+
+    now = END
+    for resolution in ["1m", "5m", "5m", "15m", "15m", "1h", "1h", "1d", "1d"]:
+        reading, slowest = pool.submit(service.histories, dashboard, names, 0, END, resolution), 0
+        for _ in range(10):
+            now += 60
+            began = time.monotonic()
+            service.post("/snapshots", scraper, {"snapshots": scrape(now)})
+            slowest = max(slowest, time.monotonic() - began)
+        for history in reading.result()["histories"]:
+            check_totals(history, totals[history["container"]])
+        print(f"  the slowest scrape meanwhile: {slowest:.2f} s")

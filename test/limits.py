@@ -1,0 +1,39 @@
+#!/usr/bin/env python3
+"""Sends the built server the largest requests that it allows, with a kill in between."""
+import os
+import sys
+
+sys.path.insert(0, os.path.join(os.path.dirname(os.path.abspath(__file__)), "support"))
+from service import DAY, Service, at, check_totals, timed
+
+MOST = 2**63 - 1
+names = [f"{i:04}".ljust(512, "x") for i in range(1000)]
+
+# Each container's counters rise by the most that they can, restart, and do it again.
+readings = [(0, 0), (100 * DAY, MOST), (101 * DAY, 0), (399 * DAY, MOST), (400 * DAY, MOST)]
+batch = [
+    {"container": name, "at": at(time), "periods": n, "throttled_periods": n, "throttled_usec": n}
+    for name in names
+    for time, n in readings
+]
+totals = {"periods": 2 * MOST, "throttled_periods": 2 * MOST, "throttled_usec": 2 * MOST, "restarts": 1}
+
+with Service() as service:
+    scraper, dashboard = service.new_key("scraper"), service.new_key("dashboard")
+    with timed("the largest batch"):
+        assert service.post("/snapshots", scraper, {"snapshots": batch})["stored"] == 5000
+
+    service.kill()
+    service.start()
+    assert service.post("/snapshots", scraper, {"snapshots": batch})["duplicates"] == 5000
+
+    for containers, resolution, intervals in [(names, "100y", 1), (names[:10], "345.6s", 100_000)]:
+        reply = service.histories(dashboard, containers, 0, 400 * DAY, resolution)
+        assert len(reply["edges"]) == intervals + 1
+        assert [history["container"] for history in reply["histories"]] == containers
+        for history in reply["histories"]:
+            assert len(history["periods"]) == intervals
+            check_totals(history, totals)
+
+    service.process.terminate()
+    assert service.process.wait(20) == 0, "the server didn't stop cleanly"

@@ -1,0 +1,74 @@
+"""Starts the built server, and calls it. PROGRAM is its path, and PORT is a free port."""
+import contextlib
+import datetime
+import gzip
+import json
+import os
+import subprocess
+import tempfile
+import time
+import urllib.request
+
+START = datetime.datetime(2024, 1, 1, tzinfo=datetime.timezone.utc)
+DAY = 86_400
+LOGIN = {"name": "olga", "password": "a long password"}
+
+
+def at(seconds):
+    return (START + datetime.timedelta(seconds=seconds)).isoformat()
+
+
+@contextlib.contextmanager
+def timed(what):
+    began = time.monotonic()
+    yield
+    print(f"{what}: {time.monotonic() - began:.2f} s", flush=True)
+
+
+class Service:
+    def __enter__(self):
+        self.data = tempfile.TemporaryDirectory()
+        self.start()
+        return self
+
+    def __exit__(self, *_):
+        self.kill()
+        self.data.cleanup()
+
+    def start(self):
+        settings = {"DATA": self.data.name, "ADMIN_NAME": LOGIN["name"], "ADMIN_PASSWORD": LOGIN["password"]}
+        self.process = subprocess.Popen([os.environ["PROGRAM"]], env=os.environ | settings, stdout=subprocess.PIPE)
+        assert self.process.stdout.readline(), "the server didn't start"
+
+    def kill(self):
+        self.process.kill()
+        self.process.wait()
+
+    def post_for_bytes(self, path, token, body):
+        headers = {"content-type": "application/json", "accept-encoding": "gzip"}
+        if token:
+            headers["authorization"] = f"Bearer {token}"
+        url = f"http://127.0.0.1:{os.environ['PORT']}{path}"
+        with urllib.request.urlopen(urllib.request.Request(url, json.dumps(body).encode(), headers), timeout=300) as reply:
+            return reply.read()
+
+    def post(self, path, token, body):
+        return json.loads(self.post_for_bytes(path, token, body))
+
+    def new_key(self, purpose):
+        session = self.post("/login", None, LOGIN)["token"]
+        return self.post("/keys", session, {"purpose": purpose, "label": "test"})["key"]
+
+    def histories(self, key, containers, start, end, resolution):
+        wanted = {"containers": containers, "from": at(start), "to": at(end), "resolution": resolution}
+        with timed(f"{len(containers)} containers over {(end - start) / DAY:g} days at {resolution}"):
+            packed = self.post_for_bytes("/histories", key, wanted)
+        return json.loads(gzip.decompress(packed))
+
+
+def check_totals(history, expected):
+    """Checks that a history adds up to `expected`, and is never throttled for more than it ran."""
+    for counter, total in expected.items():
+        assert sum(amount or 0 for amount in history[counter]) == total, (history["container"], counter)
+    pairs = zip(history["throttled_periods"], history["periods"])
+    assert all(throttled <= periods for throttled, periods in pairs if periods is not None)
