@@ -9,7 +9,7 @@ pub type Resolution = Instant where it > 0
 // interval can be short.
 pub data Grid { start: Instant, end: Instant, resolution: Resolution } where start < end
 
-pub const day = 86_400_000_000
+pub const day_length = 86_400_000_000
 
 pub fn Grid.interval_count(self) -> Int { (@end - 1) / @resolution - @start / @resolution + 1 }
 
@@ -31,7 +31,7 @@ pub fn Grid.edges(self) -> List<Instant> {
 
 // The same grid, cut at each midnight UTC as well.
 pub fn Grid.days(self) -> List<Grid> {
-  midnights = Grid { ..self, resolution: day }.edges()
+  midnights = Grid { ..self, resolution: day_length }.edges()
   List.filled_by(midnights.size - 1, i => Grid {
     ..self,
     start: midnights[i],

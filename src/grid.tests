@@ -10,7 +10,7 @@ test "a range can end at the last instant" {
   expect Grid { start: 0, end: last, resolution: last - 1 }.edges() == [0, last - 1, last]
 }
 
-expect Grid { start: 5, end: day + 7, resolution: 10 }.days() == [
-  Grid { start: 5, end: day, resolution: 10 },
-  Grid { start: day, end: day + 7, resolution: 10 },
+expect Grid { start: 5, end: day_length + 7, resolution: 10 }.days() == [
+  Grid { start: 5, end: day_length, resolution: 10 },
+  Grid { start: day_length, end: day_length + 7, resolution: 10 },
 ]

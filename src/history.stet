@@ -1,18 +1,23 @@
 // Works out a container's history from the store.
+import json { Json }
+import server/cached
 import server/store
-import ./grid { Grid }
+import ./grid { day_length, Grid }
 import ./snapshot { Container }
 import ./spread { Counter }
-import ./state { State }
+import ./state { Fingerprint, State }
 import ./usage { Usage }
 
+// Finer days would crowd the cache, and save little, since they have few snapshots to an interval.
+const finest_cached = 300_000_000  // five minutes
+
 // Returns the usage in each of the grid's intervals. It goes a day at a time, so that it holds only
-// one day's snapshots in memory.
+// one day's snapshots in memory, and so that a range that moves with the clock reuses cached days.
 pub fn history_of(state: Frozen<State>, container: Container, grid: Grid) -> List<Usage> {
   var intervals = List<Usage>()
   for day in grid.days() {
     splits_interval = day.start != grid.start and day.start % grid.resolution != 0
-    join(edit intervals, work_out(state, container, day), splits_interval)
+    join(edit intervals, day_of(state, container, day), splits_interval)
   }
 
   intervals
@@ -31,6 +36,21 @@ fn join(edit intervals: List<Usage>, next: [Usage], splits_interval: Bool) {
   } else {
     intervals.extend(next)
   }
+}
+
+// All that a day's intervals depend on. A late snapshot makes it another question, so an entry is
+// never stale and nothing has to evict it.
+data DayKey is Json { container: Text, day: Grid, snapshots: Fingerprint }
+
+fn day_of(state: Frozen<State>, container: Container, day: Grid) -> List<Usage> {
+  is_whole_day = day.end - day.start == day_length
+  if not is_whole_day or day.resolution < finest_cached { return work_out(state, container, day) }
+
+  snapshots = store.read_state(copy state, rows => rows.fingerprint(container, day.start, day.end))
+  if snapshots.count == 0 { return work_out(state, container, day) }  // That costs next to nothing.
+
+  key = DayKey { container, day, snapshots }
+  cached.any_answer("days", 24h, key, () => work_out(state, container, day))
 }
 
 fn work_out(state: Frozen<State>, container: Container, grid: Grid) -> List<Usage> {

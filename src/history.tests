@@ -1,8 +1,8 @@
-import ./grid { day }
+import ./grid { day_length }
 import ./snapshot { Counters }
 
 // Times are whole quarters of a day, so that snapshots, edges and midnights often coincide.
-const tick = day / 4
+const tick = day_length / 4
 
 type Tick = Int where 0 <= it <= 24
 type Ticks = Int where 1 <= it <= 12

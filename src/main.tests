@@ -255,3 +255,61 @@ test "containers are listed by name, in pages" with scenarios {
     expect rest.text_at("containers.0.container") == "shop/web2" and rest.contains(`"next":null`)
   })
 }
+
+fn throttled_on_february_5(dashboard: TestClient, container: Text) -> Text {
+  reply = histories(dashboard, [container], "2027-02-05T00:00:00Z", "2027-02-06T00:00:00Z", "12h")
+  reply.json_at("histories.0.throttled_periods")
+}
+
+test "a late snapshot shows at once, whether it's before, in or after a cached day" with scenarios {
+  with_server(() => {
+    (scraper, dashboard) = (with_new_key("scraper"), with_new_key("dashboard"))
+    for (at, throttled, expected) in [
+      ("2027-02-05T12:00:00Z", 100, "[null,null]"),
+      ("2027-02-01T12:00:00Z", 20, "[10,null]"),
+      ("2027-02-09T12:00:00Z", 260, "[10,20]"),
+      ("2027-02-04T12:00:00Z", 40, "[30,20]"),
+      ("2027-02-06T12:00:00Z", 180, "[30,40]"),
+      ("2027-02-05T06:00:00Z", 46, "[56,40]"),
+    ] {
+      expect post(scraper, [reading("web", at, throttled * 2, throttled)]).status() == 200
+      for _ in 0..2 { expect throttled_on_february_5(dashboard, "web") == expected }
+    }
+  })
+}
+
+test "containers with snapshots at the same times don't share a cached day" with scenarios {
+  with_server(() => {
+    (scraper, dashboard) = (with_new_key("scraper"), with_new_key("dashboard"))
+    for (name, throttled) in [("web", 2), ("db", 4)] {
+      _ = post(scraper, [
+        reading(name, "2027-02-05T00:00:00Z", 0, 0),
+        reading(name, "2027-02-06T00:00:00Z", 8, throttled),
+      ])
+    }
+
+    expect throttled_on_february_5(dashboard, "web") == "[1,1]"
+    expect throttled_on_february_5(dashboard, "db") == "[2,2]"
+  })
+}
+
+test "a history adds up while late snapshots arrive" with scenarios {
+  with_server(() => {
+    (scraper, dashboard) = (with_new_key("scraper"), with_new_key("dashboard"))
+    (from, to) = ("2027-02-01T00:00:00Z", "2027-02-04T00:00:00Z")
+    _ = post(scraper, [reading("web", from, 0, 0), reading("web", to, 900, 300)])
+    late = [reading("web", noon, 100, 90), reading("web", "2027-02-03T00:00:00Z", 500, 290)]
+    replies = simulate(only: [], () => {
+      tasks.map_index(4, i => {
+        if i < 2 { post(scraper, [late[i]]) } else { histories(dashboard, ["web"], from, to, "1d") }
+      })
+    })
+
+    for reply in replies[2..] {
+      expect json.decode<List<Int>>(reply.json_at("histories.0.throttled_periods")).sum() == 300
+    }
+
+    settled = histories(dashboard, ["web"], from, to, "1d")
+    expect settled.json_at("histories.0.throttled_periods") == "[156,134,10]"
+  })
+}

@@ -6,7 +6,7 @@ import server/compression
 import server/http { Request }
 import server/verbs { Verbs }
 import ./access { Reader }
-import ./grid { day, Grid, Resolution }
+import ./grid { day_length, Grid, Resolution }
 import ./history
 import ./snapshot { Container, Instant }
 import ./state { database }
@@ -50,7 +50,7 @@ fn by_body(_: Reader, edit out: http.Stream, request: Request, wanted: InBody) {
 fn grid_for(from: time.Timestamp, to: time.Timestamp, resolution_text: Str) -> Grid {
   (start, end) = (exact_instant("from", from), exact_instant("to", to))
   if end <= start { refuse("to", "must be after from") }
-  if end - start > max_days * day { refuse("to", "must be within {max_days} days of from") }
+  if end - start > max_days * day_length { refuse("to", "must be within {max_days} days of from") }
 
   resolution = error.check_field(
     "resolution",

@@ -43,6 +43,24 @@ pub fn State.snapshots_around(
   found
 }
 
+// Stands for what `snapshots_around` returns. Snapshots are only ever added, so any change to that
+// list changes this too.
+pub data Fingerprint { before: Instant?, count: Int, after: Instant? }
+
+// This doesn't read the snapshots that it counts.
+pub fn State.fingerprint(self, container: Container, start: Instant, end: Instant) -> Fingerprint {
+  Fingerprint {
+    before: @last_time_before(container, start),
+    count: @snapshots.all().from((container, start)).before((container, end)).count(),
+    after: @first_time_from(container, end),
+  }
+}
+
+fn State.first_time_from(self, container: Container, at: Instant) -> Instant? {
+  keys = @snapshots.all().under(container).from((container, at)).limit(1).keys()
+  keys.first().map(key => key.1)
+}
+
 fn State.last_time_before(self, container: Container, at: Instant) -> Instant? {
   keys = @snapshots.all().under(container).before((container, at)).reversed().limit(1).keys()
   keys.first().map(key => key.1)

@@ -24,3 +24,17 @@ test "the first counters for a container and a time are the ones that are kept" 
   expect state.record("web", 10, idle) == :duplicate
   expect state.record("db", 10, busy) == :stored
 }
+
+type Time = Int where 0 <= it <= 9
+
+test "a fingerprint changes exactly when the snapshots around its range do" (
+  times: List<(Bool, Time)>,
+) {
+  var state = State {}
+  for (is_ours, at) in times {
+    (snapshots, fingerprint) = (state.snapshots_around("web", 3, 6), state.fingerprint("web", 3, 6))
+    _ = state.record(if is_ours { "web" } else { "web2" }, at, idle)
+    expect (state.fingerprint("web", 3, 6) == fingerprint)
+      == (state.snapshots_around("web", 3, 6) == snapshots)
+  }
+}

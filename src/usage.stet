@@ -1,4 +1,5 @@
 // Turns a container's snapshots into its usage in each interval.
+import json { Json }
 import ./snapshot { Instant, Snapshot }
 import ./spread { Counter, Span, goes_backwards, value_of }
 
@@ -15,6 +16,16 @@ pub type Usage {
   claim 0 <= @throttled_periods <= @periods and @throttled_usec >= 0
   // So a history loses nothing by showing an interval that isn't covered as unknown.
   claim @covered_usec > 0 or (@covered_usec == 0 and @periods == 0 and @throttled_usec == 0)
+
+// This is for the cache, where the short names halve its size.
+pub Usage is Json {
+  periods as "p"
+  throttled_periods as "t"
+  throttled_usec as "u"
+  covered_usec as "c"
+  scrapes as "s"
+  restarts as "r"
+}
 
 pub spec fn Usage.amount(self, counter: Counter) -> Int {
   match counter {
