@@ -3,6 +3,8 @@
 import gzip
 import json
 import tasks
+import server/access_test { Customer }
+import server/request_search
 import server/scenarios { Reply, TestClient, anonymous, as_user, move_clock, power_loss, start }
 
 const password = "a long password"
@@ -312,4 +314,20 @@ test "a history adds up while late snapshots arrive" with scenarios {
     settled = histories(dashboard, ["web"], from, to, "1d")
     expect settled.json_at("histories.0.throttled_periods") == "[156,134,10]"
   })
+}
+
+// The search finds each route by itself, and varies the requests that are sent here.
+fn set_up_site(name: Str) -> Customer {
+  (operator, scraper, dashboard) = (log_in(), with_new_key("scraper"), with_new_key("dashboard"))
+  _ = post(scraper, [reading(name, noon, 9, 3, 70), reading(name, five_past, 20, 5, 90)])
+  _ = histories(dashboard, [name], noon, five_past, "1m")
+  _ = dashboard.get("/histories?container={name}&from={noon}&to={five_past}&resolution=1m")
+  _ = operator.delete("/keys/{create_key(operator, "scraper").text_at("id")}")
+  Customer { people: [operator, scraper, dashboard] }
+}
+
+test "no sequence of requests breaks a rule, panics or gets a 500" (seed: request_search.Seed)
+    with scenarios {
+  set_time_limit(5m)
+  request_search.run(with_server, seed, set_up_site, except: ["POST /histories"])  // It only reads.
 }
