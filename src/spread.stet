@@ -131,6 +131,8 @@ proof fn only_rises(span: Span, start: Int, end: Int) {
   (from, to) = ((start - span.start).clamp(0, length), (end - span.start).clamp(0, length))
   Counters { periods, throttled_periods, throttled_usec } = span.change
   (periods_from, periods_to) = (fraction(periods, from, length), fraction(periods, to, length))
+
+  // Each total is a fraction of the clock or of another total, and so rises when that does.
   fraction_rises(periods, from, to, length)
   fraction_rises(throttled_usec, from, to, length)
   fraction_rises(throttled_periods, periods_from, periods_to, periods)

@@ -167,8 +167,6 @@ pub proof fn a_restart_adds_nothing(
   require goes_backwards(snapshots[later - 1].counters, snapshots[later].counters)
   require snapshots[later - 1].at <= start <= end <= snapshots[later].at
   claim rise(snapshots, counter, start, end) == 0
-
-  only_one_pair_counts(snapshots, snapshots.size, later, counter, start, end)
 }
 
 proof fn only_one_pair_counts(
