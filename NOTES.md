@@ -18,3 +18,25 @@
    twice.
 6. A history reflects every snapshot that was acknowledged before I asked, even a late one.
 7. Only a scraper's key can post snapshots, and nobody reads a history without signing in.
+
+## Other rules
+- A batch is saved whole or not at all, and a refusal names the first snapshot at fault.
+- A snapshot is known by its container and its time. Sending it again is harmless, and sending other
+  counters for the same time gets 409.
+- A snapshot gets 400 if it has more throttled periods than periods, or its time is before 1970 or
+  over ten minutes ahead of the server's clock. Anything finer than a microsecond is dropped.
+- A container's name is 1 to 512 bytes, and is compared exactly. Any scraper's key can post for any
+  container.
+- Between two snapshots of a series, however far apart, periods are spread evenly over the time,
+  throttled periods over those periods, and throttled time over the throttled periods, or over the
+  time if there are none. Running totals are rounded down, so a remainder comes later.
+- What a new series had counted before its first snapshot isn't shown. A restart can't be seen if
+  every counter has caught up by the next scrape.
+- Intervals are cut at multiples of the resolution since 1970 UTC, so the first and the last may be
+  short, and weeks begin on Thursdays. A resolution is rounded down to a microsecond, but a `from` or
+  `to` that's finer than that gets 400.
+- Histories come in the order asked for. A container with no snapshots gets one with nothing covered,
+  and not a 404.
+- If the server fails partway through a long response, the response breaks off, and isn't valid JSON.
+- Nobody can sign up. Starting the server with a new `ADMIN_NAME` adds an operator, and no route
+  removes one. A key works until it's revoked, and there can be 10,000 for each purpose.

@@ -1,2 +1,71 @@
 # Throttling History Service
-Stores the CPU throttling counters that are scraped from containers, and serves them as histories.
+An HTTP service that stores the CPU throttling counters scraped from containers, and serves them as
+histories at any resolution. It spreads the counters' change over missed scrapes, and counts nothing
+across a restart. NOTES.md has the open questions and the finer rules.
+
+## Running it
+Build it with `stet build`, and start it with an operator's name and password:
+
+    ADMIN_NAME=olga ADMIN_PASSWORD='a long password' tmp/main
+
+`HOST` and `PORT` say where it listens (127.0.0.1:8080), `HOSTS` lists the names that it answers to,
+and `DATA` is the folder for its data (data). Log in, and make a key for a scraper and one for a
+dashboard. Each key is shown once, as `key`.
+
+    curl 127.0.0.1:8080/login --json '{"name": "olga", "password": "a long password"}'
+    curl 127.0.0.1:8080/keys -H "Authorization: Bearer $TOKEN" --json '{"purpose": "scraper", "label": "node 1"}'
+    curl 127.0.0.1:8080/keys -H "Authorization: Bearer $TOKEN" --json '{"purpose": "dashboard", "label": "wall"}'
+
+The scraper posts `nr_periods`, `nr_throttled` and `throttled_usec` from each cgroup's cpu.stat, and
+the dashboard asks for histories:
+
+    curl 127.0.0.1:8080/snapshots -H "Authorization: Bearer $SCRAPER_KEY" --json '{"snapshots": [
+      {"container": "web", "at": "2027-01-04T12:00:00Z", "periods": 1000, "throttled_periods": 100, "throttled_usec": 5000},
+      {"container": "web", "at": "2027-01-04T12:02:00Z", "periods": 2200, "throttled_periods": 401, "throttled_usec": 8010}]}'
+    curl --compressed -H "Authorization: Bearer $DASHBOARD_KEY" \
+      '127.0.0.1:8080/histories?container=web&from=2027-01-04T12:00:00Z&to=2027-01-04T12:03:00Z&resolution=1m'
+
+```json
+{"edges": ["2027-01-04T12:00:00Z", "2027-01-04T12:01:00Z", "2027-01-04T12:02:00Z", "2027-01-04T12:03:00Z"],
+ "histories": [{"container": "web",
+   "periods": [600, 600, null], "throttled_periods": [150, 151, null], "throttled_usec": [1500, 1510, null],
+   "covered_usec": [60000000, 60000000, 0], "scrapes": [1, 0, 1], "restarts": [0, 0, 0]}]}
+```
+
+Interval `i` runs from `edges[i]` until just before `edges[i + 1]`, and has item `i` of each column.
+`covered_usec` is how much of it lies between two snapshots of one series. Where that's 0, nothing is
+known and the three counters are null. `scrapes` counts the snapshots taken in it, so a covered
+interval with none was reconstructed, and `restarts` counts those that start a new series.
+
+| Route | Caller | What it does |
+|-|-|-|
+| `POST /snapshots` | scraper | Stores up to 5,000 snapshots (4 MiB), in any order |
+| `GET /histories` | dashboard, operator | Takes `container` once for each container, `from`, `to` and `resolution`, such as `100ms`, `5m` or `1d` |
+| `POST /histories` | dashboard, operator | The same as JSON, with a list named `containers`, for more names than fit in a URL |
+| `GET /containers` | dashboard, operator | Lists containers, with their first and last snapshots' times. Takes `prefix`, `limit`, and the last page's `next` as `after` |
+| `POST /keys`, `GET /keys`, `DELETE /keys/:id` | operator | Makes, lists and revokes keys. Ten minutes after login, making one takes `password` too |
+| `POST /login`, `POST /logout`, `POST /password` | operator | The last takes `password` and `new_password` |
+| `GET /healthz` | anyone | Says whether it's ready |
+
+One request may ask for 1,000 containers, 400 days and 100,000 intervals. Histories are streamed, in
+gzip if the client accepts it, and whole days at 5m or coarser are cached. With 300 containers scraped
+each minute, four weeks at 1h took 6 s the first time and 0.4 s after that (slow/weeks.py).
+
+## What's proved, and what's tested
+**Proved,** for any snapshots and any resolution:
+- No interval has more throttled periods than elapsed periods, or a negative amount of any counter.
+- From one snapshot of a series to a later one, the intervals that are worked out add up to exactly
+  each counter's change.
+- Two snapshots are in different series exactly when a counter goes backwards (NOTES.md counts the
+  unthrottled periods as one), and nothing is counted between those two.
+- The edges begin and end exactly at the range's ends, and always rise, so intervals can't overlap.
+
+Those proofs are about the arithmetic, which is run on one day's snapshots at a time. Joining the
+days is proved to keep the totals.
+
+**Only tested:** finding each day's snapshots, lining up the joined days with the edges, the columns
+`covered_usec`, `scrapes` and `restarts`, and that the cache is never stale, all against a plain
+model. Also reading requests and writing the JSON, who may call each route, and that a batch is kept
+whole or not at all through crashes and disk faults.
+
+**Checked on every write:** a stored snapshot is never changed or removed.
