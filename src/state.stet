@@ -16,6 +16,17 @@ pub const database = saved_state.Database<State>.new()
 pub type Outcome = stored | duplicate | conflict
 
 pub fn State.record(edit self, container: Container, at: Instant, counters: Counters) -> Outcome {
+  // A new snapshot is always stored, and one that's sent again changes nothing.
+  claim match (old @snapshots).row((container, at)) {
+    none => result is :stored and @snapshots.row((container, at)) == counters
+    some(known) => {
+      result == (if known == counters { :duplicate } else { :conflict })
+        and @snapshots.row((container, at)) == known
+    }
+  }
+
+  claim @snapshots.differs_only_at(old @snapshots, (container, at))
+
   if @snapshots.get((container, at)) is some(known) {
     return if known == counters { :duplicate } else { :conflict }
   }
@@ -85,6 +96,7 @@ pub State is saved_state.Stored {
     State { snapshots } = after  // A new table won't compile until it's listed here.
 
     only_added = snapshots.all_old_rows(before.snapshots, _ => false)
-    tx.guard_rule("a snapshot is never changed or removed", only_added)
+    kept_only_added = tx.keeps_rule("a snapshot is never changed or removed", only_added)
+    proved require kept_only_added
   }
 }
