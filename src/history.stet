@@ -4,9 +4,8 @@ import server/cached
 import server/store
 import ./grid { day_length, Grid }
 import ./snapshot { Container }
-import ./spread { Counter }
 import ./state { Fingerprint, State }
-import ./usage { Usage }
+import ./usage { Column, Usage }
 
 // Finer days would crowd the cache, and save little, since they have few snapshots to an interval.
 const finest_cached = 300_000_000  // five minutes
@@ -25,9 +24,9 @@ pub fn history_of(state: Frozen<State>, container: Container, grid: Grid) -> Lis
 
 // With `splits_interval`, the first of `next` is the rest of the last of `intervals`.
 fn join(edit intervals: List<Usage>, next: [Usage], splits_interval: Bool) {
-  claim every counter: Counter {
-    intervals.sum(it => it.amount(counter))
-      == (old intervals).sum(it => it.amount(counter)) + next.sum(it => it.amount(counter))
+  claim every column: Column {
+    intervals.sum(it => it.amount(column))
+      == (old intervals).sum(it => it.amount(column)) + next.sum(it => it.amount(column))
   }
 
   if splits_interval {

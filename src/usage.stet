@@ -1,4 +1,6 @@
 // Turns a container's snapshots into its usage in each interval.
+part proofs/usage
+
 import json { Json }
 import ./snapshot { Instant, Snapshot }
 import ./spread { Counter, Span, goes_backwards, value_of }
@@ -27,18 +29,24 @@ pub Usage is Json {
   restarts as "r"
 }
 
-pub spec fn Usage.amount(self, counter: Counter) -> Int {
-  match counter {
-    :periods => @periods
-    :throttled_periods => @throttled_periods
-    :throttled_usec => @throttled_usec
+// Each of the six things that a history shows of an interval.
+pub type Column = counter(Counter) | covered_usec | scrapes | restarts
+
+pub spec fn Usage.amount(self, column: Column) -> Int {
+  match column {
+    :counter(:periods) => @periods
+    :counter(:throttled_periods) => @throttled_periods
+    :counter(:throttled_usec) => @throttled_usec
+    :covered_usec => @covered_usec
+    :scrapes => @scrapes
+    :restarts => @restarts
   }
 }
 
 // Extends the interval over the one that follows it.
 pub fn Usage.extend(edit self, next: Usage) {
-  claim every counter: Counter {
-    @amount(counter) == (old self).amount(counter) + next.amount(counter)
+  claim every column: Column {
+    @amount(column) == (old self).amount(column) + next.amount(column)
   }
 
   @periods += next.periods
@@ -55,24 +63,36 @@ pub spec fn in_order(snapshots: [Snapshot]) -> Bool {
   }
 }
 
-// The same for one pair of snapshots.
-spec fn risen(earlier: Snapshot, later: Snapshot, counter: Counter, at: Int) -> Int {
+// What `later`, and the time from `earlier` until it, have added to a column before the time `at`.
+spec fn pair_adds(earlier: Snapshot, later: Snapshot, column: Column, at: Int) -> Int {
   if earlier.at >= later.at { return 0 }
-  span = spread.span_between(earlier, later) else return 0
-  span.risen(counter, at)
+  is_restart = goes_backwards(earlier.counters, later.counters)
+  match column {
+    :counter(counter) => {
+      span = spread.span_between(earlier, later) else return 0
+      span.risen(counter, at)
+    }
+    :covered_usec => if is_restart { 0 } else { min(max(at, earlier.at), later.at) - earlier.at }
+    :scrapes => if later.at < at { 1 } else { 0 }
+    :restarts => if is_restart and later.at < at { 1 } else { 0 }
+  }
 }
 
-// How much a counter has risen by the time `at`, over the first `count` snapshots.
-pub spec fn total_by(snapshots: [Snapshot], count: Int, counter: Counter, at: Int) -> Int {
-  if count < 2 or count > snapshots.size { return 0 }
-  total_by(snapshots, count - 1, counter, at)
-    + risen(snapshots[count - 2], snapshots[count - 1], counter, at)
+// A column's running total before the time `at`, over the first `count` snapshots.
+pub spec fn total_by(snapshots: [Snapshot], count: Int, column: Column, at: Int) -> Int {
+  if count < 1 or count > snapshots.size { return 0 }
+  if count == 1 {
+    return if column is :scrapes and snapshots[0].at < at { 1 } else { 0 }
+  }
+
+  total_by(snapshots, count - 1, column, at)
+    + pair_adds(snapshots[count - 2], snapshots[count - 1], column, at)
 }
 
-// How much a counter rises from `start` until `end`.
-pub spec fn rise(snapshots: [Snapshot], counter: Counter, start: Int, end: Int) -> Int {
-  total_by(snapshots, snapshots.size, counter, end)
-    - total_by(snapshots, snapshots.size, counter, start)
+// What a column should show for the time from `start` until just before `end`.
+pub spec fn rise(snapshots: [Snapshot], column: Column, start: Int, end: Int) -> Int {
+  total_by(snapshots, snapshots.size, column, end)
+    - total_by(snapshots, snapshots.size, column, start)
 }
 
 // Returns the usage between each edge and the next.
@@ -80,15 +100,15 @@ pub fn apportion(snapshots: [Snapshot], edges: [Instant]) -> List<Usage> {
   require edges.size >= 2, edges.is_sorted()
   require every i in 1..snapshots.size { snapshots[i - 1].at < snapshots[i].at }
   claim result.size == edges.size - 1
-  claim every counter: Counter {
+  claim every column: Column {
     every i in 0..result.size {
-      result[i].amount(counter) == rise(snapshots, counter, edges[i], edges[i + 1])
+      result[i].amount(column) == rise(snapshots, column, edges[i], edges[i + 1])
     }
   }
 
-  claim every counter: Counter {
-    result.sum(usage => usage.amount(counter))
-      == rise(snapshots, counter, edges[0], edges[edges.size - 1])
+  claim every column: Column {
+    result.sum(usage => usage.amount(column))
+      == rise(snapshots, column, edges[0], edges[edges.size - 1])
   }
 
   var intervals = List<Usage>()
@@ -98,19 +118,34 @@ pub fn apportion(snapshots: [Snapshot], edges: [Instant]) -> List<Usage> {
 
 fn usage_in(snapshots: [Snapshot], start: Instant, end: Instant) -> Usage {
   proved require in_order(snapshots) and start <= end
-  claim every counter: Counter {
-    result.amount(counter) == rise(snapshots, counter, start, end)
-  }
+  claim every column: Column { result.amount(column) == rise(snapshots, column, start, end) }
 
   first = snapshots.partition_point(snapshot => snapshot.at < start)
   past = snapshots.partition_point(snapshot => snapshot.at < end)
   var usage = Usage { scrapes: past - first }
+  proof scrapes_before(snapshots, snapshots.size, first, start)
+  proof scrapes_before(snapshots, snapshots.size, past, end)
+
+  // The pairs that the loop leaves out lie wholly before the interval, or wholly after it.
+  spec from = min(max(first, 1), snapshots.size)
+  spec until = min(past + 1, snapshots.size)
+  prove every column: Column {
+    column is :scrapes
+      or total_by(snapshots, from, column, end) == total_by(snapshots, from, column, start)
+  }
+
+  prove every column: Column {
+    total_by(snapshots, snapshots.size, column, end) == total_by(snapshots, until, column, end)
+      and total_by(snapshots, snapshots.size, column, start)
+        == total_by(snapshots, until, column, start)
+  }
 
   // Each pair that reaches into the interval, by the position of its later snapshot.
   for i in max(first, 1)..min(past + 1, snapshots.size) {
-    invariant every counter: Counter {
-      usage.amount(counter)
-        == total_by(snapshots, i, counter, end) - total_by(snapshots, i, counter, start)
+    invariant every column: Column {
+      column is :scrapes
+        or usage.amount(column)
+          == total_by(snapshots, i, column, end) - total_by(snapshots, i, column, start)
     }
 
     if spread.span_between(snapshots[i - 1], snapshots[i]) is some(span) {
@@ -131,59 +166,4 @@ fn Usage.add_share(edit self, span: Span, start: Instant, end: Instant) {
   @throttled_periods += share.throttled_periods
   @throttled_usec += share.throttled_usec
   @covered_usec += end.clamp(span.start, span.end) - start.clamp(span.start, span.end)
-}
-
-// With `apportion`'s claims, this says that the intervals add up to exactly the counters' change.
-pub proof fn a_series_adds_up(snapshots: [Snapshot], first: Int, last: Int, counter: Counter) {
-  require in_order(snapshots), 0 <= first <= last < snapshots.size
-  require every i in first + 1..last + 1 {
-    not goes_backwards(snapshots[i - 1].counters, snapshots[i].counters)
-  }
-
-  claim rise(snapshots, counter, snapshots[first].at, snapshots[last].at)
-    == value_of(snapshots[last].counters, counter) - value_of(snapshots[first].counters, counter)
-
-  if first < last {
-    a_series_adds_up(snapshots, first, last - 1, counter)
-    only_one_pair_counts(
-      snapshots,
-      snapshots.size,
-      last,
-      counter,
-      snapshots[last - 1].at,
-      snapshots[last].at,
-    )
-  }
-}
-
-pub proof fn a_restart_adds_nothing(
-  snapshots: [Snapshot],
-  later: Int,
-  counter: Counter,
-  start: Int,
-  end: Int,
-) {
-  require in_order(snapshots), 1 <= later < snapshots.size
-  require goes_backwards(snapshots[later - 1].counters, snapshots[later].counters)
-  require snapshots[later - 1].at <= start <= end <= snapshots[later].at
-  claim rise(snapshots, counter, start, end) == 0
-}
-
-proof fn only_one_pair_counts(
-  snapshots: [Snapshot],
-  count: Int,
-  later: Int,
-  counter: Counter,
-  start: Int,
-  end: Int,
-) {
-  require in_order(snapshots), 1 <= later < snapshots.size, count <= snapshots.size
-  require snapshots[later - 1].at <= start <= end <= snapshots[later].at
-  claim total_by(snapshots, count, counter, end) - total_by(snapshots, count, counter, start)
-    == if count <= later {
-      0
-    } else {
-      risen(snapshots[later - 1], snapshots[later], counter, end)
-        - risen(snapshots[later - 1], snapshots[later], counter, start)
-    }
 }
