@@ -13,12 +13,22 @@ pub const day_length = 86_400_000_000
 
 pub fn Grid.interval_count(self) -> Int { (@end - 1) / @resolution - @start / @resolution + 1 }
 
+// Where interval `i` begins, and the one before it ends.
+pub spec fn Grid.edge(self, i: Int) -> Int {
+  claim @start <= result <= @end
+
+  if i <= 0 { return @start }
+  if i >= @interval_count() { return @end }
+  (@start / @resolution + i) * @resolution
+}
+
 // Each interval runs from one edge to the next, so they can't overlap or leave a gap.
 pub fn Grid.edges(self) -> List<Instant> {
   claim result.size == @interval_count() + 1 and result.size >= 2
   claim result[0] == @start and result[result.size - 1] == @end
   claim every i in 1..result.size { 0 < result[i] - result[i - 1] <= @resolution }
   claim every i in 1..result.size - 1 { result[i] % @resolution == 0 }
+  claim every i in 0..result.size { result[i] == @edge(i) }
 
   var edges: List<Instant> = [@start]
   for multiple in @start / @resolution + 1..(@end - 1) / @resolution + 1 {

@@ -3,12 +3,21 @@ import json { Json }
 import server/cached
 import server/store
 import ./grid { day_length, Grid }
-import ./snapshot { Container }
+import ./snapshot { Container, Snapshot }
 import ./state { Fingerprint, State }
-import ./usage { Column, Usage }
+import ./usage { Column, Usage, rise }
 
 // Finer days would crowd the cache, and save little, since they have few snapshots to an interval.
 const finest_cached = 300_000_000  // five minutes
+
+// Whether there's an item for each of the grid's intervals, which shows what the snapshots give it.
+pub spec fn is_history(intervals: [Usage], snapshots: [Snapshot], grid: Grid) -> Bool {
+  intervals.size == grid.interval_count() and every column: Column {
+    every i in 0..intervals.size {
+      intervals[i].amount(column) == rise(snapshots, column, grid.edge(i), grid.edge(i + 1))
+    }
+  }
+}
 
 // Returns the usage in each of the grid's intervals. It goes a day at a time, so that it holds only
 // one day's snapshots in memory, and so that a range that moves with the clock reuses cached days.
@@ -53,7 +62,25 @@ fn day_of(state: Frozen<State>, container: Container, day: Grid) -> List<Usage> 
 }
 
 fn work_out(state: Frozen<State>, container: Container, grid: Grid) -> List<Usage> {
-  store.read_state(copy state, rows => {
-    usage.apportion(rows.snapshots_around(container, grid.start, grid.end), grid.edges())
-  })
+  claim if succeeds { is_history(result, state.snapshots_of(container), grid) }
+
+  store.read_state(copy state, rows => from_rows(rows, container, grid))
+}
+
+fn from_rows(state: State, container: Container, grid: Grid) -> List<Usage> {
+  claim is_history(result, state.snapshots_of(container), grid)
+
+  nearby = state.snapshots_around(container, grid.start, grid.end)
+  edges = grid.edges()
+
+  spec all = state.snapshots_of(container)
+  prove every column: Column {
+    every i in 0..edges.size - 1 {
+      rise(nearby, column, edges[i], edges[i + 1]) == rise(all, column, edges[i], edges[i + 1])
+    }
+  } by {
+    usage.nearby_are_enough(nearby, all, grid.start, grid.end, column, edges[i], edges[i + 1])
+  }
+
+  usage.apportion(nearby, edges)
 }

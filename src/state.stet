@@ -3,6 +3,7 @@
 import server/saved_state { Tx }
 import server/store
 import ./snapshot { Container, Counters, Instant, Snapshot }
+import ./usage { accounts_for, in_order }
 
 // The table is on disk because it only grows.
 pub type State { snapshots: store.Table<(Text, Instant), Counters, store.OnDisk> = store.Table() }
@@ -35,6 +36,26 @@ pub fn State.record(edit self, container: Container, at: Instant, counters: Coun
   :stored
 }
 
+// Every snapshot that's stored for a container, from the earliest to the latest.
+pub spec fn State.snapshots_of(self, container: Text) -> [Snapshot] {
+  opaque
+
+  claim in_order(result)
+  claim every snapshot in result {
+    @snapshots.row((container, snapshot.at)) == snapshot.counters
+  }
+
+  claim every at: Instant {
+    if @snapshots.row((container, at)) is not none {
+      any snapshot in result { snapshot.at == at }
+    }
+  }
+
+  @snapshots.entries()
+    .filter(row => row.0.0 == container)
+    .map(row => Snapshot { at: row.0.1, counters: row.1 })
+}
+
 // The snapshots that bear on the time from `start` until `end`, in order: those taken in it, and
 // the nearest on each side, however far away that is.
 pub fn State.snapshots_around(
@@ -43,9 +64,38 @@ pub fn State.snapshots_around(
   start: Instant,
   end: Instant,
 ) -> List<Snapshot> {
+  claim in_order(result)
+  claim every snapshot in result {
+    @snapshots.row((container, snapshot.at)) == snapshot.counters
+  }
+
+  claim every at: Instant {
+    if @snapshots.row((container, at)) is not none { accounts_for(result, at, start, end) }
+  }
+
   first = @last_time_before(container, start) else start
   var found = List<Snapshot>()
   for row in @snapshots.all().under(container).from((container, first)) {
+    invariant in_order(found)
+    invariant every snapshot in found {
+      first <= snapshot.at and @snapshots.row((container, snapshot.at)) == snapshot.counters
+    }
+
+    invariant every at: Instant {
+      _rest.rows_left().has((container, at))
+        == (@snapshots.row((container, at)) is not none
+          and at >= first
+          and (found.size == 0 or at > found[found.size - 1].at))
+    }
+
+    invariant every at: Instant {
+      if found.size > 0
+          and first <= at <= found[found.size - 1].at
+          and @snapshots.row((container, at)) is not none {
+        any snapshot in found { snapshot.at == at }
+      }
+    }
+
     at = row.key().1
     found.push(Snapshot { at, counters: row.value() })
     if at >= end { break }
@@ -68,11 +118,31 @@ pub fn State.fingerprint(self, container: Container, start: Instant, end: Instan
 }
 
 fn State.first_time_from(self, container: Container, at: Instant) -> Instant? {
+  claim if result is some(found) {
+    found >= at and @snapshots.row((container, found)) is not none
+  }
+
+  claim every other: Instant {
+    if other >= at and @snapshots.row((container, other)) is not none {
+      result is some(found) and found <= other
+    }
+  }
+
   keys = @snapshots.all().under(container).from((container, at)).limit(1).keys()
   keys.first().map(key => key.1)
 }
 
 fn State.last_time_before(self, container: Container, at: Instant) -> Instant? {
+  claim if result is some(found) {
+    found < at and @snapshots.row((container, found)) is not none
+  }
+
+  claim every other: Instant {
+    if other < at and @snapshots.row((container, other)) is not none {
+      result is some(found) and found >= other
+    }
+  }
+
   keys = @snapshots.all().under(container).before((container, at)).reversed().limit(1).keys()
   keys.first().map(key => key.1)
 }

@@ -1,5 +1,5 @@
 // Turns a container's snapshots into its usage in each interval.
-part proofs/usage
+part proofs/usage, proofs/nearby
 
 import json { Json }
 import ./snapshot { Instant, Snapshot }
@@ -61,6 +61,15 @@ pub spec fn in_order(snapshots: [Snapshot]) -> Bool {
   every j in 0..snapshots.size {
     every i in 0..j { snapshots[i].at < snapshots[j].at }
   }
+}
+
+// Whether a snapshot that was taken at `at` is one of `found`, or else can't bear on the time from
+// `start` until `end`, because the first or the last of `found` lies between.
+pub spec fn accounts_for(found: [Snapshot], at: Int, start: Int, end: Int) -> Bool {
+  if found.size == 0 { return false }
+  at < found[0].at < start
+    or end <= found[found.size - 1].at < at
+    or any it in found { it.at == at }
 }
 
 // What `later`, and the time from `earlier` until it, have added to a column before the time `at`.
