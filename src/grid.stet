@@ -41,6 +41,18 @@ pub fn Grid.edges(self) -> List<Instant> {
 
 // The same grid, cut at each midnight UTC as well.
 pub fn Grid.days(self) -> List<Grid> {
+  claim result.size >= 1 and result[0].start == @start and result[result.size - 1].end == @end
+  claim every i in 1..result.size {
+    result[i].start == result[i - 1].end and result[i].start % day_length == 0
+  }
+
+  claim every day in result {
+    day.resolution == @resolution
+      and @start <= day.start
+      and day.end <= @end
+      and day.end - day.start <= day_length
+  }
+
   midnights = Grid { ..self, resolution: day_length }.edges()
   List.filled_by(midnights.size - 1, i => Grid {
     ..self,

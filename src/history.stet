@@ -1,4 +1,6 @@
 // Works out a container's history from the store.
+part proofs/history
+
 import json { Json }
 import server/cached
 import server/store
@@ -22,10 +24,28 @@ pub spec fn is_history(intervals: [Usage], snapshots: [Snapshot], grid: Grid) ->
 // Returns the usage in each of the grid's intervals. It goes a day at a time, so that it holds only
 // one day's snapshots in memory, and so that a range that moves with the clock reuses cached days.
 pub fn history_of(state: Frozen<State>, container: Container, grid: Grid) -> List<Usage> {
+  claim if succeeds and cache_was_right() {
+    is_history(result, state.snapshots_of(container), grid)
+  }
+
+  spec all = state.snapshots_of(container)
+  days = grid.days()
   var intervals = List<Usage>()
-  for day in grid.days() {
+  for done, day in days {
+    invariant done > 0 or intervals.is_empty()
+    invariant if done > 0 and cache_was_right() {
+      is_history(intervals, all, Grid { ..grid, end: days[done - 1].end })
+    }
+
     splits_interval = day.start != grid.start and day.start % grid.resolution != 0
-    join(edit intervals, day_of(state, container, day), splits_interval)
+    next = day_of(state, container, day)
+    spec earlier = intervals
+    join(edit intervals, next, splits_interval)
+    prove if done > 0 and cache_was_right() {
+      is_history(intervals, all, Grid { ..grid, end: day.end })
+    } by {
+      joins_up(all, Grid { ..grid, end: day.start }, day, earlier, next, intervals)
+    }
   }
 
   intervals
@@ -33,6 +53,7 @@ pub fn history_of(state: Frozen<State>, container: Container, grid: Grid) -> Lis
 
 // With `splits_interval`, the first of `next` is the rest of the last of `intervals`.
 fn join(edit intervals: List<Usage>, next: [Usage], splits_interval: Bool) {
+  claim is_joined(intervals, old intervals, next, splits_interval)
   claim every column: Column {
     intervals.sum(it => it.amount(column))
       == (old intervals).sum(it => it.amount(column)) + next.sum(it => it.amount(column))
@@ -48,17 +69,29 @@ fn join(edit intervals: List<Usage>, next: [Usage], splits_interval: Bool) {
 
 // All that a day's intervals depend on. A late snapshot makes it another question, so an entry is
 // never stale and nothing has to evict it.
-data DayKey is Json { container: Text, day: Grid, snapshots: Fingerprint }
+data DayKey is Json { container: Container, day: Grid, snapshots: Fingerprint }
 
 fn day_of(state: Frozen<State>, container: Container, day: Grid) -> List<Usage> {
+  claim if succeeds and cache_was_right() { is_history(result, state.snapshots_of(container), day) }
+
   is_whole_day = day.end - day.start == day_length
   if not is_whole_day or day.resolution < finest_cached { return work_out(state, container, day) }
 
   snapshots = store.read_state(copy state, rows => rows.fingerprint(container, day.start, day.end))
   if snapshots.count == 0 { return work_out(state, container, day) }  // That costs next to nothing.
 
-  key = DayKey { container, day, snapshots }
-  cached.any_answer("days", 24h, key, () => work_out(state, container, day))
+  cached_day(state, DayKey { container, day, snapshots })
+}
+
+fn cached_day(state: Frozen<State>, key: DayKey) -> List<Usage> {
+  cached.any_answer("days", 24h, key, () => work_out(state, key.container, key.day))
+}
+
+// A proof can't see into server/cached, so the claims about cached days rest on this.
+spec fn cache_was_right() -> Bool {
+  every cached_day(state, key) returned intervals {
+    is_history(intervals, state.snapshots_of(key.container), key.day)
+  }
 }
 
 fn work_out(state: Frozen<State>, container: Container, grid: Grid) -> List<Usage> {

@@ -18,7 +18,6 @@ pub proof fn nearby_are_enough(
 
   if nearby.size > 0 and all.find(nearby[0]) is some(skipped) {
     is_a_run(nearby, all, start, end, skipped, nearby.size)
-    prove skipped == 0 or nearby[0].at < start
     a_run_adds_the_same(nearby, all, skipped, nearby.size, column, from, to)
   }
 }
