@@ -71,19 +71,39 @@ fn join(edit intervals: List<Usage>, next: [Usage], splits_interval: Bool) {
 // never stale and nothing has to evict it.
 data DayKey is Json { container: Container, day: Grid, snapshots: Fingerprint }
 
+spec fn DayKey.fits(self, state: State) -> Bool {
+  @day.end - @day.start == day_length
+    and @snapshots.stands_for(state.snapshots_of(@container), @day.start, @day.end)
+}
+
 fn day_of(state: Frozen<State>, container: Container, day: Grid) -> List<Usage> {
   claim if succeeds and cache_was_right() { is_history(result, state.snapshots_of(container), day) }
 
   is_whole_day = day.end - day.start == day_length
   if not is_whole_day or day.resolution < finest_cached { return work_out(state, container, day) }
 
-  snapshots = store.read_state(copy state, rows => rows.fingerprint(container, day.start, day.end))
+  snapshots = fingerprint_of(state, container, day)
   if snapshots.count == 0 { return work_out(state, container, day) }  // That costs next to nothing.
 
   cached_day(state, DayKey { container, day, snapshots })
 }
 
+fn fingerprint_of(state: Frozen<State>, container: Container, day: Grid) -> Fingerprint {
+  claim if succeeds {
+    result.stands_for(state.snapshots_of(container), day.start, day.end)
+  }
+
+  store.read_state(copy state, rows => rows.fingerprint(container, day.start, day.end))
+}
+
+// What's cached under a key is the history for that key, as it stood when it was worked out.
 fn cached_day(state: Frozen<State>, key: DayKey) -> List<Usage> {
+  proved require key.fits(state)
+  claim before cached.any_answer<DayKey, List<Usage>>(_, _, question, _) { question == key }
+  claim before work_out(version, container, day) {
+    identical(version, state) and container == key.container and day == key.day
+  }
+
   cached.any_answer("days", 24h, key, () => work_out(state, key.container, key.day))
 }
 

@@ -1,9 +1,11 @@
 // The stored data, and the rules that it follows. Each change is synced to disk before its response
 // is sent.
+part proofs/fingerprint
+
 import server/saved_state { Tx }
 import server/store
 import ./snapshot { Container, Counters, Instant, Snapshot }
-import ./usage { accounts_for, in_order }
+import ./usage { Column, accounts_for, in_order, rise }
 
 // The table is on disk because it only grows.
 pub type State { snapshots: store.Table<(Text, Instant), Counters, store.OnDisk> = store.Table() }
@@ -108,11 +110,47 @@ pub fn State.snapshots_around(
 // list changes this too.
 pub data Fingerprint { before: Instant?, count: Int, after: Instant? }
 
+pub spec fn Fingerprint.stands_for(self, snapshots: [Snapshot], start: Int, end: Int) -> Bool {
+  opaque
+
+  @count == min(taken_in(snapshots, start, end).size, 1 << 50)  // The store counts no higher.
+    and is_last_before(@before, snapshots, start)
+    and is_first_from(@after, snapshots, end)
+}
+
+spec fn taken_in(snapshots: [Snapshot], start: Int, end: Int) -> [Snapshot] {
+  claim if in_order(snapshots) { in_order(result) }
+
+  snapshots.filter(it => start <= it.at < end)
+}
+
+spec fn is_last_before(found: Instant?, snapshots: [Snapshot], start: Int) -> Bool {
+  at = found else return every it in snapshots { it.at >= start }
+  at < start
+    and (any it in snapshots { it.at == at })
+    and every it in snapshots { it.at <= at or it.at >= start }
+}
+
+spec fn is_first_from(found: Instant?, snapshots: [Snapshot], end: Int) -> Bool {
+  at = found else return every it in snapshots { it.at < end }
+  at >= end
+    and (any it in snapshots { it.at == at })
+    and every it in snapshots { it.at >= at or it.at < end }
+}
+
 // This doesn't read the snapshots that it counts.
 pub fn State.fingerprint(self, container: Container, start: Instant, end: Instant) -> Fingerprint {
+  claim result.stands_for(@snapshots_of(container), start, end)
+
+  inside = @snapshots.all().from((container, start)).before((container, end))
+  proof has_a_row_for_each(
+    inside.plan.rows,
+    container,
+    taken_in(@snapshots_of(container), start, end),
+  )
   Fingerprint {
     before: @last_time_before(container, start),
-    count: @snapshots.all().from((container, start)).before((container, end)).count(),
+    count: inside.count(),
     after: @first_time_from(container, end),
   }
 }
@@ -158,6 +196,13 @@ pub fn State.next_container(self, prefix: Str, previous: Str) -> Seen? {
   Seen { container, first, last: newest[0].1 }
 }
 
+// Whether every snapshot in an earlier version of the store is still here, unchanged.
+pub spec fn State.grew_from(self, earlier: State) -> Bool {
+  every key: (Text, Instant) {
+    if earlier.snapshots.row(key) is some(counters) { @snapshots.row(key) == counters }
+  }
+}
+
 pub State is saved_state.Stored {
   keeps_members = true
 
@@ -168,5 +213,10 @@ pub State is saved_state.Stored {
     only_added = snapshots.all_old_rows(before.snapshots, _ => false)
     kept_only_added = tx.keeps_rule("a snapshot is never changed or removed", only_added)
     proved require kept_only_added
+
+    // The same rule, in the form that the cache's proof needs.
+    if not tx.skips_proof {
+      proved require after.grew_from(before)
+    }
   }
 }

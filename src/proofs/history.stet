@@ -17,6 +17,35 @@ pub proof fn a_history_adds_up(
   }
 }
 
+// A day that was cached is still right for any later version of the store that gives the same key.
+pub proof fn a_cached_day_is_never_stale(
+  intervals: [Usage],
+  key: DayKey,
+  earlier: State,
+  later: State,
+) {
+  require later.grew_from(earlier), key.fits(earlier), key.fits(later)
+  require is_history(intervals, earlier.snapshots_of(key.container), key.day)
+  claim is_history(intervals, later.snapshots_of(key.container), key.day)
+
+  DayKey { container, day, snapshots } = key
+  (had, has) = (earlier.snapshots_of(container), later.snapshots_of(container))
+  prove every column: Column {
+    every i in 0..intervals.size {
+      rise(had, column, day.edge(i), day.edge(i + 1))
+        == rise(has, column, day.edge(i), day.edge(i + 1))
+    }
+  } by {
+    snapshots.settles(had, has, day.start, day.end, column, day.edge(i), day.edge(i + 1))
+  }
+}
+
+// The cache keeps both as JSON, which changes no day, and never makes two keys the same.
+pub proof fn the_cache_reads_back(key: DayKey, intervals: List<Usage>) {
+  claim json.try_decode<DayKey>(json.encode(key)) == key
+  claim json.try_decode<List<Usage>>(json.encode(intervals)) == intervals
+}
+
 spec fn is_joined(whole: [Usage], earlier: [Usage], next: [Usage], splits_interval: Bool) -> Bool {
   shared = if splits_interval { 1 } else { 0 }
   earlier.size >= shared
@@ -48,12 +77,13 @@ proof fn joins_up(
   require is_joined(whole, earlier, next, second.start % second.resolution != 0)
   claim is_history(whole, snapshots, Grid { ..first, end: second.end })
 
-  // The two grids share an interval unless they meet at a multiple of the resolution.
   shared = if second.start % second.resolution != 0 { 1 } else { 0 }
+  both = Grid { ..first, end: second.end }
+
+  // The two grids share an interval unless they meet at a multiple of the resolution.
   prove (second.start - 1) / second.resolution == second.start / second.resolution - 1 + shared
 
   // The joined grid has the first one's edges, and then the second one's.
-  both = Grid { ..first, end: second.end }
   prove (every i in 0..earlier.size { both.edge(i) == first.edge(i) })
     and every i in earlier.size..=whole.size {
       both.edge(i) == second.edge(i - earlier.size + shared)
