@@ -32,21 +32,42 @@ data Receipt is Json { stored: Int = 0, duplicates: Int = 0 }
 // Saves the whole batch, or none of it.
 fn post(scraper: Scraper, request: Request, batch: Batch) -> Response {
   database.write(request, scraper.caller, (state, tx) => {
-    var receipt = Receipt {}
-    for index, posted in batch.snapshots {
-      field = "snapshots[{index}]"
-      at = time_of(posted, field, tx.now)
-      match state.record(posted.container, at, counters_of(posted, field)) {
-        :stored => receipt.stored += 1
-        :duplicate => receipt.duplicates += 1
-        :conflict => {
-          fail error.with_field(error.conflict("has other counters stored for its time"), field)
-        }
+    http.json_of(200, store_all(edit state, batch.snapshots, tx.now))
+  })
+}
+
+fn store_all(edit state: State, batch: [Posted], now: Moment) -> Receipt {
+  // A receipt means that each of the snapshots is in the store, just as it was posted.
+  claim if succeeds {
+    every posted in batch { is_stored(posted, state) }
+  }
+
+  claim if succeeds { result.stored + result.duplicates == batch.size }
+
+  var receipt = Receipt {}
+  for index, posted in batch {
+    invariant every i in 0..index { is_stored(batch[i], state) }
+
+    field = "snapshots[{index}]"
+    at = time_of(posted, field, now)
+    match state.record(posted.container, at, counters_of(posted, field)) {
+      :stored => receipt.stored += 1
+      :duplicate => receipt.duplicates += 1
+      :conflict => {
+        fail error.with_field(error.conflict("has other counters stored for its time"), field)
       }
     }
+  }
 
-    http.json_of(200, receipt)
-  })
+  receipt
+}
+
+spec fn is_stored(posted: Posted, state: State) -> Bool {
+  at = snapshot.Instant.of(posted.at.moment().micros()) else return false
+  state.counters_at(posted.container, at) is some(kept)
+    and kept.periods == posted.periods
+    and kept.throttled_periods == posted.throttled_periods
+    and kept.throttled_usec == posted.throttled_usec
 }
 
 fn time_of(posted: Posted, field: Str, now: Moment) -> snapshot.Instant {

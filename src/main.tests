@@ -184,6 +184,38 @@ test "a history spreads a missed scrape, skips a restart and covers just its ran
   })
 }
 
+test "a snapshot's time is rounded down to a microsecond, however it's written" with scenarios {
+  with_server(() => {
+    (scraper, dashboard) = (with_new_key("scraper"), with_new_key("dashboard"))
+    expect post(scraper, [reading("web", "2027-02-01T11:59:59.999999999Z", 9, 3)]).status() == 200
+    for at in ["2027-02-01T11:59:59.999999Z", "2027-02-01T12:59:59.9999995+01:00"] {
+      expect post(scraper, [reading("web", at, 9, 3)]).body == `{"stored":0,"duplicates":1}`
+      expect post(scraper, [reading("web", at, 9, 4)]).status() == 409
+    }
+
+    expect post(scraper, [reading("web", "2027-02-01T12:00:00.000000999Z", 11, 4)]).status() == 200
+    reply = histories(dashboard, ["web"], "2027-02-01T11:59:59Z", "2027-02-01T12:00:01Z", "1s")
+    expect reply.json_at("histories.0")
+      == `{"container":"web","periods":[2,null],"throttled_periods":[1,null],`
+        + `"throttled_usec":[0,null],"covered_usec":[1,0],"scrapes":[1,1],"restarts":[0,0]}`
+
+    // Rounding toward zero would take this one for the start of 1970.
+    expect post(scraper, [reading("db", "1969-12-31T23:59:59.9999999Z", 9, 3)]).status() == 400
+    expect post(scraper, [reading("db", "1970-01-01T00:00:00.0000001Z", 9, 3)]).status() == 200
+    expect dashboard.get("/containers").text_at("containers.0.first_at") == "1970-01-01T00:00:00Z"
+  })
+}
+
+test "a resolution is rounded down to a microsecond" with scenarios {
+  with_server(() => {
+    dashboard = with_new_key("dashboard")
+    to = "2027-02-01T12:00:00.000002Z"
+    expect histories(dashboard, ["web"], noon, to, "1999ns").json_at("edges")
+      == json.encode([noon, "2027-02-01T12:00:00.000001Z", to])
+    expect histories(dashboard, ["web"], noon, to, "999ns").text_at("field") == "resolution"
+  })
+}
+
 test "a range or a resolution that can't be served is refused, and named" with scenarios {
   with_server(() => {
     dashboard = with_new_key("dashboard")
@@ -193,6 +225,7 @@ test "a range or a resolution that can't be served is refused, and named" with s
       (noon, "2028-03-07T12:00:01Z", "1d", "to"),
       ("1969-12-31T23:59:59Z", "1970-01-02T00:00:00Z", "1h", "from"),
       (noon, "2027-02-01T12:00:01.0000001Z", "1m", "to"),
+      ("2027-02-01T12:00:00.0000001Z", five_past, "1m", "from"),
       (noon, five_past, "0s", "resolution"),
       (noon, five_past, "-1m", "resolution"),
       (noon, five_past, "often", "resolution"),

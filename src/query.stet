@@ -48,6 +48,15 @@ fn by_body(_: Reader, edit out: http.Stream, request: Request, wanted: InBody) {
 }
 
 fn grid_for(from: time.Timestamp, to: time.Timestamp, resolution_text: Str) -> Grid {
+  // A range is served exactly as it was asked for, or else refused.
+  claim if succeeds {
+    is_exactly(result.start, from) and is_exactly(result.end, to)
+  }
+
+  claim if succeeds {
+    result.end - result.start <= max_days * day_length and result.interval_count() <= max_intervals
+  }
+
   (start, end) = (exact_instant("from", from), exact_instant("to", to))
   if end <= start { refuse("to", "must be after from") }
   if end - start > max_days * day_length { refuse("to", "must be within {max_days} days of from") }
@@ -63,6 +72,11 @@ fn grid_for(from: time.Timestamp, to: time.Timestamp, resolution_text: Str) -> G
   }
 
   grid
+}
+
+spec fn is_exactly(instant: Int, timestamp: time.Timestamp) -> Bool {
+  (seconds, nanos) = timestamp.to_parts()
+  instant * 1_000 == seconds * 1_000_000_000 + nanos
 }
 
 // Rounding would answer for another range than the one that was asked for.
@@ -85,6 +99,10 @@ fn refuse(field: Str, reason: error.Sentence) {
 
 // Each container is read from one version of the store, which isn't held while the client reads.
 fn send(edit out: http.Stream, request: Request, containers: [Container], grid: Grid) {
+  claim before history.history_of(_, container, asked) {
+    asked == grid and containers.has(container)
+  }
+
   // Compression can't give a secret away here, since a history holds none.
   compression.send_gzipped(request, edit out, http.json(200, ""), add => {
     add("\{\"edges\":{edges_json(grid)},\"histories\":[")
@@ -117,6 +135,9 @@ fn history_json(container: Str, intervals: [Usage]) -> Text {
 
 // A 0 would say that the container wasn't throttled, when nothing is known.
 fn if_covered(usage: Usage, amount: i128) -> i128? {
+  claim (result is none) == (usage.covered_usec == 0)
+  claim result is none or result == amount
+
   if usage.covered_usec > 0 { amount } else { none }
 }
 

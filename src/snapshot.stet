@@ -21,5 +21,7 @@ pub fn instant_in(field: Str, timestamp: time.Timestamp) -> Instant {
 }
 
 pub fn timestamp_of(instant: Instant) -> time.Timestamp {
+  claim result.moment().micros() == instant
+
   time.Timestamp.of(Moment.checked_from_micros(instant) else panic("a Moment holds any Instant"))
 }

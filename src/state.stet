@@ -38,6 +38,10 @@ pub fn State.record(edit self, container: Container, at: Instant, counters: Coun
   :stored
 }
 
+pub spec fn State.counters_at(self, container: Text, at: Instant) -> Counters? {
+  @snapshots.row((container, at))
+}
+
 // Every snapshot that's stored for a container, from the earliest to the latest.
 pub spec fn State.snapshots_of(self, container: Text) -> [Snapshot] {
   opaque
