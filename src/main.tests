@@ -153,6 +153,17 @@ fn histories(client: TestClient, containers: [Text], from: Str, to: Str, resolut
   client.post("/histories", wanted.finish())
 }
 
+fn histories_by_url(
+  client: TestClient,
+  containers: [Text],
+  from: Str,
+  to: Str,
+  resolution: Str,
+) -> Reply {
+  names = containers.map(name => "container={name.percent_encode()}").join("&")
+  client.get("/histories?{names}&from={from}&to={to}&resolution={resolution}")
+}
+
 const five_past = "2027-02-01T12:05:00Z"
 
 test "a history spreads a missed scrape, skips a restart and covers just its range" with scenarios {
@@ -239,6 +250,91 @@ test "a range or a resolution that can't be served is refused, and named" with s
     expect dashboard.get("/histories?from={noon}&to={five_past}&resolution=1m").status() == 400
     expect histories(dashboard, ["web"], noon, "2028-03-07T12:00:00Z", "10y").int_at("edges.size")
       == 2
+  })
+}
+
+test "a batch can have 5,000 snapshots, and one with more stores none" with scenarios {
+  with_server(() => {
+    scraper = with_new_key("scraper")
+    batch = List.filled_by(5_001, i => reading("web{i}", noon, 9, 3))
+    refused = post(scraper, batch)
+    expect refused.status() == 400 and refused.text_at("field") == "snapshots"
+    expect post(scraper, batch[1..]).body == `{"stored":5000,"duplicates":0}`
+    expect post(scraper, batch[..1]).body == `{"stored":1,"duplicates":0}`
+  })
+}
+
+test "a request can name 1,000 containers, and no more" with scenarios {
+  with_server(() => {
+    dashboard = with_new_key("dashboard")
+    names = List.filled_by(1_001, i => "web{i}")
+    served = histories(dashboard, names[1..], noon, five_past, "1h")
+    expect served.int_at("histories.size") == 1_000
+    expect served.text_at("histories.999.container") == "web1000"
+    refused = histories(dashboard, names, noon, five_past, "1h")
+    expect refused.status() == 400 and refused.text_at("field") == "containers"
+
+    expect histories_by_url(dashboard, names[1..], noon, five_past, "1h").body == served.body
+    refused_url = histories_by_url(dashboard, names, noon, five_past, "1h")
+    expect refused_url.status() == 400 and refused_url.text_at("field") == "container"
+  })
+}
+
+test "a container's name can have 512 bytes, and no more" with scenarios {
+  with_server(() => {
+    (scraper, dashboard) = (with_new_key("scraper"), with_new_key("dashboard"))
+    longest = each("x".repeat(512), "é".repeat(256))
+    expect post(scraper, [reading(longest, noon, 9, 3)]).int_at("stored") == 1
+    for reply in [
+      histories(dashboard, [longest], noon, five_past, "1h"),
+      histories_by_url(dashboard, [longest], noon, five_past, "1h"),
+    ] {
+      expect reply.text_at("histories.0.container") == longest
+      expect reply.json_at("histories.0.scrapes") == "[1]"
+    }
+
+    too_long = longest + "x"
+    for (reply, field) in [
+      (post(scraper, [reading(too_long, noon, 9, 3)]), "snapshots[0].container"),
+      (histories(dashboard, [too_long], noon, five_past, "1h"), "containers[0]"),
+      (histories_by_url(dashboard, [too_long], noon, five_past, "1h"), "container"),
+    ] {
+      expect reply.status() == 400 and reply.text_at("field") == field
+    }
+
+    expect dashboard.get("/containers").int_at("containers.size") == 1
+  })
+}
+
+test "containers whose names are nearly the same are kept apart" with scenarios {
+  with_server(() => {
+    (scraper, dashboard) = (with_new_key("scraper"), with_new_key("dashboard"))
+    names: List<Text> = [
+      "Web",
+      "web",
+      "web\0",
+      "web\0\0",
+      "web ",
+      "web,db",
+      "web/",
+      "we\u{301}b",
+      "wéb",
+    ]
+    for i, name in names {
+      expect post(scraper, [reading(name, noon, 0, 0), reading(name, five_past, i, 0)])
+          .int_at("stored")
+        == 2
+    }
+
+    reply = histories(dashboard, names, noon, five_past, "1h")
+    expect histories_by_url(dashboard, names, noon, five_past, "1h").body == reply.body
+    listed = dashboard.get("/containers")
+    expect listed.int_at("containers.size") == names.size
+    for i, name in names {
+      expect reply.text_at("histories.{i}.container") == name
+      expect reply.json_at("histories.{i}.periods") == "[{i}]"
+      expect listed.text_at("containers.{i}.container") == name
+    }
   })
 }
 

@@ -16,7 +16,8 @@ const max_days = 400
 const max_intervals = 100_000
 
 pub fn add_routes(edit router: http.Router<Text>) {
-  options = http.Options { ..access.for_readers, max_body: 1 << 20, cpu: 20s }
+  // The body has room for the most names, even if JSON's escapes take six bytes for each of theirs.
+  options = http.Options { ..access.for_readers, max_body: 4 << 20, cpu: 20s }
   router.with(options, group => {
     group.stream("GET /histories", by_url)
     group.stream("POST /histories", by_body)  // Hundreds of names don't fit in a URL.

@@ -8,6 +8,7 @@ from service import DAY, Service, at, check_totals, timed
 
 MOST = 2**63 - 1
 names = [f"{i:04}".ljust(512, "x") for i in range(1000)]
+accented_names = [f"{i:04}" + "é" * 254 for i in range(1000)]  # Python sends each é as six bytes.
 
 # Each container's counters rise by the most that they can, restart, and do it again.
 readings = [(0, 0), (100 * DAY, MOST), (101 * DAY, 0), (399 * DAY, MOST), (400 * DAY, MOST)]
@@ -34,6 +35,9 @@ with Service() as service:
         for history in reply["histories"]:
             assert len(history["periods"]) == intervals
             check_totals(history, totals)
+
+    reply = service.histories(dashboard, accented_names, 0, DAY, "1d")
+    assert [history["container"] for history in reply["histories"]] == accented_names
 
     service.process.terminate()
     assert service.process.wait(20) == 0, "the server didn't stop cleanly"
