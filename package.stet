@@ -8,3 +8,8 @@ limits src/main.stet
   may edit ($DATA or data) including $MORE_DATA
   // So that State.rules is proved for every change.
   nobody may use saved_state.Tx.skip_proof
+  // So that a route elsewhere can't get round the checks on scrapers and readers.
+  only src/ingest may use src/state.State.record
+  only src/query may use src/history.history_of
+  only src/history may use src/state.State.snapshots_around
+  only src/containers may use src/state.State.next_container

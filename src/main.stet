@@ -19,6 +19,13 @@ import ./query
 import ./state { database }
 
 fn add_routes(edit router: http.Router<Text>) {
+  // Every route but these two needs a session or a key.
+  claim before http.Router.adds(_, route, _) {
+    route.entry is :credential | :staff
+      or route.text == "POST /login"
+      or route.text == "GET /healthz"
+  }
+
   accounts.add_routes(edit router)
   keys.add_routes(edit router)
   ingest.add_routes(edit router)

@@ -5,7 +5,11 @@ import json
 import tasks
 import server/access_test { Customer }
 import server/request_search
-import server/scenarios { Reply, TestClient, anonymous, as_user, move_clock, power_loss, start }
+import server/scenarios {
+  Reply, TestClient, anonymous, as_user, checkpoint, count_writes_containing, move_clock,
+  power_loss, start,
+}
+import server/two_worlds
 
 const password = "a long password"
 
@@ -338,20 +342,102 @@ test "containers whose names are nearly the same are kept apart" with scenarios 
   })
 }
 
+// What each route that reads snapshots says to a client.
+fn read_statuses(client: TestClient) -> List<Int> {
+  [
+    client.get("/containers").status(),
+    histories(client, ["web"], noon, five_past, "1m").status(),
+    histories_by_url(client, ["web"], noon, five_past, "1m").status(),
+  ]
+}
+
 test "only a dashboard or an operator can read" with scenarios {
   with_server(() => {
-    for (client, status) in [
-      (anonymous(), 401),
-      (with_new_key("scraper"), 403),
-      (with_new_key("dashboard"), 200),
-      (log_in(), 200),
-    ] {
-      expect client.get("/containers").status() == status
-      expect histories(client, ["web"], noon, five_past, "1m").status() == status
-      expect client.get("/histories?container=web&from={noon}&to={five_past}&resolution=1m")
-          .status()
-        == status
+    expect read_statuses(anonymous()) == [401, 401, 401]
+    expect read_statuses(with_new_key("scraper")) == [403, 403, 403]
+    expect read_statuses(with_new_key("dashboard")) == [200, 200, 200]
+    expect read_statuses(log_in()) == [200, 200, 200]
+  })
+}
+
+test "a revoked dashboard key reads nothing, even after a power failure" with scenarios {
+  with_server(() => {
+    operator = log_in()
+    (key, other) = (create_key(operator, "dashboard"), with_new_key("dashboard"))
+    expect read_statuses(holder_of(key)) == [200, 200, 200]
+    expect operator.delete("/keys/{key.text_at("id")}").status() == 204
+    expect read_statuses(holder_of(key)) == [401, 401, 401]
+
+    power_loss()
+    start([])
+    expect read_statuses(holder_of(key)) == [401, 401, 401]
+    expect read_statuses(other) == [200, 200, 200]
+    expect operator.get("/keys").int_at("dashboard.size") == 1
+  })
+}
+
+test "logging out ends that session for good, but not other sessions or its keys" with scenarios {
+  with_server(() => {
+    (operator, elsewhere) = (log_in(), log_in())
+    key = create_key(operator, "dashboard")
+    expect operator.post("/logout", "").status() == 204
+    if each(false, true) {
+      power_loss()
+      start([])
     }
+
+    expect read_statuses(operator) == [401, 401, 401]
+    expect operator.get("/keys").status() == 401
+    expect create_key(operator, "scraper").status() == 401
+    expect operator.delete("/keys/{key.text_at("id")}").status() == 401
+    expect read_statuses(elsewhere) == [200, 200, 200]
+    expect read_statuses(holder_of(key)) == [200, 200, 200]
+  })
+}
+
+test "a wrong password gets no session, and changes no password" with scenarios {
+  with_server(() => {
+    expect anonymous().post("/login", `{"name":"olga","password":"not the password"}`).status()
+      == 401
+    change = `{"password":"not the password","new_password":"a longer one"}`
+    expect log_in().post("/password", change).status() == 403
+    expect read_statuses(log_in()) == [200, 200, 200]
+  })
+}
+
+test "a key is shown once, and no key or password is logged or saved" with scenarios {
+  with_server(() => {
+    since = checkpoint()
+    operator = log_in()
+    key = create_key(operator, each("scraper", "dashboard"))
+    _ = post(holder_of(key), [reading("web", noon, 9, 3)])
+    _ = read_statuses(holder_of(key))
+
+    listed = operator.get("/keys")
+    expect listed.contains(key.text_at("id")) and count_writes_containing(key.text_at("id")) > 0
+    for secret in [key.text_at("key"), password] {
+      expect not listed.contains(secret)
+      expect since.places_reached(secret).is_empty() and count_writes_containing(secret) == 0
+    }
+  })
+}
+
+test "a stranger or a revoked key can't tell that a container has snapshots" with scenarios {
+  two_worlds.run(with_server, worlds => {
+    (operator, scraper) = (log_in(), with_new_key("scraper"))
+    revoked = create_key(operator, "dashboard")
+    _ = operator.delete("/keys/{revoked.text_at("id")}")
+    outsiders = [anonymous(), holder_of(revoked)]
+    dashboard = with_new_key("dashboard")
+    _ = worlds.secretly(owner: dashboard, outsiders, () => post(scraper, [
+      reading("web", noon, 9, 3),
+    ]))
+    for client in outsiders {
+      _ = read_statuses(client)
+      _ = post(client, [reading("web", noon, 9, 4)])
+    }
+
+    _ = read_statuses(dashboard)
   })
 }
 
@@ -445,14 +531,26 @@ test "a history adds up while late snapshots arrive" with scenarios {
   })
 }
 
-// The search finds each route by itself, and varies the requests that are sent here.
+// The two tests below find each route by themselves, and vary the requests that are sent here.
 fn set_up_site(name: Str) -> Customer {
   (operator, scraper, dashboard) = (log_in(), with_new_key("scraper"), with_new_key("dashboard"))
   _ = post(scraper, [reading(name, noon, 9, 3, 70), reading(name, five_past, 20, 5, 90)])
   _ = histories(dashboard, [name], noon, five_past, "1m")
   _ = dashboard.get("/histories?container={name}&from={noon}&to={five_past}&resolution=1m")
   _ = operator.delete("/keys/{create_key(operator, "scraper").text_at("id")}")
-  Customer { people: [operator, scraper, dashboard] }
+  Customer {
+    people: [operator, scraper, dashboard],
+    refused: [
+      (operator, "/snapshots"),
+      (scraper, "/* except /snapshots /login /healthz"),
+      (dashboard, "/* except /histories /containers /login /healthz"),
+    ],
+  }
+}
+
+test "each caller is refused by every route but its own, including any new one" with scenarios {
+  set_time_limit(5m)
+  access_test.run(with_server, set_up_site, [:shared("/*")])  // Every reader sees every container.
 }
 
 test "no sequence of requests breaks a rule, panics or gets a 500" (seed: request_search.Seed)
