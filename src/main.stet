@@ -2,6 +2,7 @@
 // that must always hold, and README.md has the settings and the routes.
 
 import cores
+import net
 import settings
 import system
 import server/auth
@@ -46,18 +47,20 @@ fn main() {
 
   // Check the settings first, since opening the data may upgrade it, and that can't be undone.
   http_config.validate(host)
-  with saved_state.Store = saved_state_disk.open(database) {
-    members.add_admin_from_env("ADMIN_NAME", "ADMIN_PASSWORD", database, access.operator_role)
-    cores.each(config.core_count(port), _ => {
-      http.serve(
-        host,
-        port,
-        http_config,
-        sign_in,
-        http.coded_errors,
-        add_routes,
-        store: database.upkeep(),
-      )
-    })
-  }
+  with saved_state.Store = saved_state_disk.open(database) { serve(host, port, http_config) }
+}
+
+fn serve(host: net.Host, port: net.Port, http_config: http.Config) {
+  members.add_admin_from_env("ADMIN_NAME", "ADMIN_PASSWORD", database, access.operator_role)
+  cores.each(config.core_count(port), _ => {
+    http.serve(
+      host,
+      port,
+      http_config,
+      sign_in,
+      http.coded_errors,
+      add_routes,
+      store: database.upkeep(),
+    )
+  })
 }

@@ -12,10 +12,9 @@ import server/scenarios {
 import server/two_worlds
 
 const password = "a long password"
+const admin_settings: [Str] = ["ADMIN_NAME=olga", "ADMIN_PASSWORD={password}"]
 
-fn with_server(scene: fn()) {
-  scenarios.run(main, settings: ["ADMIN_NAME=olga", "ADMIN_PASSWORD={password}"], scene)
-}
+fn with_server(scene: fn()) { scenarios.run(main, settings: admin_settings, scene) }
 
 fn log_in() -> TestClient {
   login = json.object().put("name", "olga").put("password", password).finish()
@@ -529,6 +528,58 @@ test "a history adds up while late snapshots arrive" with scenarios {
     settled = histories(dashboard, ["web"], from, to, "1d")
     expect settled.json_at("histories.0.throttled_periods") == "[156,134,10]"
   })
+}
+
+// Like main, but with UNREADABLE set, the disk can't read that container's snapshots.
+fn main_with_bad_disk() -> u8 {
+  {
+    var opened = saved_state_disk.open(database)
+    if Env.get("UNREADABLE") is some(container) { opened.fail_reads(container) }
+    with saved_state.Store = edit opened { serve("127.0.0.1", scenarios.port, http.Config {}) }
+  } catch _ {
+    return 1
+  }
+
+  0
+}
+
+test "a failed read is never shown as a history with nothing in it" with scenarios {
+  scenarios.run(main_with_bad_disk, settings: admin_settings, () => {
+    (scraper, plain) = (with_new_key("scraper"), with_new_key("dashboard"))
+    (from, to) = ("2027-02-01T00:00:00Z", "2027-02-02T00:00:00Z")
+    for name in ["web", "mail"] {
+      _ = post(scraper, [reading(name, from, 0, 0), reading(name, to, 864_001, 12_345, 98_765_431)])
+    }
+
+    start(["UNREADABLE=mail"])
+    dashboard = plain.with_header("accept-encoding", each("identity", "gzip"))
+
+    // A short response hasn't begun, so it gets the failure's status, whether or not it's cached.
+    for resolution in ["1h", "4m"] {
+      expect histories(dashboard, ["web", "mail"], from, to, resolution).status() == 503
+    }
+
+    // A long one breaks off after the history that could be read.
+    whole = histories(dashboard, ["web"], from, to, "10s")
+    broken = histories(dashboard, ["web", "mail"], from, to, "10s")
+    expect whole.end is :status(200) and is_whole(whole)
+    expect broken.end is :truncated and not broken.bytes().is_empty() and not is_whole(broken)
+
+    start(["UNREADABLE=none of them"])
+    expect histories(plain, ["mail"], from, to, "1d").json_at("histories.0.periods") == "[864001]"
+  })
+}
+
+fn is_whole(reply: Reply) -> Bool {
+  bytes = reply.bytes()
+  text = if bytes.starts_with("\{") {
+    bytes
+  } else {
+    gzip.decompress(bytes, 1 << 24) catch _ { return false }
+  }
+
+  _ = json.parse(text) catch _ { return false }
+  true
 }
 
 // The two tests below find each route by themselves, and vary the requests that are sent here.
