@@ -1,0 +1,166 @@
+// A slow, plain version of the service, which is exact to the microsecond. It's written from
+// SPEC.md and NOTES.md, and uses none of the service's code.
+import json { Json }
+import time
+
+const second = 1_000_000
+const day = 86_400 * second
+const first_midnight = 20_850 * day  // 2027-02-01
+
+// Some divide a day and some don't, and they lie on both sides of the finest that's cached.
+pub table Spacing   | micros: Int {
+  one_hour          | 3_600 * second
+  five_minutes      | 300 * second
+  under_five        | 300 * second - 1
+  seven_minutes     | 420 * second
+  five_hours        | 18_000 * second
+  one_minute        | 60 * second
+  tenth_of_a_second | 100_000
+  seven_micros      | 7
+  one_micro         | 1
+  under_a_day       | day - 1
+  one_day           | day
+  over_a_day        | day + 1
+  one_week          | 7 * day
+}
+
+type DayNumber = Int where 0 <= it <= 3
+type EdgeNumber = Int where -2 <= it <= 2
+type Nudge = Int where -1 <= it <= 1
+type TimeOfDay = Int where 0 <= it < 86_400_000_000
+type Amount = Int where 0 <= it <= 9
+pub type Mark = midnight | edge(EdgeNumber) | anywhere(TimeOfDay)
+
+// A time that's at a mark, or a microsecond to one side of it.
+pub data Point { day: DayNumber, mark: Mark, nudge: Nudge }
+
+pub fn Point.micros(self, spacing: Spacing) -> Int {
+  midnight = first_midnight + @day * day
+  marked = match @mark {
+    :midnight => midnight
+    :edge(n) => (midnight / spacing.micros + n) * spacing.micros
+    :anywhere(time_of_day) => midnight + time_of_day
+  }
+
+  marked + @nudge
+}
+
+pub data Scrape { at: Point, follows_trend: Bool, idle: Amount, throttled: Amount, usec: Amount }
+pub data Reading { at: Int, periods: Int, throttled: Int, usec: Int }
+
+// Those that follow the trend are mostly one series, and the others are mostly restarts.
+pub fn Scrape.reading(self, spacing: Spacing) -> Reading {
+  at = @at.micros(spacing)
+  base = if @follows_trend { (at - first_midnight + 30 * day) / (day / 4) * 10 } else { 0 }
+  Reading {
+    at,
+    periods: base + @idle + base + @throttled,
+    throttled: base + @throttled,
+    usec: base + @usec,
+  }
+}
+
+pub data Question { one_end: Point, other_end: Point }
+
+// At a fine resolution, the range is cut short so that the test stays quick.
+pub fn Question.range(self, spacing: Spacing) -> (Int, Int) {
+  (one, other) = (@one_end.micros(spacing), @other_end.micros(spacing))
+  (start, end) = (min(one, other), max(one, other))
+  if start == end { return (start, end + 1) }
+  if end - start > 1_500 * spacing.micros {
+    (start, start + 20 * spacing.micros)
+  } else {
+    (start, end)
+  }
+}
+
+pub fn time_text(micros: Int) -> Text { "{time.Timestamp.from_nanos(micros * 1_000)}" }
+
+data History {
+  container: Text,
+  periods: List<Int?>,
+  throttled_periods: List<Int?>,
+  throttled_usec: List<Int?>,
+  covered_usec: List<Int>,
+  scrapes: List<Int>,
+  restarts: List<Int>,
+}
+
+data Body is Json { edges: List<Text>, histories: List<History> }
+
+// The microsecond in which each thing is taken to have happened.
+data Events {
+  periods: List<Int> = [],
+  throttled: List<Int> = [],
+  usec: List<Int> = [],
+  restarts: List<Int> = [],
+  covered: List<(Int, Int)> = [],
+}
+
+// Deals out the change between two readings, one period at a time.
+fn Events.add_pair(edit self, earlier: Reading, later: Reading) {
+  periods = later.periods - earlier.periods
+  throttled = later.throttled - earlier.throttled
+  usec = later.usec - earlier.usec
+  if throttled < 0 or periods < throttled or usec < 0 { return @restarts.push(later.at) }
+
+  @covered.push((earlier.at, later.at))
+  length = later.at - earlier.at
+  var throttled_so_far = 0, usec_so_far = 0
+  for period in 1..=periods {
+    at = earlier.at + (period * length).ceil_div(periods) - 1
+    @periods.push(at)
+    if (throttled_so_far + 1) * periods > period * throttled { continue }
+    throttled_so_far += 1
+    @throttled.push(at)
+    while (usec_so_far + 1) * throttled <= throttled_so_far * usec {
+      usec_so_far += 1
+      @usec.push(at)
+    }
+  }
+
+  for rest in usec_so_far + 1..=usec { @usec.push(earlier.at + (rest * length).ceil_div(usec) - 1) }
+}
+
+fn count_in_each(edges: [Int], times: [Int]) -> List<Int> {
+  var counts = List.filled(edges.size - 1, 0)
+  for at in times {
+    edges_passed = edges.partition_point(edge => edge <= at)
+    if 0 < edges_passed < edges.size { counts[edges_passed - 1] += 1 }
+  }
+
+  counts
+}
+
+fn where_covered(covered: [Int], counts: [Int]) -> List<Int?> {
+  List.filled_by(counts.size, i => if covered[i] > 0 { some(counts[i]) } else { none })
+}
+
+// The JSON that a dashboard should get for one container, whose readings may be in any order.
+pub fn body(container: Str, readings: [Reading], start: Int, end: Int, resolution: Int) -> Text {
+  var edges: List<Int> = [start], edge = start
+  while edge < end {
+    edge = min(edge - edge % resolution + resolution, end)
+    edges.push(edge)
+  }
+
+  in_order = readings.sorted_by(it => it.at)
+  var events = Events {}
+  for i in 1..in_order.size { events.add_pair(in_order[i - 1], in_order[i]) }
+
+  covered = List.filled_by(edges.size - 1, i => {
+    events.covered.sum(((from, to)) => max(min(to, edges[i + 1]) - max(from, edges[i]), 0))
+  })
+
+  history = History {
+    container,
+    periods: where_covered(covered, count_in_each(edges, events.periods)),
+    throttled_periods: where_covered(covered, count_in_each(edges, events.throttled)),
+    throttled_usec: where_covered(covered, count_in_each(edges, events.usec)),
+    covered_usec: covered,
+    scrapes: count_in_each(edges, readings.map(it => it.at)),
+    restarts: count_in_each(edges, events.restarts),
+  }
+
+  json.encode(Body { edges: edges.map(time_text), histories: [history] })
+}

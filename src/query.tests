@@ -1,0 +1,72 @@
+import ./model { Point, Question, Reading, Scrape, Spacing }
+import ./snapshot { Counters }
+import ./state { State }
+
+fn record(edit state: State, container: Container, reading: Reading) -> Bool {
+  counters = Counters {
+    periods: reading.periods,
+    throttled_periods: reading.throttled,
+    throttled_usec: reading.usec,
+  }
+
+  state.record(container, reading.at, counters) is :stored
+}
+
+fn expect_model(state: State, readings: [Reading], start: Int, end: Int, resolution: Int) {
+  grid = Grid { start, end, resolution }
+  shown = history_json("web", history.history_of(Frozen.of(copy state), "web", grid))
+  expect "\{\"edges\":{edges_json(grid)},\"histories\":[{shown}]}"
+    == model.body("web", readings, start, end, resolution)
+}
+
+type Scrapes = List<Scrape> where it.size <= 8
+
+// Asking after each snapshot leaves days in the cache for the next one to make stale.
+test "a history's JSON agrees with the model, to the microsecond" (
+  spacing: Spacing,
+  scrapes: Scrapes,
+  question: Question,
+) {
+  var state = State.new(), readings = List<Reading>()
+  (start, end) = question.range(spacing)
+  for scrape in scrapes {
+    reading = scrape.reading(spacing)
+    if record(edit state, "web", reading) { readings.push(reading) }
+    expect_model(state, readings, start, end, spacing.micros)
+  }
+}
+
+// Generated cases seldom put a snapshot and an end of the range at the same midnight.
+test "every choice of snapshots and ranges within a microsecond of two midnights" {
+  spacing = each(Spacing.five_hours, Spacing.under_a_day, Spacing.one_day)
+  times = [1, 2].flat_map(
+    day => [-1, 0, 1].map(nudge => Point { day, mark: :midnight, nudge }.micros(spacing))
+  )
+  var state = State.new(), readings = List<Reading>()
+  for i, at in times {
+    if each(false, true) { continue }
+    n = (i % 4 + 1) * 3  // The fifth starts a new series.
+    readings.push(Reading { at, periods: n * 2, throttled: n, usec: n * 5 })
+    expect record(edit state, "web", readings[readings.size - 1])
+  }
+
+  for i, start in times {
+    for end in times[i + 1..] { expect_model(state, readings, start, end, spacing.micros) }
+  }
+}
+
+test "counters that add up to more than an Int holds are exact, in the cache too" {
+  (most, midnight) = (Int.max_value(), day_length)
+  var state = State.new()
+  for i, n in [0, most, 0, most] {
+    _ = record(edit state, "web", Reading { at: midnight + i, periods: n, throttled: n, usec: n })
+  }
+
+  day = Grid { start: midnight, end: midnight + day_length, resolution: day_length }
+  for _ in 0..2 {
+    expect history_json("web", history.history_of(Frozen.of(copy state), "web", day))
+      == `{"container":"web","periods":[18446744073709551614],`
+        + `"throttled_periods":[18446744073709551614],"throttled_usec":[18446744073709551614],`
+        + `"covered_usec":[2],"scrapes":[4],"restarts":[1]}`
+  }
+}
