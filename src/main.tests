@@ -10,6 +10,7 @@ import server/scenarios {
   power_loss, start,
 }
 import server/two_worlds
+import ./model { Question, Reading, Scrape, Spacing, time_text }
 
 const password = "a long password"
 const admin_settings: [Str] = ["ADMIN_NAME=olga", "ADMIN_PASSWORD={password}"]
@@ -527,6 +528,85 @@ test "a history adds up while late snapshots arrive" with scenarios {
 
     settled = histories(dashboard, ["web"], from, to, "1d")
     expect settled.json_at("histories.0.throttled_periods") == "[156,134,10]"
+  })
+}
+
+// Each of them reads while the other's snapshot may be on its way, and its day being cached.
+test "whoever has posted a snapshot sees it, while others post and read the same day"
+    with scenarios {
+  with_server(() => {
+    (scraper, dashboard) = (with_new_key("scraper"), with_new_key("dashboard"))
+    (from, to) = ("2027-02-01T00:00:00Z", "2027-02-02T00:00:00Z")
+    _ = post(scraper, [reading("web", from, 0, 0)])
+    scrapes = simulate(only: [], () => {
+      tasks.map_index(3, i => {
+        if i > 0 {
+          expect post(scraper, [reading("web", "2027-02-01T{(i * 8).zero_pad(2)}:00:00Z", i, i)])
+              .status()
+            == 200
+        }
+
+        histories(dashboard, ["web"], from, to, "8h").int_at("histories.0.scrapes.{i}")
+      })
+    })
+
+    expect scrapes == [1, 1, 1]
+    expect histories(dashboard, ["web"], from, to, "8h").json_at("histories.0.scrapes") == "[1,1,1]"
+  })
+}
+
+type Scrapes = List<Scrape> where 1 <= it.size <= 4
+data Round { batch: Scrapes, loses_power: Bool }
+type Rounds = List<Round> where 2 <= it.size <= 4
+
+// Returns the readings that the server should have after a batch, or none if it's to be refused.
+fn after_batch(known: [Reading], batch: [Reading]) -> List<Reading>? {
+  var all = copy known
+  for posted in batch {
+    if all.any(it => it.at == posted.at and it != posted) { return none }
+    all.push_unique(posted)
+  }
+
+  all
+}
+
+test "the server agrees with the model, through late snapshots, conflicts and power failures" (
+  spacing: Spacing,
+  rounds: Rounds,
+  question: Question,
+) with scenarios {
+  set_time_limit(2m)
+  with_server(() => {
+    (scraper, dashboard) = (with_new_key("scraper"), with_new_key("dashboard"))
+    (start_at, end_at) = question.range(spacing)
+    (from, to, resolution) = (time_text(start_at), time_text(end_at), "{spacing.micros}us")
+    var known = List<Reading>()
+    for round in rounds {
+      batch = round.batch.map(scrape => scrape.reading(spacing))
+      reply = post(
+        scraper,
+        batch.map(it => reading("web", time_text(it.at), it.periods, it.throttled, it.usec)),
+      )
+      if after_batch(known, batch) is some(all) {
+        stored = all.size - known.size
+        expect reply.int_at("stored") == stored
+          and reply.int_at("duplicates") == batch.size - stored
+        known = all
+      } else {
+        expect reply.status() == 409
+      }
+
+      if round.loses_power {
+        power_loss()
+        start([])
+      }
+
+      expected = model.body("web", known, start_at, end_at, spacing.micros)
+      expect histories(dashboard, ["web"], from, to, resolution).body == expected
+      zipped = dashboard.with_header("accept-encoding", "gzip")
+      packed = histories_by_url(zipped, ["web"], from, to, resolution)
+      expect gzip.decompress(packed.bytes(), 1 << 20) == expected.bytes
+    }
   })
 }
 
