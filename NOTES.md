@@ -38,5 +38,6 @@
 - Histories come in the order asked for. A container with no snapshots gets one with nothing covered,
   and not a 404.
 - If the server fails partway through a long response, the response breaks off, and isn't valid JSON.
+  A short one gets the failure's status, such as 503 if the disk can't be read.
 - Nobody can sign up. Starting the server with a new `ADMIN_NAME` adds an operator, and no route
   removes one. A key works until it's revoked, and there can be 10,000 for each purpose.

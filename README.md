@@ -41,7 +41,7 @@ interval with none was reconstructed, and `restarts` counts those that start a n
 |-|-|-|
 | `POST /snapshots` | scraper | Stores up to 5,000 snapshots (4 MiB), in any order |
 | `GET /histories` | dashboard, operator | Takes `container` once for each container, `from`, `to` and `resolution`, such as `100ms`, `5m` or `1d` |
-| `POST /histories` | dashboard, operator | The same as JSON, with a list named `containers`, for more names than fit in a URL |
+| `POST /histories` | dashboard, operator | The same as JSON, with a list named `containers`, for more names than fit in a URL (4 MiB) |
 | `GET /containers` | dashboard, operator | Lists containers, with their first and last snapshots' times. Takes `prefix`, `limit`, and the last page's `next` as `after` |
 | `POST /keys`, `GET /keys`, `DELETE /keys/:id` | operator | Makes, lists and revokes keys. Ten minutes after login, making one takes `password` too |
 | `POST /login`, `POST /logout`, `POST /password` | operator | The last takes `password` and `new_password` |
@@ -52,20 +52,39 @@ gzip if the client accepts it, and whole days at 5m or coarser are cached. With 
 each minute, four weeks at 1h took 6 s the first time and 0.4 s after that (slow/weeks.py).
 
 ## What's proved, and what's tested
-**Proved,** for any snapshots and any resolution:
-- No interval has more throttled periods than elapsed periods, or a negative amount of any counter.
-- From one snapshot of a series to a later one, the intervals that are worked out add up to exactly
-  each counter's change.
+The numbers are those of the rules in NOTES.md.
+
+**Proved,** for any stored snapshots, any range and any resolution:
+- A history has one item for each interval, over any number of days, and its six columns hold just
+  what all of that container's stored snapshots give the interval.
+- No interval has more throttled periods than elapsed periods, or a negative amount of a counter (1).
+- From one snapshot of a series to a later one, the intervals add up to exactly each counter's
+  change (2).
 - Two snapshots are in different series exactly when a counter goes backwards (NOTES.md counts the
-  unthrottled periods as one), and nothing is counted between those two.
-- The edges begin and end exactly at the range's ends, and always rise, so intervals can't overlap.
+  unthrottled periods as one), and nothing is counted between those two (3).
+- All of the time within a series is covered. None is covered across a restart, before the first
+  snapshot or after the last. `scrapes` and `restarts` count those that fall in the interval.
+- The edges begin and end exactly at `from` and `to`, and always rise, so intervals can't overlap (4).
+- No route changes or removes a stored snapshot, and sending one again changes nothing (5). That's
+  also checked on every write. A batch that gets a receipt has had each snapshot put in the store.
+- A day that was worked out is still right for as long as its key in the cache is the same (6).
+- Every route but `POST /login` and `GET /healthz` needs a session or a key (7).
 
-Those proofs are about the arithmetic, which is run on one day's snapshots at a time. Joining the
-days is proved to keep the totals.
+**Where the proofs stop:**
+- They take the store's word for what its tables hold. For whole days at 5m or coarser, they also
+  take it that server/cached returns what was worked out for the same key.
+- They run from a request that has been read, to a history that hasn't yet been written as JSON.
+- They're about requests that succeed, and don't say that a valid one does.
 
-**Only tested:** finding each day's snapshots, lining up the joined days with the edges, the columns
-`covered_usec`, `scrapes` and `restarts`, and that the cache is never stale, all against a plain
-model. Also reading requests and writing the JSON, who may call each route, and that a batch is kept
-whole or not at all through crashes and disk faults.
-
-**Checked on every write:** a stored snapshot is never changed or removed.
+**Only tested:**
+- Reading requests and writing the JSON, with its nulls and gzip, and that each request sees the
+  latest snapshots through the real cache. The whole server is compared with a plain model
+  (src/model.tests) at resolutions from a microsecond to a week, with snapshots and ranges that lie
+  a microsecond from midnights and edges.
+- That valid requests are accepted up to each limit, and refused past it.
+- That a batch is kept whole or not at all through crashes and disk faults, and that a failed read
+  gives an error or a broken response, and never an empty history.
+- Which kind of caller may use each route, that a revoked key or an ended session can't, and that
+  such a caller can't tell what's stored. Also that keys and passwords aren't logged or saved in
+  the clear.
+- The list of containers.
