@@ -70,10 +70,13 @@ pub proof fn nothing_is_made_up(snapshots: [Snapshot], column: Column, start: In
   claim rise(snapshots, column, start, end) == 0
 }
 
-// No interval is covered for longer than it lasts.
+// No interval is covered for longer than it lasts, or at all if it begins at the last snapshot.
 pub proof fn covered_time_fits(snapshots: [Snapshot], start: Int, end: Int) {
   require in_order(snapshots), start <= end
   claim 0 <= rise(snapshots, :covered_usec, start, end) <= end - start
+  claim if snapshots.last() is some(last) and last.at <= start {
+    rise(snapshots, :covered_usec, start, end) == 0
+  }
 
   if snapshots.size > 0 { covered_so_far(snapshots, snapshots.size, start, end) }
 }
