@@ -26,6 +26,9 @@ def timed(what):
 
 
 class Service:
+    def __init__(self, **settings):
+        self.settings = settings
+
     def __enter__(self):
         self.data = tempfile.TemporaryDirectory()
         self.start()
@@ -37,7 +40,8 @@ class Service:
 
     def start(self):
         settings = {"DATA": self.data.name, "ADMIN_NAME": LOGIN["name"], "ADMIN_PASSWORD": LOGIN["password"]}
-        self.process = subprocess.Popen([os.environ["PROGRAM"]], env=os.environ | settings, stdout=subprocess.PIPE)
+        env = os.environ | settings | self.settings
+        self.process = subprocess.Popen([os.environ["PROGRAM"]], env=env, stdout=subprocess.PIPE)
         assert self.process.stdout.readline(), "the server didn't start"
 
     def kill(self):
