@@ -62,6 +62,9 @@ pub spec fn State.snapshots_of(self, container: Text) -> [Snapshot] {
     .map(row => Snapshot { at: row.0.1, counters: row.1 })
 }
 
+// Nothing limits how often a container is scraped, so this is what bounds a reader's memory.
+pub const max_read_at_once = 8_192
+
 // The snapshots that bear on the time from `start` until `end`, in order: those taken in it, and
 // the nearest on each side, however far away that is.
 pub fn State.snapshots_around(
@@ -70,6 +73,7 @@ pub fn State.snapshots_around(
   start: Instant,
   end: Instant,
 ) -> List<Snapshot> {
+  proved require taken_in(@snapshots_of(container), start, end).size <= max_read_at_once
   claim in_order(result)
   claim every snapshot in result {
     @snapshots.row((container, snapshot.at)) == snapshot.counters
