@@ -6,7 +6,7 @@ import server/cached
 import server/store
 import ./grid { day_length, Grid }
 import ./snapshot { Container, Snapshot }
-import ./state { Fingerprint, State }
+import ./state { Fingerprint, State, max_read_at_once }
 import ./usage { Column, Usage, rise }
 
 // Finer days would crowd the cache, and save little, since they have few snapshots to an interval.
@@ -21,8 +21,8 @@ pub spec fn is_history(intervals: [Usage], snapshots: [Snapshot], grid: Grid) ->
   }
 }
 
-// Returns the usage in each of the grid's intervals. It goes a day at a time, so that it holds only
-// one day's snapshots in memory, and so that a range that moves with the clock reuses cached days.
+// Returns the usage in each of the grid's intervals. It goes a day at a time, so that a range that
+// moves with the clock reuses cached days.
 pub fn history_of(state: Frozen<State>, container: Container, grid: Grid) -> List<Usage> {
   claim if succeeds and cache_was_right() {
     is_history(result, state.snapshots_of(container), grid)
@@ -120,13 +120,25 @@ fn work_out(state: Frozen<State>, container: Container, grid: Grid) -> List<Usag
   store.read_state(copy state, rows => from_rows(rows, container, grid))
 }
 
+// A range with too many snapshots to hold in memory is worked out in halves.
 fn from_rows(state: State, container: Container, grid: Grid) -> List<Usage> {
+  decreases grid.end - grid.start
   claim is_history(result, state.snapshots_of(container), grid)
+
+  spec all = state.snapshots_of(container)
+  if state.count_in(container, grid.start, grid.end) > max_read_at_once {
+    middle = (grid.start + grid.end) / 2
+    (first, second) = (Grid { ..grid, end: middle }, Grid { ..grid, start: middle })
+    var intervals = from_rows(state, container, first)
+    next = from_rows(state, container, second)
+    spec earlier = intervals
+    join(edit intervals, next, splits_interval: middle % grid.resolution != 0)
+    proof joins_up(all, first, second, earlier, next, intervals)
+    return intervals
+  }
 
   nearby = state.snapshots_around(container, grid.start, grid.end)
   edges = grid.edges()
-
-  spec all = state.snapshots_of(container)
   prove every column: Column {
     every i in 0..edges.size - 1 {
       rise(nearby, column, edges[i], edges[i + 1]) == rise(all, column, edges[i], edges[i + 1])

@@ -1,6 +1,6 @@
 import ./model { Point, Question, Reading, Scrape, Spacing }
 import ./snapshot { Counters }
-import ./state { State }
+import ./state { State, max_read_at_once }
 
 fn record(edit state: State, container: Container, reading: Reading) -> Bool {
   counters = Counters {
@@ -68,5 +68,23 @@ test "counters that add up to more than an Int holds are exact, in the cache too
       == `{"container":"web","periods":[18446744073709551614],`
         + `"throttled_periods":[18446744073709551614],"throttled_usec":[18446744073709551614],`
         + `"covered_usec":[2],"scrapes":[4],"restarts":[1]}`
+  }
+}
+
+// They're a microsecond apart, so most parts of their day have none.
+test "snapshots that are too many to read at once give the same history" {
+  (first, count) = (day_length + 77, 2 * max_read_at_once + 1)
+  var state = State.new(), readings = List<Reading>()
+  for i in 0..count {
+    n = i % 5_000  // Some start a new series.
+    readings.push(Reading { at: first + i, periods: n * 2, throttled: n, usec: n * 3 })
+    expect record(edit state, "web", readings[i])
+  }
+
+  expect_model(state, readings, day_length, 2 * day_length, day_length)
+  for length in [max_read_at_once, max_read_at_once + 1, count] {
+    for resolution in [1_024, 3_001] {
+      expect_model(state, readings, first, first + length, resolution)
+    }
   }
 }

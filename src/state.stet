@@ -146,9 +146,19 @@ spec fn is_first_from(found: Instant?, snapshots: [Snapshot], end: Int) -> Bool 
     and every it in snapshots { it.at >= at or it.at < end }
 }
 
-// This doesn't read the snapshots that it counts.
 pub fn State.fingerprint(self, container: Container, start: Instant, end: Instant) -> Fingerprint {
   claim result.stands_for(@snapshots_of(container), start, end)
+
+  Fingerprint {
+    before: @last_time_before(container, start),
+    count: @count_in(container, start, end),
+    after: @first_time_from(container, end),
+  }
+}
+
+// This doesn't read the snapshots that it counts.
+pub fn State.count_in(self, container: Container, start: Instant, end: Instant) -> Int {
+  claim result == min(taken_in(@snapshots_of(container), start, end).size, 1 << 50)
 
   inside = @snapshots.all().from((container, start)).before((container, end))
   proof has_a_row_for_each(
@@ -156,11 +166,7 @@ pub fn State.fingerprint(self, container: Container, start: Instant, end: Instan
     container,
     taken_in(@snapshots_of(container), start, end),
   )
-  Fingerprint {
-    before: @last_time_before(container, start),
-    count: inside.count(),
-    after: @first_time_from(container, end),
-  }
+  inside.count()
 }
 
 fn State.first_time_from(self, container: Container, at: Instant) -> Instant? {
