@@ -1,0 +1,38 @@
+#!/usr/bin/env python3
+"""Has many dashboards ask a small server for weeks of history at the same moment."""
+import concurrent.futures
+import gzip
+import os
+import sys
+
+sys.path.insert(0, os.path.join(os.path.dirname(os.path.abspath(__file__)), "support"))
+from service import DAY, Service, at, timed
+
+END = 28 * DAY
+names = ["web", "db", "mail"]
+
+
+def snapshot(name, second):
+    n = second * 10
+    return {"container": name, "at": at(second), "periods": n, "throttled_periods": n // 3, "throttled_usec": n * 9_117}
+
+
+def read(key, resolution):
+    wanted = {"containers": names, "from": at(0), "to": at(END), "resolution": resolution}
+    return gzip.decompress(service.post_for_bytes("/histories", key, wanted))
+
+
+def read_together(keys, resolutions):
+    """Checks that each reader gets just what it would have got alone."""
+    alone = {resolution: read(keys[0], resolution) for resolution in set(resolutions)}
+    with timed(f"{len(resolutions)} readers"), concurrent.futures.ThreadPoolExecutor(len(resolutions)) as pool:
+        assert all(pool.map(lambda i, it: read(keys[i % len(keys)], it) == alone[it], range(len(resolutions)), resolutions))
+
+
+with Service(STET_MEMORY="256M") as service:
+    scraper, dashboards = service.new_key("scraper"), [service.new_key("dashboard") for _ in range(4)]
+    batch = [snapshot(name, second) for name in names for second in range(0, END + 1, 60)]
+    for first in range(0, len(batch), 5000):
+        service.post("/snapshots", scraper, {"snapshots": batch[first:first + 5000]})
+
+    read_together(dashboards[:1], ["30s"] * 40)
