@@ -11,13 +11,19 @@ import server/http
 import server/members
 import server/saved_state
 import server/saved_state_disk
+import server/slots
 import ./access
 import ./accounts
 import ./containers
+import ./history
 import ./ingest
 import ./keys
 import ./query
 import ./state { database }
+
+// A history takes far more memory than the server allows for a stream, so no route works one out
+// until room has been set aside for it.
+claim before history.history_of inside slots.run_when_free_by_size { true }
 
 fn add_routes(edit router: http.Router<Text>) {
   // Every route but these two needs a session or a key.

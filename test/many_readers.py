@@ -3,6 +3,7 @@
 import concurrent.futures
 import gzip
 import os
+import random
 import sys
 
 sys.path.insert(0, os.path.join(os.path.dirname(os.path.abspath(__file__)), "support"))
@@ -36,3 +37,6 @@ with Service(STET_MEMORY="256M") as service:
         service.post("/snapshots", scraper, {"snapshots": batch[first:first + 5000]})
 
     read_together(dashboards[:1], ["30s"] * 40)
+
+    # From nearly the most intervals that are allowed to the fewest, whether they're cached or not.
+    read_together(dashboards, ["25s"] * 12 + random.Random(1).choices(["1m", "4m", "5m", "1h", "4w"], k=100))
