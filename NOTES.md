@@ -18,6 +18,8 @@
    twice.
 6. A history reflects every snapshot that was acknowledged before I asked, even a late one.
 7. Only a scraper's key can post snapshots, and nobody reads a history without signing in.
+8. However often I scrape, and however many dashboards read at once, reading a history doesn't run
+   the server out of memory.
 
 ## Other rules
 - A batch is saved whole or not at all, and a refusal names the first snapshot at fault.
@@ -37,6 +39,9 @@
   `to` that's finer than that gets 400.
 - Histories come in the order asked for. A container with no snapshots gets one with nothing covered,
   and not a 404.
+- Histories that are being sent share a quarter of the memory limit, and one key or operator gets at
+  most three quarters of that. A request that doesn't fit waits its turn, first among its own key's
+  and then among everyone's, and gets 503 if either takes five minutes.
 - If the server fails partway through a long response, the response breaks off, and isn't valid JSON.
   A short one gets the failure's status, such as 503 if the disk can't be read.
 - Nobody can sign up. Starting the server with a new `ADMIN_NAME` adds an operator, and no route

@@ -50,6 +50,7 @@ interval with none was reconstructed, and `restarts` counts those that start a n
 One request may ask for 1,000 containers, 400 days and 100,000 intervals. Histories are streamed, in
 gzip if the client accepts it, and whole days at 5m or coarser are cached. With 300 containers scraped
 each minute, four weeks at 1h took 6 s the first time and 0.4 s after that (slow/weeks.py).
+Readers take turns when memory is short, so raise `STET_MEMORY` to serve more of them at once.
 
 ## What's proved, and what's tested
 The numbers are those of the rules in NOTES.md.
@@ -69,6 +70,8 @@ The numbers are those of the rules in NOTES.md.
   also checked on every write. A batch that gets a receipt has had each snapshot put in the store.
 - A day that was worked out is still right for as long as its key in the cache is the same (6).
 - Every route but `POST /login` and `GET /healthz` needs a session or a key (7).
+- A history is worked out only during its turn for memory, and from at most 8,192 snapshots at a
+  time, plus one on each side (8).
 
 **Where the proofs stop:**
 - They take the store's word for what its tables hold. For whole days at 5m or coarser, they also
@@ -87,4 +90,6 @@ The numbers are those of the rules in NOTES.md.
 - Which kind of caller may use each route, that a revoked key or an ended session can't, and that
   such a caller can't tell what's stored. Also that keys and passwords aren't logged or saved in
   the clear.
+- That a turn sets aside enough memory, and that one dashboard that stops reading doesn't hold up
+  the others (test/many_readers.py and test/dense_day.py).
 - The list of containers.

@@ -29,8 +29,8 @@ pub Scraper is verbs.Caller<Text> {
   }
 }
 
-// An operator, or a dashboard.
-pub check Reader {}
+// An operator, or a dashboard. Each operator and each key has its own `id`.
+pub check Reader { pub readonly id: Text }
 
 pub Reader is verbs.Caller<Text> {
   checks = ["operator or dashboard key"]
@@ -40,7 +40,7 @@ pub Reader is verbs.Caller<Text> {
       fail error.forbidden("this needs a dashboard's key")
     }
 
-    Reader {}
+    Reader { id: by.id }
   }
 }
 

@@ -8,6 +8,7 @@ import server/verbs { Verbs }
 import ./access { Reader }
 import ./grid { day_length, Grid, Resolution }
 import ./history
+import ./room
 import ./snapshot { Container, Instant }
 import ./state { database }
 import ./usage { Usage }
@@ -40,12 +41,14 @@ data InBody is Json {
   resolution: Text,
 }
 
-fn by_url(_: Reader, edit out: http.Stream, request: Request, wanted: InUrl) {
-  send(edit out, request, wanted.container, grid_for(wanted.from, wanted.to, wanted.resolution))
+fn by_url(reader: Reader, edit out: http.Stream, request: Request, wanted: InUrl) {
+  grid = grid_for(wanted.from, wanted.to, wanted.resolution)
+  room.with_room_for(reader, grid, () => send(edit out, request, wanted.container, grid))
 }
 
-fn by_body(_: Reader, edit out: http.Stream, request: Request, wanted: InBody) {
-  send(edit out, request, wanted.containers, grid_for(wanted.from, wanted.to, wanted.resolution))
+fn by_body(reader: Reader, edit out: http.Stream, request: Request, wanted: InBody) {
+  grid = grid_for(wanted.from, wanted.to, wanted.resolution)
+  room.with_room_for(reader, grid, () => send(edit out, request, wanted.containers, grid))
 }
 
 fn grid_for(from: time.Timestamp, to: time.Timestamp, resolution_text: Str) -> Grid {

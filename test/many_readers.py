@@ -2,9 +2,12 @@
 """Has many dashboards ask a small server for weeks of history at the same moment."""
 import concurrent.futures
 import gzip
+import http.client
+import json
 import os
 import random
 import sys
+import time
 
 sys.path.insert(0, os.path.join(os.path.dirname(os.path.abspath(__file__)), "support"))
 from service import DAY, Service, at, timed
@@ -30,6 +33,14 @@ def read_together(keys, resolutions):
         assert all(pool.map(lambda i, it: read(keys[i % len(keys)], it) == alone[it], range(len(resolutions)), resolutions))
 
 
+def ask_and_never_read(key):
+    connection = http.client.HTTPConnection("127.0.0.1", os.environ["PORT"])
+    wanted = {"containers": names * 100, "from": at(0), "to": at(END), "resolution": "1m"}
+    headers = {"content-type": "application/json", "authorization": f"Bearer {key}"}
+    connection.request("POST", "/histories", json.dumps(wanted), headers)
+    return connection
+
+
 with Service(STET_MEMORY="256M") as service:
     scraper, dashboards = service.new_key("scraper"), [service.new_key("dashboard") for _ in range(4)]
     batch = [snapshot(name, second) for name in names for second in range(0, END + 1, 60)]
@@ -40,3 +51,16 @@ with Service(STET_MEMORY="256M") as service:
 
     # From nearly the most intervals that are allowed to the fewest, whether they're cached or not.
     read_together(dashboards, ["25s"] * 12 + random.Random(1).choices(["1m", "4m", "5m", "1h", "4w"], k=100))
+
+    # A dashboard that has stopped reading is only cut off after a minute, and others don't wait for that.
+    stalled = [ask_and_never_read(dashboards[0]) for _ in range(20)]
+    time.sleep(1)
+    began = time.monotonic()
+    read(dashboards[1], "1m")
+    assert time.monotonic() - began < 30
+
+    # Hanging up gives its room back.
+    for connection in stalled:
+        connection.close()
+    read(dashboards[0], "25s")
+    assert time.monotonic() - began < 50
