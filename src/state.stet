@@ -74,6 +74,7 @@ pub fn State.snapshots_around(
   end: Instant,
 ) -> List<Snapshot> {
   proved require taken_in(@snapshots_of(container), start, end).size <= max_read_at_once
+  claim every i in 1..result.size - 1 { start <= result[i].at < end }
   claim in_order(result)
   claim every snapshot in result {
     @snapshots.row((container, snapshot.at)) == snapshot.counters
@@ -87,6 +88,7 @@ pub fn State.snapshots_around(
   var found = List<Snapshot>()
   for row in @snapshots.all().under(container).from((container, first)) {
     invariant in_order(found)
+    invariant every i in 0..found.size { found[i].at < end }
     invariant every snapshot in found {
       first <= snapshot.at and @snapshots.row((container, snapshot.at)) == snapshot.counters
     }
