@@ -39,9 +39,9 @@
   `to` that's finer than that gets 400.
 - Histories come in the order asked for. A container with no snapshots gets one with nothing covered,
   and not a 404.
-- Histories that are being sent share a quarter of the memory limit, and one key or operator gets at
-  most three quarters of that. A request that doesn't fit waits its turn, first among its own key's
-  and then among everyone's, and gets 503 if either takes five minutes.
+- Histories that are being sent share a quarter of the memory limit, and the bodies that asked for
+  them a sixteenth. One key or operator gets at most three quarters of each. A request that doesn't
+  fit waits its turn, and gets 503 if it spends five minutes in any one queue.
 - If the server fails partway through a long response, the response breaks off, and isn't valid JSON.
   A short one gets the failure's status, such as 503 if the disk can't be read.
 - Nobody can sign up. Starting the server with a new `ADMIN_NAME` adds an operator, and no route

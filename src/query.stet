@@ -16,13 +16,16 @@ import ./usage { Usage }
 const max_days = 400
 const max_intervals = 100_000
 
+// This has room for the most names, even if JSON's escapes take six bytes for each of theirs.
+const max_body = 4 << 20
+
 pub fn add_routes(edit router: http.Router<Text>) {
-  // The body has room for the most names, even if JSON's escapes take six bytes for each of theirs.
-  options = http.Options { ..access.for_readers, max_body: 4 << 20, cpu: 20s }
-  router.with(options, group => {
-    group.stream("GET /histories", by_url)
-    group.stream("POST /histories", by_body)  // Hundreds of names don't fit in a URL.
-  })
+  options = http.Options { ..access.for_readers, cpu: 20s }
+  router.with(options, group => group.stream("GET /histories", by_url))
+
+  // Hundreds of names don't fit in a URL.
+  with_body = http.Options { ..options, max_body, stream_body: true }
+  router.with(with_body, group => group.stream("POST /histories", by_body))
 }
 
 type Containers = List<Container> where 1 <= it.size <= 1_000, "must name 1 to 1000 containers"
@@ -43,12 +46,22 @@ data InBody is Json {
 
 fn by_url(reader: Reader, edit out: http.Stream, request: Request, wanted: InUrl) {
   grid = grid_for(wanted.from, wanted.to, wanted.resolution)
-  room.with_room_for(reader, grid, () => send(edit out, request, wanted.container, grid))
+  room.for_response(reader, grid, () => send(edit out, request, wanted.container, grid))
 }
 
-fn by_body(reader: Reader, edit out: http.Stream, request: Request, wanted: InBody) {
-  grid = grid_for(wanted.from, wanted.to, wanted.resolution)
-  room.with_room_for(reader, grid, () => send(edit out, request, wanted.containers, grid))
+fn by_body(reader: Reader, edit out: http.Stream, request: Request, body: http.Later<InBody>) {
+  // The body is left unread until there's room for it, so that waiting takes no memory.
+  room.for_request(reader, most_bytes_in(request), () => {
+    wanted = out.with_full_body(body, given => given)
+    grid = grid_for(wanted.from, wanted.to, wanted.resolution)
+    room.for_response(reader, grid, () => send(edit out, request, wanted.containers, grid))
+  })
+}
+
+// A body that's sent in chunks doesn't state its size.
+fn most_bytes_in(request: Request) -> Size {
+  stated = request.header("content-length")?.to_int() else return max_body
+  min(stated, max_body)
 }
 
 fn grid_for(from: time.Timestamp, to: time.Timestamp, resolution_text: Str) -> Grid {

@@ -15,19 +15,34 @@ const assumed_memory = 2 << 30  // if the system doesn't say
 // It's long because a response keeps its room until the client has read it.
 const longest_wait = 5m
 
-// Waits until there's room for a response on this grid, and holds it while `respond` runs.
-pub fn with_room_for(reader: Reader, grid: Grid, respond: fn() fails error.Error) {
-  bytes = bytes_per_response + grid.interval_count() * bytes_per_interval
-  for_all = (runtime.read(:memory_limit) else assumed_memory) / 4
+// Each pool has its own part of the memory limit. A request that needs both takes them in this
+// order.
+table Pool  | divisor: Int {
+  requests  | 16
+  responses | 4
+}
+
+// Waits until there's room for a body and the names in it, and holds it while `work` runs.
+pub fn for_request(reader: Reader, body_size: Size, work: fn() fails error.Error) {
+  hold(:requests, reader, 2 * body_size, work)
+}
+
+// The same, for a response on this grid.
+pub fn for_response(reader: Reader, grid: Grid, work: fn() fails error.Error) {
+  hold(:responses, reader, bytes_per_response + grid.interval_count() * bytes_per_interval, work)
+}
+
+fn hold(pool: Pool, reader: Reader, bytes: Size, work: fn() fails error.Error) {
+  for_all = (runtime.read(:memory_limit) else assumed_memory) / pool.divisor
 
   // So that a dashboard that has stopped reading can't hold up all of the others.
   for_one = for_all * 3 / 4
-  take_turn("histories for {reader.id}", bytes, for_one, () => {
-    take_turn("histories", bytes, for_all, respond)
+  take_turn("{pool.name} of {reader.id}", bytes, for_one, () => {
+    take_turn(pool.name, bytes, for_all, work)
   })
 }
 
-fn take_turn(queue: Str, bytes: Size, max_bytes: Size, respond: fn() fails error.Error) {
-  slots.run_when_free_by_size(queue, bytes, max_bytes, longest_wait, respond)
+fn take_turn(queue: Str, bytes: Size, max_bytes: Size, work: fn() fails error.Error) {
+  slots.run_when_free_by_size(queue, bytes, max_bytes, longest_wait, work)
     else fail error.unavailable("too many histories are being read", code: "busy")
 }
