@@ -4,7 +4,21 @@
 - **What if throttled periods rise by more than elapsed periods between two snapshots?** The
   intervals can't then both add up to the change and stay within their elapsed periods. We take it
   as a restart that fell between the scrapes, since the count of periods that were *not* throttled
-  has gone backwards. So it starts a new series, and nothing is counted across it.
+  has gone backwards. So it starts a new series, and nothing is counted across it. The cost is that
+  a fully throttled container whose counters are read one period apart (+150 periods, +151
+  throttled) shows a restart, and loses that scrape's throttling. We could keep the series instead,
+  and carry the excess over to the next scrape.
+- **Should a wrong snapshot be removable?** None is, and any scraper's key can post for any
+  container. One stray reading of zeros shows as a restart, and the next scrape then shows the
+  container's whole lifetime again. Two scrapers of one container whose clocks differ also cause
+  false restarts, and count some periods twice. An operator's route could remove snapshots, and a
+  key could be tied to a prefix of names.
+- **Should a snapshot say when its container started?** A restart can't be seen if every counter has
+  caught up by the next scrape, and that gap then shows too little, as if it were one series.
+- **Is 100,000 intervals to a request enough?** It's under 3 hours at 100ms, and 17 days at 15s, so
+  weeks of history at those resolutions take several requests.
+- **Should an operator be removable?** None is, and a restart with another `ADMIN_PASSWORD` doesn't
+  replace their password. So whoever knows it can always read histories and make keys.
 - **How long is history kept?** The spec gives no limit, so nothing is ever removed.
 - **Who may read?** The spec only gives scrapers keys. We ask dashboards for a key too, and any
   dashboard's key reads every container.
@@ -22,7 +36,8 @@
    the server out of memory.
 
 ## Other rules
-- A batch is saved whole or not at all, and a refusal names the first snapshot at fault.
+- A batch is saved whole or not at all. A refusal names the first snapshot that can't be read, as with
+  a missing field, an empty name or a negative counter, or else the first that breaks another rule.
 - A snapshot is known by its container and its time. Sending it again is harmless, and sending other
   counters for the same time gets 409.
 - A snapshot gets 400 if it has more throttled periods than periods, or its time is before 1970 or
@@ -32,11 +47,10 @@
 - Between two snapshots of a series, however far apart, periods are spread evenly over the time,
   throttled periods over those periods, and throttled time over the throttled periods, or over the
   time if there are none. Running totals are rounded down, so a remainder comes later.
-- What a new series had counted before its first snapshot isn't shown. A restart can't be seen if
-  every counter has caught up by the next scrape.
+- What a new series had counted before its first snapshot isn't shown.
 - Intervals are cut at multiples of the resolution since 1970 UTC, so the first and the last may be
   short, and weeks begin on Thursdays. A resolution is rounded down to a microsecond, but a `from` or
-  `to` that's finer than that gets 400.
+  `to` that's finer than that gets 400. A time's digits after the nanoseconds are ignored.
 - Histories come in the order asked for. A container with no snapshots gets one with nothing covered,
   and not a 404.
 - Histories that are being sent share a quarter of the memory limit, and the bodies that asked for

@@ -79,6 +79,17 @@ test "one bad snapshot refuses its whole batch, and is named" with scenarios {
   })
 }
 
+test "of several bad snapshots, one that can't be read is named before the others" with scenarios {
+  with_server(() => {
+    scraper = with_new_key("scraper")
+    (too_throttled, unnamed) = (reading("web", noon, 9, 10), reading("", noon, 9, 3))
+    expect post(scraper, [too_throttled, too_throttled]).text_at("field")
+      == "snapshots[0].throttled_periods"
+    expect post(scraper, [too_throttled, unnamed, unnamed]).text_at("field")
+      == "snapshots[1].container"
+  })
+}
+
 test "when two scrapers disagree about the same moment, only one is stored" with scenarios {
   with_server(() => {
     scraper = with_new_key("scraper")
