@@ -50,7 +50,8 @@ interval with none was reconstructed, and `restarts` counts those that start a n
 One request may ask for 1,000 containers, 400 days and 100,000 intervals. Histories are streamed, in
 gzip if the client accepts it, and whole days at 5m or coarser are cached. With 300 containers scraped
 each minute, four weeks at 1h took 6 s the first time and 0.4 s after that (slow/weeks.py).
-Readers take turns when memory is short, so raise `STET_MEMORY` to serve more of them at once.
+Raise `STET_MEMORY` if readers have to take turns for memory, or if a repeated request is no faster
+because its days don't fit in the cache, which gets a 32nd of it.
 
 ## What's proved, and what's tested
 The numbers are those of the rules in NOTES.md.
@@ -61,8 +62,8 @@ The numbers are those of the rules in NOTES.md.
 - No interval has more throttled periods than elapsed periods, or a negative amount of a counter (1).
 - From one snapshot of a series to a later one, the intervals add up to exactly each counter's
   change (2).
-- Two snapshots are in different series exactly when a counter goes backwards (NOTES.md counts the
-  unthrottled periods as one), and nothing is counted between those two (3).
+- A snapshot starts a new series exactly when a counter is lower than in the one before it (NOTES.md
+  counts the unthrottled periods as a counter), and nothing is counted between those two (3).
 - All of the time within a series is covered. None is covered across a restart, before the first
   snapshot or after the last. `scrapes` and `restarts` count those that fall in the interval.
 - The edges begin and end exactly at `from` and `to`, and always rise, so intervals can't overlap (4).
@@ -76,20 +77,22 @@ The numbers are those of the rules in NOTES.md.
 **Where the proofs stop:**
 - They take the store's word for what its tables hold. For whole days at 5m or coarser, they also
   take it that server/cached returns what was worked out for the same key.
-- They run from a request that has been read, to a history that hasn't yet been written as JSON.
+- They start from the snapshots, container, range and resolution that a route passes on, and end
+  with a history that hasn't yet been written as JSON.
 - They're about requests that succeed, and don't say that a valid one does.
 
 **Only tested:**
-- Reading requests and writing the JSON, with its nulls and gzip, and that each request sees the
-  latest snapshots through the real cache. The whole server is compared with a plain model
-  (src/model.tests) at resolutions from a microsecond to a week, with snapshots and ranges that lie
-  a microsecond from midnights and edges.
+- Reading requests, and passing on just what they asked for. Writing the JSON, with its nulls and
+  gzip, and with each container in its place. That each request sees the latest snapshots through
+  the real cache. The whole server is compared with a plain model (src/model.tests) at resolutions
+  from a microsecond to a week, with snapshots and ranges that lie a microsecond from midnights and
+  edges.
 - That valid requests are accepted up to each limit, and refused past it.
 - That a batch is kept whole or not at all through crashes and disk faults, and that a failed read
   gives an error or a broken response, and never an empty history.
 - Which kind of caller may use each route, that a revoked key or an ended session can't, and that
   such a caller can't tell what's stored. Also that keys and passwords aren't logged or saved in
   the clear.
-- That a turn sets aside enough memory, and that one dashboard that stops reading doesn't hold up
+- That a turn sets aside enough memory, and that one dashboard that stops reading leaves room for
   the others (test/many_readers.py and test/dense_day.py).
 - The list of containers.
