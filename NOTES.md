@@ -1,28 +1,5 @@
 # Notes
 
-## Open questions
-- **What if throttled periods rise by more than elapsed periods between two snapshots?** The
-  intervals can't then both add up to the change and stay within their elapsed periods. We take it
-  as a restart that fell between the scrapes, since the count of periods that were *not* throttled
-  has gone backwards. So it starts a new series, and nothing is counted across it. The cost is that
-  a fully throttled container whose counters are read one period apart (+150 periods, +151
-  throttled) shows a restart, and loses that scrape's throttling. We could keep the series instead,
-  and carry the excess over to the next scrape.
-- **Should a wrong snapshot be removable?** None is, and any scraper's key can post for any
-  container. One stray reading of zeros shows as a restart, and the next scrape then shows the
-  container's whole lifetime again. Two scrapers of one container whose clocks differ also cause
-  false restarts, and count some periods twice. An operator's route could remove snapshots, and a
-  key could be tied to a prefix of names.
-- **Should a snapshot say when its container started?** A restart can't be seen if every counter has
-  caught up by the next scrape, and that gap then shows too little, as if it were one series.
-- **Is 100,000 intervals to a request enough?** It's under 3 hours at 100ms, and 17 days at 15s, so
-  weeks of history at those resolutions take several requests.
-- **Should an operator be removable?** None is, and a restart with another `ADMIN_PASSWORD` doesn't
-  replace their password. So whoever knows it can always read histories and make keys.
-- **How long is history kept?** The spec gives no limit, so nothing is ever removed.
-- **Who may read?** The spec only gives scrapers keys. We ask dashboards for a key too, and any
-  dashboard's key reads every container.
-
 ## Rules that must always hold
 1. No interval shows more throttled periods than elapsed periods.
 2. The intervals add up to exactly what the counters changed by, at any resolution.
@@ -34,6 +11,8 @@
 7. Only a scraper's key can post snapshots, and nobody reads a history without signing in.
 8. However often I scrape, and however many dashboards read at once, reading a history doesn't run
    the server out of memory.
+9. A removed operator can never again sign in or use a session, and removing one loses no key or
+   snapshot.
 
 ## Other rules
 - A batch is saved whole or not at all. A refusal names the first snapshot that can't be read, as with
@@ -42,8 +21,12 @@
   counters for the same time gets 409.
 - A snapshot gets 400 if it has more throttled periods than periods, or its time is before 1970 or
   over ten minutes ahead of the server's clock. Anything finer than a microsecond is dropped.
-- A container's name is 1 to 512 bytes, and is compared exactly. Any scraper's key can post for any
-  container.
+- Snapshots are kept for good, and for now that includes a wrong one.
+- A container's name is 1 to 512 bytes, and is compared exactly.
+- Any scraper's key posts for any container, and any dashboard's key reads them all.
+- Throttled periods that rise by more than elapsed periods start a new series, since the count of
+  periods that were *not* throttled has gone backwards.
+- A snapshot doesn't say when its container started.
 - Between two snapshots of a series, however far apart, periods are spread evenly over the time,
   throttled periods over those periods, and throttled time over the throttled periods, or over the
   time if there are none. Running totals are rounded down, so a remainder comes later.
@@ -51,6 +34,7 @@
 - Intervals are cut at multiples of the resolution since 1970 UTC, so the first and the last may be
   short, and weeks begin on Thursdays. A resolution is rounded down to a microsecond, but a `from` or
   `to` that's finer than that gets 400. A time's digits after the nanoseconds are ignored.
+- A request may ask for 100,000 intervals, so weeks at a fine resolution take several requests.
 - Histories come in the order asked for. A container with no snapshots gets one with nothing covered,
   and not a 404.
 - Histories that are being sent share a quarter of the memory limit, and the bodies that asked for
@@ -58,5 +42,11 @@
   fit waits its turn, and gets 503 if it spends five minutes in any one queue.
 - If the server fails partway through a long response, the response breaks off, and isn't valid JSON.
   A short one gets the failure's status, such as 503 if the disk can't be read.
-- Nobody can sign up. Starting the server with a new `ADMIN_NAME` adds an operator, and no route
-  removes one. A key works until it's revoked, and there can be 10,000 for each purpose.
+- Nobody can sign up. Starting the server with a new `ADMIN_NAME` adds an operator. A name is added
+  only once, so it neither resets a password nor brings back an operator who was removed.
+- `REMOVE_ADMIN` removes one operator and ends their sessions, after `ADMIN_NAME` is dealt with and
+  before any request is served. No route removes one. As at login, the name's case and any space
+  around it are ignored. An empty name, or one that's no operator's, changes nothing. If no operator
+  would be left, the server removes nobody, says why and doesn't start.
+- A key works until it's revoked, even if the operator who made it is removed. There can be 10,000
+  for each purpose.

@@ -1,7 +1,7 @@
 # Throttling History Service
 An HTTP service that stores the CPU throttling counters scraped from containers, and serves them as
 histories at any resolution. It spreads the counters' change over missed scrapes, and counts nothing
-across a restart. NOTES.md has the open questions and the finer rules.
+across a restart. NOTES.md has the finer rules.
 
 ## Running it
 Build it with `stet build`, and start it with an operator's name and password:
@@ -52,6 +52,17 @@ gzip if the client accepts it, and whole days at 5m or coarser are cached. With 
 each minute, four weeks at 1h took 6 s the first time and 0.4 s after that (slow/weeks.py).
 Raise `STET_MEMORY` if readers have to take turns for memory, or if a repeated request is no faster
 because its days don't fit in the cache, which gets a 32nd of it.
+
+## Limits on scraping
+A snapshot is kept for good, even a wrong one, and it doesn't say when its container started. So:
+- **Give each container one scraper.** Any scraper's key can post for it, and two whose clocks differ
+  cause false restarts, and count some periods twice.
+- **Skip a reading that failed, and never post it as zeros.** Zeros show as a restart, and the next
+  scrape then counts the container's whole lifetime again.
+- **A restart isn't seen if every counter has caught up by the next scrape.** That gap then shows
+  too little, as if it were one series.
+- Throttled periods that rise by more than elapsed periods, as in +151 and +150, show as a restart,
+  and that scrape's throttling is lost.
 
 ## What's proved, and what's tested
 The numbers are those of the rules in NOTES.md.
