@@ -56,7 +56,7 @@ with Service(STET_MEMORY="256M") as service:
     most_names = {"containers": [f"{i:04}".ljust(512, "x") for i in range(1000)], "from": at(0), "to": at(DAY), "resolution": "1h"}
     with timed("200 readers of the most names"), concurrent.futures.ThreadPoolExecutor(200) as pool:
         replies = pool.map(lambda _: service.post_for_bytes("/histories", dashboards[0], most_names), range(200))
-        assert len(set(replies)) == 1
+        assert len({gzip.decompress(reply) for reply in replies}) == 1
 
     # A dashboard that has stopped reading is only cut off after a minute, and others don't wait for that.
     stalled = [ask_and_never_read(dashboards[0]) for _ in range(20)]
