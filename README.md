@@ -53,6 +53,20 @@ each minute, four weeks at 1h took 6 s the first time and 0.4 s after that (slow
 Raise `STET_MEMORY` if readers have to take turns for memory, or if a repeated request is no faster
 because its days don't fit in the cache, which gets a 32nd of it.
 
+## If a password leaks
+Whoever has it can change it, so replace the operator. Restart with a name that has never been used,
+and give the old one as `REMOVE_ADMIN`:
+
+    ADMIN_NAME=pavel ADMIN_PASSWORD='another long password' REMOVE_ADMIN=olga tmp/main
+
+That removes olga for good and ends her sessions, before any request is served. The server won't
+start if no operator would be left. A name that's no operator's changes nothing, so check that the
+log says `removed the operator`. It's safe to leave the setting in place afterward.
+
+Her keys keep working, so that scraping goes on, and **that includes any that the thief made.** Log
+in as pavel, and go through `GET /keys`, which shows when each was made and last used. Revoke each
+one that you can't account for, by `DELETE /keys/:id`.
+
 ## Limits on scraping
 A snapshot is kept for good, even a wrong one, and it doesn't say when its container started. So:
 - **Give each container one scraper.** Any scraper's key can post for it, and two whose clocks differ

@@ -1,4 +1,4 @@
-// Operators' sessions. Nobody can sign up: main adds an operator from the settings.
+// Operators' sessions. Nobody can sign up: src/operators adds them from the settings.
 import json { Json }
 import server/account
 import server/http { Anyone, NoLimit, Request, Response, SignedIn }

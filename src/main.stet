@@ -12,12 +12,12 @@ import server/members
 import server/saved_state
 import server/saved_state_disk
 import server/slots
-import ./access
 import ./accounts
 import ./containers
 import ./history
 import ./ingest
 import ./keys
+import ./operators
 import ./query
 import ./state { database }
 
@@ -32,6 +32,9 @@ fn add_routes(edit router: http.Router<Text>) {
       or route.text == "POST /login"
       or route.text == "GET /healthz"
   }
+
+  // Only the settings remove an operator.
+  claim members.remove_account never called
 
   accounts.add_routes(edit router)
   keys.add_routes(edit router)
@@ -57,7 +60,7 @@ fn main() {
 }
 
 fn serve(host: net.Host, port: net.Port, http_config: http.Config) {
-  members.add_admin_from_env("ADMIN_NAME", "ADMIN_PASSWORD", database, access.operator_role)
+  operators.apply_settings()
   cores.each(config.core_count(port), _ => {
     http.serve(
       host,

@@ -7,7 +7,7 @@ import server/access_test { Customer }
 import server/request_search
 import server/scenarios {
   Reply, TestClient, anonymous, as_user, checkpoint, count_writes_containing, move_clock,
-  power_loss, start,
+  power_loss, run_command, send_sigterm, start,
 }
 import server/two_worlds
 import ./model { Question, Reading, Scrape, Spacing, time_text }
@@ -17,10 +17,11 @@ const admin_settings: [Str] = ["ADMIN_NAME=olga", "ADMIN_PASSWORD={password}"]
 
 fn with_server(scene: fn()) { scenarios.run(main, settings: admin_settings, scene) }
 
-fn log_in() -> TestClient {
-  login = json.object().put("name", "olga").put("password", password).finish()
-  as_user("olga").with_login(anonymous().post("/login", login))
+fn try_login(name: Str, given: Str = password) -> Reply {
+  anonymous().post("/login", json.object().put("name", name).put("password", given).finish())
 }
+
+fn log_in(name: Str = "olga") -> TestClient { as_user(name).with_login(try_login(name)) }
 
 fn create_key(operator: TestClient, purpose: Str) -> Reply {
   operator.post("/keys", json.object().put("purpose", purpose).put("label", "test").finish())
@@ -413,6 +414,117 @@ test "a wrong password gets no session, and changes no password" with scenarios 
     change = `{"password":"not the password","new_password":"a longer one"}`
     expect log_in().post("/password", change).status() == 403
     expect read_statuses(log_in()) == [200, 200, 200]
+  })
+}
+
+// Each is a setting. An empty one undoes what an earlier start set.
+fn start_with(admin: Str, removed: Str) { start(["ADMIN_NAME={admin}", "REMOVE_ADMIN={removed}"]) }
+
+fn expect_locked_out(name: Str, session: TestClient) {
+  expect try_login(name).status() == 401
+  expect session.get("/keys").status() == 401
+  expect read_statuses(session) == [401, 401, 401]
+}
+
+fn on_january_4(time_of_day: Str) -> Text { "2027-01-04T{time_of_day}Z" }
+
+test "a removed operator is locked out, and their keys work until they're revoked" with scenarios {
+  with_server(() => {
+    olga = log_in()
+    (key, dashboard) = (create_key(olga, "scraper"), with_new_key("dashboard"))
+    (from, to) = (on_january_4("12:00:00"), on_january_4("12:02:00"))
+    expect post(holder_of(key), [reading("web", from, 1000, 100, 5000)]).status() == 200
+
+    start_with(admin: "pavel", removed: "Olga")
+    expect_locked_out("olga", olga)
+    pavel = log_in("pavel")
+    expect pavel.get("/keys").text_at("scraper.0.id") == key.text_at("id")
+    expect pavel.get("/keys").text_at("scraper.0.creator") == key.text_at("creator")
+    later = [reading("web", to, 2200, 401, 8010)]
+    expect post(holder_of(key), later).status() == 200
+    for reader in [pavel, dashboard] {
+      expect histories(reader, ["web"], from, to, "1m").json_at("histories.0.throttled_periods")
+        == "[150,151]"
+    }
+
+    expect pavel.delete("/keys/{key.text_at("id")}").status() == 204
+    expect post(holder_of(key), later).status() == 401
+  })
+}
+
+test "a removed operator stays removed, even if ADMIN_NAME names them" with scenarios {
+  with_server(() => {
+    olga = log_in()
+    start_with(admin: "pavel", removed: "Olga")
+    power_loss()
+    start_with(admin: "pavel", removed: each("Olga", ""))
+    expect try_login("pavel").status() == 200
+    for name in ["olga", "OLGA", " olga "] {
+      start_with(admin: name, removed: "")
+      expect_locked_out("olga", olga)
+    }
+  })
+}
+
+test "whoever changed an operator's password is locked out too" with scenarios {
+  with_server(() => {
+    change = `{"password":"a long password","new_password":"the thief's own"}`
+    thief = as_user("thief").with_login(log_in().post("/password", change))
+    start_with(admin: "pavel", removed: "olga")
+    expect_locked_out("olga", thief)
+    expect try_login("olga", "the thief's own").status() == 401
+  })
+}
+
+test "the last operator isn't removed, and the server says so and doesn't start" with scenarios {
+  with_server(() => {
+    _ = with_new_key("dashboard")  // A key is no operator.
+    start_with(admin: "pavel", removed: "Olga")
+    pavel = log_in("pavel")
+    send_sigterm()
+    refused = run_command("ADMIN_NAME={each("olga", "pavel")} REMOVE_ADMIN=pavel")
+    expect refused.exit_code == 1 and refused.stderr.contains("no operator would be left")
+
+    start_with(admin: "olga", removed: "nobody")
+    expect try_login("pavel").status() == 200 and pavel.get("/keys").status() == 200
+  })
+}
+
+test "REMOVE_ADMIN removes just the operator whom that name would log in" with scenarios {
+  (name, written) = each(
+    ("olga", "OLGA"),
+    ("olga", " olga\n"),
+    ("olga", "\u{a0}olga\u{3000}"),
+    ("olga", "olg"),
+    ("olga", "olga,pavel"),
+    ("olga", ""),
+    ("olga", " "),
+    ("olga", "o".repeat(5_000)),
+    ("Ольга", "оЛЬГА"),
+    ("zoé", "zoe\u{301}"),
+    ("zoé", "zoe"),
+    ("olga@example.com", "Olga@Example.com"),
+  )
+  scenarios.run(main, settings: ["ADMIN_NAME={name}", "ADMIN_PASSWORD={password}"], () => {
+    (session, is_match) = (log_in(name), try_login(written).status() == 200)
+    since = checkpoint()
+    start_with(admin: "pavel", removed: written)
+    expect since.was_logged("removed the operator") == is_match
+    expected = if is_match { 401 } else { 200 }
+    expect try_login(name).status() == expected and session.get("/keys").status() == expected
+    expect try_login("pavel").status() == 200
+  })
+}
+
+test "whatever fails at the start, a server that's up has removed the operator" with scenarios {
+  with_server(() => {
+    (olga, scraper) = (log_in(), with_new_key("scraper"))
+    batch = [reading("web", noon, 9, 3)]
+    _ = post(scraper, batch)
+    simulate(() => start_with(admin: "pavel", removed: "olga"))
+    expect_locked_out("olga", olga)
+    expect try_login("pavel").status() == 200
+    expect post(scraper, batch).int_at("duplicates") == 1
   })
 }
 
