@@ -49,6 +49,8 @@ fn post(client: TestClient, readings: [Text]) -> Reply {
 
 const noon = "2027-02-01T12:00:00Z"
 
+fn on_january_4(time_of_day: Str) -> Text { "2027-01-04T{time_of_day}Z" }
+
 test "a snapshot outlasts a power failure, and is stored once" with scenarios {
   with_server(() => {
     scraper = with_new_key("scraper")
@@ -80,14 +82,39 @@ test "one bad snapshot refuses its whole batch, and is named" with scenarios {
   })
 }
 
-test "of several bad snapshots, one that can't be read is named before the others" with scenarios {
+test "of several bad snapshots, the first is named" with scenarios {
   with_server(() => {
     scraper = with_new_key("scraper")
     (too_throttled, unnamed) = (reading("web", noon, 9, 10), reading("", noon, 9, 3))
     expect post(scraper, [too_throttled, too_throttled]).text_at("field")
       == "snapshots[0].throttled_periods"
     expect post(scraper, [too_throttled, unnamed, unnamed]).text_at("field")
-      == "snapshots[1].container"
+      == "snapshots[0].throttled_periods"
+
+    first = reading("a", on_january_4("12:00:00"), 1, 2)
+    negative = reading("a", on_january_4("12:01:00"), -1, 0)
+    for (reply, field) in [
+      (post(scraper, [first, negative]), "snapshots[0].throttled_periods"),
+      (post(scraper, [negative, first]), "snapshots[0].periods"),
+    ] {
+      expect reply.status() == 400 and reply.text_at("field") == field
+    }
+  })
+}
+
+test "a conflict is named before later snapshots that can't be read" with scenarios {
+  with_server(() => {
+    (scraper, at) = (with_new_key("scraper"), on_january_4("12:00:00"))
+    expect post(scraper, [reading("c", at, 1, 1)]).status() == 200
+    reply = post(scraper, [
+      reading("d", at, 5, 0),
+      reading("c", at, 2, 1),
+      reading("", at, 1, 1),
+      `{"container":"e","periods":1,"throttled_periods":1,"throttled_usec":0}`,
+    ])
+    expect reply.status() == 409 and reply.text_at("field") == "snapshots[1]"
+    listed = log_in().get("/containers")
+    expect listed.int_at("containers.size") == 1 and listed.text_at("containers.0.container") == "c"
   })
 }
 
@@ -425,8 +452,6 @@ fn expect_locked_out(name: Str, session: TestClient) {
   expect session.get("/keys").status() == 401
   expect read_statuses(session) == [401, 401, 401]
 }
-
-fn on_january_4(time_of_day: Str) -> Text { "2027-01-04T{time_of_day}Z" }
 
 test "a removed operator is locked out, and their keys work until they're revoked" with scenarios {
   with_server(() => {
