@@ -118,6 +118,103 @@ test "a conflict is named before later snapshots that can't be read" with scenar
   })
 }
 
+// Each way in which a snapshot can be at fault, and the field that's named after its index.
+table Fault        | status: Int | field: Str {
+  conflict         | 409         | ""
+  too_throttled    | 400         | ".throttled_periods"
+  in_the_future    | 400         | ".at"
+  before_1970      | 400         | ".at"
+  not_a_time       | 400         | ".at"
+  no_time          | 400         | ".at"
+  empty_name       | 400         | ".container"
+  long_name        | 400         | ".container"
+  half_a_character | 400         | ".container"
+  negative         | 400         | ".periods"
+  fraction         | 400         | ".periods"
+  too_large        | 400         | ".periods"
+  quoted           | 400         | ".periods"
+  null_counter     | 400         | ".periods"
+  deeply_nested    | 400         | ".periods"
+  repeated_field   | 400         | ".periods"
+  unknown_field    | 400         | ".extra"
+  not_an_object    | 400         | ""
+}
+
+// The conflict is with `reading("known", noon, 9, 3)`.
+fn Fault.snapshot(self) -> Text {
+  with_periods = reading("web", noon, 777, 0)
+  match self {
+    :conflict => reading("known", noon, 9, 4)
+    :too_throttled => reading("web", noon, 9, 10)
+    :in_the_future => reading("web", "2028-01-01T00:00:00Z", 9, 3)
+    :before_1970 => reading("web", "1969-01-01T00:00:00Z", 9, 3)
+    :not_a_time => reading("web", "noon", 9, 3)
+    :no_time => `{"container":"web","periods":9,"throttled_periods":3,"throttled_usec":0}`
+    :empty_name => reading("", noon, 9, 3)
+    :long_name => reading("x".repeat(513), noon, 9, 3)
+    :half_a_character => reading("web", noon, 9, 3).replace("web", `\ud800`)
+    :negative => with_periods.replace("777", "-1")
+    :fraction => with_periods.replace("777", "1.5")
+    :too_large => with_periods.replace("777", "9".repeat(20))
+    :quoted => with_periods.replace("777", `"9"`)
+    :null_counter => with_periods.replace("777", "null")
+    :deeply_nested => with_periods.replace("777", "[".repeat(200) + "]".repeat(200))
+    :repeated_field => with_periods.replace("777", `9,"periods":9`)
+    :unknown_field => with_periods.replace("777", `9,"extra":1`)
+    :not_an_object => "null"
+  }
+}
+
+test "whatever two faults a batch has, it's refused just as if it ended at the first"
+    with scenarios {
+  with_server(() => {
+    scraper = with_new_key("scraper")
+    known = reading("known", noon, 9, 3)
+    _ = post(scraper, [known])
+
+    // These are all fine, however they're written.
+    fine = [reading(`new"],\{`, noon, 9, 3), " {known}\n", known.replace(":9,", ":9.0,")]
+    for i, first in Fault.all {
+      earlier = fine[..i % 4]
+      alone = post(scraper, earlier + [first.snapshot()])
+      expect alone.status() == first.status
+      expect alone.text_at("field") == "snapshots[{earlier.size}]{first.field}"
+      for second in Fault.all {
+        reply = post(scraper, earlier + [first.snapshot(), fine[0], second.snapshot()])
+        expect reply.status() == alone.status() and reply.body == alone.body
+      }
+    }
+
+    expect log_in().get("/containers").int_at("containers.size") == 1
+  })
+}
+
+test "a body that isn't JSON or is over a limit is refused whole, whatever is in it"
+    with scenarios {
+  with_server(() => {
+    scraper = with_new_key("scraper")
+    known = reading("known", noon, 9, 3)
+    _ = post(scraper, [known])
+    for fault in Fault.all {
+      for rest in ["]", ",]}", ",\{]}", "]}}"] {
+        reply = scraper.post("/snapshots", "\{\"snapshots\":[{fault.snapshot()}{rest}")
+        expect reply.status() == 400 and reply.text_at("message").starts_with("must be JSON")
+      }
+    }
+
+    bad = each(Fault.conflict, Fault.too_throttled, Fault.negative).snapshot()
+    expect post(scraper, [bad, " ".repeat(4 << 20) + known]).status() == 413
+    expect post(scraper, [bad] + List.filled(4_999, "null"))
+      .text_at("field")
+      .starts_with("snapshots[0]")
+    for filler in [known, "null"] {
+      reply = post(scraper, [bad] + List.filled(5_000, filler))
+      expect reply.status() == 400
+      expect reply.text_at("message") == "snapshots: can't have more than 5000 snapshots"
+    }
+  })
+}
+
 test "when two scrapers disagree about the same moment, only one is stored" with scenarios {
   with_server(() => {
     scraper = with_new_key("scraper")
