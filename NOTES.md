@@ -13,10 +13,11 @@
    the server out of memory.
 9. A removed operator can never again sign in or use a session, and removing one loses no key or
    snapshot.
+10. A refused batch stores nothing, and names the first snapshot at fault.
 
 ## Other rules
-- A batch is saved whole or not at all. A refusal names the first snapshot that can't be read, as with
-  a missing field, an empty name or a negative counter, or else the first that breaks another rule.
+- A batch is saved whole or not at all. A refusal has the status and the reason of the first snapshot
+  at fault, whatever the faults are. A body that isn't JSON, or is over a limit, is refused as a whole.
 - A snapshot is known by its container and its time. Sending it again is harmless, and sending other
   counters for the same time gets 409.
 - A snapshot gets 400 if it has more throttled periods than periods, or its time is before 1970 or

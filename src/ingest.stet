@@ -1,11 +1,11 @@
 // The route that scrapers post snapshots to.
 import error
 import json { Json }
-import time
 import server/http { Request, Response, SignedIn }
 import server/verbs { Verbs }
 import ./access { Scraper }
-import ./snapshot { Container, Count, Counters }
+import ./batch { Batch, Posted }
+import ./snapshot { Counters }
 import ./state { database, State }
 
 // A snapshot can't be removed, and one from a clock that's far ahead would distort all that comes
@@ -13,40 +13,38 @@ import ./state { database, State }
 const max_clock_lead = 10m
 
 pub fn add_routes(edit router: http.Router<Text>) {
-  options = http.Options { ..access.for_scrapers, max_body: 4 << 20 }
+  // Finding the fault in a body of this size can take more than the usual 250 ms.
+  options = http.Options { ..access.for_scrapers, max_body: 4 << 20, cpu: 2s }
   router.with(options, group => group.write("POST /snapshots", post))
 }
 
-data Posted {
-  container: Container,
-  at: time.Timestamp,
-  periods: Count,
-  throttled_periods: Count,
-  throttled_usec: Count,
-}
-
-type PostedList = List<Posted> where it.size <= 5_000, "can't have more than 5000 snapshots"
-data Batch is Json { snapshots: PostedList }
 data Receipt is Json { stored: Int = 0, duplicates: Int = 0 }
 
 // Saves the whole batch, or none of it.
-fn post(scraper: Scraper, request: Request, batch: Batch) -> Response {
+fn post(scraper: Scraper, request: Request, body: http.Body, whole: http.Later<Batch>) -> Response {
+  (readable, unreadable) = batch.read_until_fault(body, whole)
   database.write(request, scraper.caller, (state, tx) => {
-    http.json_of(200, store_all(edit state, batch.snapshots, tx.now))
+    http.json_of(200, store_all(edit state, readable, unreadable, tx.now))
   })
 }
 
-fn store_all(edit state: State, batch: [Posted], now: Moment) -> Receipt {
+// `unreadable` refuses the snapshot that came after these, so it's the last thing to be raised.
+fn store_all(
+  edit state: State,
+  snapshots: [Posted],
+  unreadable: error.Error?,
+  now: Moment,
+) -> Receipt {
   // A receipt means that each of the snapshots is in the store, just as it was posted.
   claim if succeeds {
-    every posted in batch { is_stored(posted, state) }
+    unreadable is none and every posted in snapshots { is_stored(posted, state) }
   }
 
-  claim if succeeds { result.stored + result.duplicates == batch.size }
+  claim if succeeds { result.stored + result.duplicates == snapshots.size }
 
   var receipt = Receipt {}
-  for index, posted in batch {
-    invariant every i in 0..index { is_stored(batch[i], state) }
+  for index, posted in snapshots {
+    invariant every i in 0..index { is_stored(snapshots[i], state) }
 
     field = "snapshots[{index}]"
     at = time_of(posted, field, now)
@@ -59,6 +57,7 @@ fn store_all(edit state: State, batch: [Posted], now: Moment) -> Receipt {
     }
   }
 
+  if unreadable is some(refusal) { fail refusal }
   receipt
 }
 

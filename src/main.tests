@@ -215,6 +215,19 @@ test "a body that isn't JSON or is over a limit is refused whole, whatever is in
   })
 }
 
+test "a field beside the snapshots is refused, even if it's named like one" with scenarios {
+  with_server(() => {
+    (scraper, name) = (with_new_key("scraper"), each("extra", "snapshots[0]"))
+    (extra, good) = ("\"{name}\":5", "\"snapshots\":[{reading("web", noon, 9, 3)}]")
+    for fields in [extra, "{extra},{good}", "{good},{extra}"] {
+      reply = scraper.post("/snapshots", "\{{fields}}")
+      expect reply.status() == 400 and reply.text_at("field") == name
+    }
+
+    expect log_in().get("/containers").int_at("containers.size") == 0
+  })
+}
+
 test "when two scrapers disagree about the same moment, only one is stored" with scenarios {
   with_server(() => {
     scraper = with_new_key("scraper")

@@ -1,5 +1,6 @@
 #!/usr/bin/env python3
 """Sends the built server the largest requests that it allows, with a kill in between."""
+import json
 import os
 import sys
 
@@ -21,6 +22,17 @@ totals = {"periods": 2 * MOST, "throttled_periods": 2 * MOST, "throttled_usec": 
 
 with Service() as service:
     scraper, dashboard = service.new_key("scraper"), service.new_key("dashboard")
+    with timed("the largest batches that are refused"):
+        zeros = [0] * 2_090_000
+        for snapshots, field in [
+            (batch[:-1] + [{}], "snapshots[4999].container"),
+            (batch[:-2] + [batch[-2] | {"periods": 0}, {}], "snapshots[4998].throttled_periods"),
+            ([{"extra": zeros}], "snapshots[0].extra"),
+            (zeros, "snapshots"),
+        ]:
+            reply = service.send("/snapshots", scraper, {"snapshots": snapshots}).getresponse()
+            assert (reply.status, json.load(reply)["field"]) == (400, field)
+
     with timed("the largest batch"):
         assert service.post("/snapshots", scraper, {"snapshots": batch})["stored"] == 5000
 

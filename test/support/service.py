@@ -2,6 +2,7 @@
 import contextlib
 import datetime
 import gzip
+import http.client
 import json
 import os
 import subprocess
@@ -47,6 +48,13 @@ class Service:
     def kill(self):
         self.process.kill()
         self.process.wait()
+
+    def send(self, path, token, body):
+        """Sends a request, and returns its connection with the response unread."""
+        connection = http.client.HTTPConnection("127.0.0.1", os.environ["PORT"], timeout=330)
+        headers = {"content-type": "application/json", "authorization": f"Bearer {token}"}
+        connection.request("POST", path, json.dumps(body, separators=(",", ":")), headers)
+        return connection
 
     def post_for_bytes(self, path, token, body):
         headers = {"content-type": "application/json", "accept-encoding": "gzip"}
