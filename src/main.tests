@@ -406,6 +406,30 @@ test "a range or a resolution that can't be served is refused, and named" with s
   })
 }
 
+fn by_post_and_get(client: TestClient, from: Str, to: Str) -> List<Reply> {
+  [histories(client, ["web"], from, to, "1m"), histories_by_url(client, ["web"], from, to, "1m")]
+}
+
+test "a range that's finer than a microsecond is refused, even past the ninth digit"
+    with scenarios {
+  with_server(() => {
+    dashboard = with_new_key("dashboard")
+    for (from, to, field) in [
+      ("12:00:00.0000000001", "12:01:00", "from"),
+      ("12:00:00", "12:01:00.000000000000001", "to"),
+    ] {
+      for reply in by_post_and_get(dashboard, on_january_4(from), on_january_4(to)) {
+        expect reply.status() == 400 and reply.text_at("field") == field
+      }
+    }
+
+    (from, to) = (on_january_4("12:00:00.0000010000"), on_january_4("12:01:00"))
+    for reply in by_post_and_get(dashboard, from, to) {
+      expect reply.status() == 200 and reply.text_at("edges.0") == on_january_4("12:00:00.000001")
+    }
+  })
+}
+
 test "a batch can have 5,000 snapshots, and one with more stores none" with scenarios {
   with_server(() => {
     scraper = with_new_key("scraper")
