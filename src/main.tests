@@ -3,6 +3,7 @@
 import gzip
 import json
 import tasks
+import time
 import server/access_test { Customer }
 import server/request_search
 import server/scenarios {
@@ -314,7 +315,8 @@ fn histories_by_url(
   resolution: Str,
 ) -> Reply {
   names = containers.map(name => "container={name.percent_encode()}").join("&")
-  client.get("/histories?{names}&from={from}&to={to}&resolution={resolution}")
+  range = "from={from.percent_encode()}&to={to.percent_encode()}"
+  client.get("/histories?{names}&{range}&resolution={resolution}")
 }
 
 const five_past = "2027-02-01T12:05:00Z"
@@ -427,6 +429,55 @@ test "a range that's finer than a microsecond is refused, even past the ninth di
     for reply in by_post_and_get(dashboard, from, to) {
       expect reply.status() == 200 and reply.text_at("edges.0") == on_january_4("12:00:00.000001")
     }
+  })
+}
+
+type Micros = Int where 0 <= it <= 999_999
+type Zeros = Int where 0 <= it <= 30
+type Digit = Int where 0 <= it <= 9
+
+// The digits after a time's point. It's a whole number of microseconds only if `finer` is 0.
+data Fraction { micros: Micros, zeros_before: Zeros, finer: Digit, zeros_after: Zeros }
+
+fn Fraction.digits(self) -> Text {
+  "{@micros.zero_pad(6)}{"0".repeat(@zeros_before)}{@finer}{"0".repeat(@zeros_after)}"
+}
+
+table Zone   | hour_at_noon: Str | suffix: Str {
+  utc        | "T12"             | "Z"
+  lower_case | "t12"             | "z"
+  ahead      | "T13"             | "+01:00"
+  behind     | "T01"             | "-11"
+}
+
+test "however a time is written, a range is exact or refused, and a snapshot's is rounded down" (
+  fraction: Fraction,
+  zone: Zone,
+) with scenarios {
+  with_server(() => {
+    (scraper, dashboard) = (with_new_key("scraper"), with_new_key("dashboard"))
+    written = "2027-02-01{zone.hour_at_noon}:00:00.{fraction.digits()}{zone.suffix}"
+    rounded = time_text(time.Timestamp.parse(noon).moment().micros() + fraction.micros)
+    for (field, from, to, edge) in [
+      ("from", written, "2027-02-01T12:00:01Z", "edges.0"),
+      (
+        "to",
+        "2027-02-01T11:59:59Z",
+        written,
+        if fraction.micros == 0 { "edges.1" } else { "edges.2" },
+      ),
+    ] {
+      for reply in by_post_and_get(dashboard, from, to) {
+        if fraction.finer == 0 {
+          expect reply.status() == 200 and reply.text_at(edge) == rounded
+        } else {
+          expect reply.status() == 400 and reply.text_at("field") == field
+        }
+      }
+    }
+
+    expect post(scraper, [reading("web", written, 9, 3)]).status() == 200
+    expect dashboard.get("/containers").text_at("containers.0.first_at") == rounded
   })
 }
 
