@@ -34,7 +34,7 @@
 - What a new series had counted before its first snapshot isn't shown.
 - Intervals are cut at multiples of the resolution since 1970 UTC, so the first and the last may be
   short, and weeks begin on Thursdays. A resolution is rounded down to a microsecond, but a `from` or
-  `to` that's finer than that gets 400. A time's digits after the nanoseconds are ignored.
+  `to` that's finer than that gets 400, however many digits it has. Trailing zeros are fine.
 - A request may ask for 100,000 intervals, so weeks at a fine resolution take several requests.
 - Histories come in the order asked for. A container with no snapshots gets one with nothing covered,
   and not a 404.

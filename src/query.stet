@@ -15,6 +15,7 @@ import ./usage { Usage }
 
 const max_days = 400
 const max_intervals = 100_000
+const digits = ascii_set("0123456789")
 
 // This has room for the most names, even if JSON's escapes take six bytes for each of theirs.
 const max_body = 4 << 20
@@ -30,19 +31,35 @@ pub fn add_routes(edit router: http.Router<Text>) {
 
 type Containers = List<Container> where 1 <= it.size <= 1_000, "must name 1 to 1000 containers"
 
+// A Timestamp drops the digits after the ninth, so the text is kept beside it.
+type WrittenTime { written: Text, timestamp: time.Timestamp }
+
+WrittenTime is Shown, FromText {
+  misfit = "must be a date and time, such as 2026-01-02T03:04:05Z"
+
+  fn text(self) -> Text { @written }
+
+  fn read(text: Str) -> WrittenTime? {
+    timestamp = time.Timestamp.parse(text) catch _ { return none }
+    WrittenTime { written: text, timestamp }
+  }
+}
+
+// Trailing zeros don't count.
+fn WrittenTime.has_digits_past_nanoseconds(self) -> Bool {
+  after_point = @written.cut('.').1 else return false
+  fraction = after_point.bytes[..after_point.skip(0, digits)]
+  fraction.size > 9 and fraction[9..].any(digit => digit != '0')
+}
+
 data InUrl is http.Query {
   container: Containers,
-  from: time.Timestamp,
-  to: time.Timestamp,
+  from: WrittenTime,
+  to: WrittenTime,
   resolution: Text,
 }
 
-data InBody is Json {
-  containers: Containers,
-  from: time.Timestamp,
-  to: time.Timestamp,
-  resolution: Text,
-}
+data InBody is Json { containers: Containers, from: WrittenTime, to: WrittenTime, resolution: Text }
 
 fn by_url(reader: Reader, edit out: http.Stream, request: Request, wanted: InUrl) {
   grid = grid_for(wanted.from, wanted.to, wanted.resolution)
@@ -64,7 +81,7 @@ fn most_bytes_in(request: Request) -> Size {
   min(stated, max_body)
 }
 
-fn grid_for(from: time.Timestamp, to: time.Timestamp, resolution_text: Str) -> Grid {
+fn grid_for(from: WrittenTime, to: WrittenTime, resolution_text: Str) -> Grid {
   // A range is served exactly as it was asked for, or else refused.
   claim if succeeds {
     is_exactly(result.start, from) and is_exactly(result.end, to)
@@ -91,14 +108,15 @@ fn grid_for(from: time.Timestamp, to: time.Timestamp, resolution_text: Str) -> G
   grid
 }
 
-spec fn is_exactly(instant: Int, timestamp: time.Timestamp) -> Bool {
-  (seconds, nanos) = timestamp.to_parts()
+spec fn is_exactly(instant: Int, asked: WrittenTime) -> Bool {
+  (seconds, nanos) = asked.timestamp.to_parts()
   instant * 1_000 == seconds * 1_000_000_000 + nanos
 }
 
 // Rounding would answer for another range than the one that was asked for.
-fn exact_instant(field: Str, timestamp: time.Timestamp) -> Instant {
-  if time.Timestamp.of(timestamp.moment()) != timestamp {
+fn exact_instant(field: Str, asked: WrittenTime) -> Instant {
+  timestamp = asked.timestamp
+  if time.Timestamp.of(timestamp.moment()) != timestamp or asked.has_digits_past_nanoseconds() {
     refuse(field, "can't be finer than a microsecond")
   }
 
