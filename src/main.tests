@@ -7,8 +7,8 @@ import time
 import server/access_test { Customer }
 import server/request_search
 import server/scenarios {
-  Reply, TestClient, anonymous, as_user, checkpoint, count_writes_containing, move_clock,
-  power_loss, run_command, send_sigterm, start,
+  Reply, TestClient, anonymous, as_user, checkpoint, close, count_writes_containing, move_clock,
+  power_loss, run_command, send_sigterm, start, write,
 }
 import server/two_worlds
 import ./model { Question, Reading, Scrape, Spacing, time_text }
@@ -783,6 +783,32 @@ test "a history is compressed for a client that accepts gzip" with scenarios {
     expect packed.header("content-encoding") == "gzip"
     expect packed.bytes().size < plain.bytes().size / 5
     expect gzip.decompress(packed.bytes(), 1 << 20) == plain.bytes()
+  })
+}
+
+// Each of these requests may yet send 4 MiB. A scene's server assumes that it has 2 GiB, so twelve
+// take all of the room that one key gets for bodies.
+const uploads_that_fit = 12
+
+fn add_to_uploads(text: Str) {
+  for i in 0..uploads_that_fit { expect write("upload {i}", text, 10ms)[0].end is :gave_up }
+}
+
+fn begin_uploads(key: Reply) {
+  head = "POST /histories HTTP/1.1\r\nhost: 127.0.0.1\r\ntransfer-encoding: chunked\r\n"
+    + "authorization: Bearer {key.text_at("key")}\r\n\r\n"
+  add_to_uploads(head)
+}
+
+test "a body in chunks takes the room of the largest, until its client hangs up" with scenarios {
+  with_server(() => {
+    key = create_key(log_in(), "dashboard")
+    dashboard = holder_of(key).with_timeout(5s)
+    begin_uploads(key)
+    expect histories(dashboard, ["web"], noon, five_past, "1m").end is :gave_up
+    expect histories(with_new_key("dashboard"), ["web"], noon, five_past, "1m").status() == 200
+    close("upload 0")
+    expect histories(dashboard, ["web"], noon, five_past, "1m").status() == 200
   })
 }
 

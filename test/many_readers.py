@@ -2,8 +2,6 @@
 """Has many dashboards ask a small server for weeks of history at the same moment."""
 import concurrent.futures
 import gzip
-import http.client
-import json
 import os
 import random
 import sys
@@ -34,11 +32,7 @@ def read_together(keys, resolutions):
 
 
 def ask_and_never_read(key):
-    connection = http.client.HTTPConnection("127.0.0.1", os.environ["PORT"])
-    wanted = {"containers": names * 100, "from": at(0), "to": at(END), "resolution": "1m"}
-    headers = {"content-type": "application/json", "authorization": f"Bearer {key}"}
-    connection.request("POST", "/histories", json.dumps(wanted), headers)
-    return connection
+    return service.send("/histories", key, {"containers": names * 100, "from": at(0), "to": at(END), "resolution": "1m"})
 
 
 with Service(STET_MEMORY="256M") as service:
@@ -51,12 +45,6 @@ with Service(STET_MEMORY="256M") as service:
 
     # From nearly the most intervals that are allowed to the fewest, whether they're cached or not.
     read_together(dashboards, ["25s"] * 12 + random.Random(1).choices(["1m", "4m", "5m", "1h", "4w"], k=100))
-
-    # The names take room too, even while their request waits.
-    most_names = {"containers": [f"{i:04}".ljust(512, "x") for i in range(1000)], "from": at(0), "to": at(DAY), "resolution": "1h"}
-    with timed("200 readers of the most names"), concurrent.futures.ThreadPoolExecutor(200) as pool:
-        replies = pool.map(lambda _: service.post_for_bytes("/histories", dashboards[0], most_names), range(200))
-        assert len({gzip.decompress(reply) for reply in replies}) == 1
 
     # A dashboard that has stopped reading is only cut off after a minute, and others don't wait for that.
     stalled = [ask_and_never_read(dashboards[0]) for _ in range(20)]

@@ -56,12 +56,15 @@ class Service:
         connection.request("POST", path, json.dumps(body, separators=(",", ":")), headers)
         return connection
 
-    def post_for_bytes(self, path, token, body):
+    def post_for_bytes(self, path, token, body, in_chunks=False):
         headers = {"content-type": "application/json", "accept-encoding": "gzip"}
         if token:
             headers["authorization"] = f"Bearer {token}"
         url = f"http://127.0.0.1:{os.environ['PORT']}{path}"
-        with urllib.request.urlopen(urllib.request.Request(url, json.dumps(body).encode(), headers), timeout=300) as reply:
+        data = json.dumps(body).encode()
+        if in_chunks:  # A list is sent with no Content-Length.
+            data = [data[i:i + 65_536] for i in range(0, len(data), 65_536)]
+        with urllib.request.urlopen(urllib.request.Request(url, data, headers), timeout=300) as reply:
             return reply.read()
 
     def post(self, path, token, body):
