@@ -8,7 +8,7 @@ import server/access_test { Customer }
 import server/request_search
 import server/scenarios {
   Reply, TestClient, anonymous, as_user, checkpoint, close, count_writes_containing, move_clock,
-  power_loss, run_command, send_sigterm, start, write,
+  power_loss, run_command, send_sigterm, start, wait, write,
 }
 import server/two_worlds
 import ./model { Question, Reading, Scrape, Spacing, time_text }
@@ -809,6 +809,29 @@ test "a body in chunks takes the room of the largest, until its client hangs up"
     expect histories(with_new_key("dashboard"), ["web"], noon, five_past, "1m").status() == 200
     close("upload 0")
     expect histories(dashboard, ["web"], noon, five_past, "1m").status() == 200
+  })
+}
+
+// slow/busy.py waits behind responses that are never read, which a scene's clients can't do.
+test "a request that has waited five minutes for room gets 503" with scenarios {
+  with_server(() => {
+    key = create_key(log_in(), "dashboard")
+    begin_uploads(key)
+    (_, (reply, waited)) = tasks.all(
+      // A byte now and then keeps them from being cut off.
+      () => for _ in 0..8 {
+        wait(45s)
+        add_to_uploads("1\r\n \r\n")
+      },
+      () => {
+        began = Clock.monotonic()
+        reply = histories(holder_of(key).with_timeout(10m), ["web"], noon, five_past, "1m")
+        (reply, Clock.monotonic() - began)
+      },
+    )
+
+    expect reply.status() == 503 and reply.text_at("error") == "busy"
+    expect 5m <= waited < 5m + 1s
   })
 }
 

@@ -43,6 +43,9 @@ fn hold(pool: Pool, reader: Reader, bytes: Size, work: fn() fails error.Error) {
 }
 
 fn take_turn(queue: Str, bytes: Size, max_bytes: Size, work: fn() fails error.Error) {
+  // A request that never gets its turn fails, whichever queue it's in.
+  claim if succeeds { slots.run_when_free_by_size<()> returned some(_) }
+
   slots.run_when_free_by_size(queue, bytes, max_bytes, longest_wait, work)
     else fail error.unavailable("too many histories are being read", code: "busy")
 }
