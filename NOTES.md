@@ -16,8 +16,9 @@
 10. A refused batch stores nothing, and names the first snapshot at fault.
 
 ## Other rules
-- A batch is saved whole or not at all. A refusal has the status and the reason of the first snapshot
-  at fault, whatever the faults are. A body that isn't JSON, or is over a limit, is refused as a whole.
+- A batch is saved whole or not at all. A refusal has the status and the reason of the first
+  snapshot at fault, whatever the faults are. A body that isn't JSON, or is over a limit, is refused
+  as a whole.
 - A snapshot is known by its container and its time. Sending it again is harmless, and sending other
   counters for the same time gets 409.
 - A snapshot gets 400 if it has more throttled periods than periods, or its time is before 1970 or

@@ -93,11 +93,13 @@ The numbers are those of the rules in NOTES.md.
   snapshot or after the last. `scrapes` and `restarts` count those that fall in the interval.
 - The edges begin and end exactly at `from` and `to`, and always rise, so intervals can't overlap (4).
 - No route changes or removes a stored snapshot, and sending one again changes nothing (5). That's
-  also checked on every write. A batch that gets a receipt has had each snapshot put in the store.
+  also checked on every write, including an operator's removal (9). A batch that gets a receipt has
+  had each snapshot put in the store.
 - A day that was worked out is still right for as long as its key in the cache is the same (6).
 - Every route but `POST /login` and `GET /healthz` needs a session or a key (7).
 - A history is worked out only during its turn for memory, and from at most 8,192 snapshots at a
-  time, plus one on each side (8).
+  time, plus one on each side (8). A request that never gets its turn fails.
+- No route calls the library to remove an operator.
 
 **Where the proofs stop:**
 - They take the store's word for what its tables hold. For whole days at 5m or coarser, they also
@@ -112,12 +114,18 @@ The numbers are those of the rules in NOTES.md.
   the real cache. The whole server is compared with a plain model (src/model.tests) at resolutions
   from a microsecond to a week, with snapshots and ranges that lie a microsecond from midnights and
   edges.
-- That valid requests are accepted up to each limit, and refused past it.
+- That valid requests are accepted up to each limit, and refused past it. That a `from` or `to` is
+  refused for digits past the nanoseconds, since the proof starts from the time as it was parsed.
+- That a refused batch stores nothing and names the first snapshot at fault, for every pair of 18
+  kinds of fault (10).
 - That a batch is kept whole or not at all through crashes and disk faults, and that a failed read
   gives an error or a broken response, and never an empty history.
 - Which kind of caller may use each route, that a revoked key or an ended session can't, and that
   such a caller can't tell what's stored. Also that keys and passwords aren't logged or saved in
   the clear.
-- That a turn sets aside enough memory, and that one dashboard that stops reading leaves room for
-  the others (test/many_readers.py and test/dense_day.py).
+- That `REMOVE_ADMIN` matches a name as login does, and never removes the last operator. That a
+  removed operator stays locked out, and their keys keep working (9).
+- That a turn sets aside enough memory, even for a body that's sent in chunks, and that one dashboard
+  that stops reading leaves room for the others (the scripts in test/). That a request gets 503
+  after five minutes in a queue.
 - The list of containers.

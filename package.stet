@@ -16,3 +16,4 @@ limits src/main.stet
   // So that only the settings add or remove an operator.
   only src/operators may use members.allowed_by_app, members.add_admin_from_env
   only src/main may use src/operators.apply_settings
+  nobody may use members.delete_account
