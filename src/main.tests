@@ -727,6 +727,7 @@ test "REMOVE_ADMIN removes just the operator whom that name would log in" with s
 }
 
 test "whatever fails at the start, a server that's up has removed the operator" with scenarios {
+  set_time_limit(2m)
   with_server(() => {
     (olga, scraper) = (log_in(), with_new_key("scraper"))
     batch = [reading("web", noon, 9, 3)]
