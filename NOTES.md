@@ -8,12 +8,19 @@
 5. A snapshot that was acknowledged is never lost or changed, and sending it again counts nothing
    twice.
 6. A history reflects every snapshot that was acknowledged before I asked, even a late one.
-7. Only a scraper's key can post snapshots, and nobody reads a history without signing in.
+7. Only a scraper's key can post snapshots, and nobody reads a history or a report without signing
+   in.
 8. However often I scrape, and however many dashboards read at once, reading a history doesn't run
    the server out of memory.
 9. A removed operator can never again sign in or use a session, and removing one loses no key or
    snapshot.
 10. A refused batch stores nothing, and names the first snapshot at fault.
+11. A report says just what the histories say. It misses no episode, invents or splits none, and
+    counts no interval twice.
+12. No container that's left out of a report ranks above one that's listed, and the same goes for a
+    container's episodes.
+13. However many containers, episodes and readers there are, reports don't run the server out of
+    memory.
 
 ## Other rules
 - A batch is saved whole or not at all. A refusal has the status and the reason of the first
@@ -39,11 +46,18 @@
 - A request may ask for 100,000 intervals, so weeks at a fine resolution take several requests.
 - Histories come in the order asked for. A container with no snapshots gets one with nothing covered,
   and not a 404.
-- Histories that are being sent share a quarter of the memory limit, and the bodies that asked for
-  them a sixteenth. One key or operator gets at most three quarters of each. A request that doesn't
-  fit waits its turn, and gets 503 if it spends five minutes in any one queue.
+- A report reflects every snapshot that was acknowledged before I asked. Each container is read as it
+  stood at one moment, so a batch that arrives meanwhile may show for some containers and not others.
+- A report's `min_duration` is rounded down to a microsecond, as a resolution is. It may be zero in
+  any unit, but not negative. An empty `prefix` is like none, and any other empty value gets 400.
+- A report spends next to nothing on the time before a container's first snapshot or after its last.
+  On a long-lived container, it takes no longer than the history does. It doesn't hold up scrapers.
+- Histories and reports share a quarter of the memory limit until they're sent, and the bodies that
+  asked for histories a sixteenth. One key or operator gets at most three quarters of each. A request
+  that doesn't fit waits its turn, and gets 503 if it spends five minutes in any one queue.
 - If the server fails partway through a long response, the response breaks off, and isn't valid JSON.
-  A short one gets the failure's status, such as 503 if the disk can't be read.
+  A short one gets the failure's status, such as 503 if the disk can't be read. So does a report of
+  any length, since none of it is sent until every container has been read.
 - Nobody can sign up. Starting the server with a new `ADMIN_NAME` adds an operator. A name is added
   only once, so it neither resets a password nor brings back an operator who was removed.
 - `REMOVE_ADMIN` removes one operator and ends their sessions, after `ADMIN_NAME` is dealt with and
