@@ -6,8 +6,8 @@ import server/cached
 import server/store
 import ./grid { day_length, Grid }
 import ./snapshot { Container, Snapshot }
-import ./state { Fingerprint, State, max_read_at_once }
-import ./usage { Column, Usage, rise }
+import ./state { Fingerprint, Seen, State, max_read_at_once }
+import ./usage { Column, Excerpt, Usage, rise }
 
 // Finer days would crowd the cache, and save little, since they have few snapshots to an interval.
 const finest_cached = 300_000_000  // five minutes
@@ -49,6 +49,26 @@ pub fn history_of(state: Frozen<State>, container: Container, grid: Grid) -> Lis
   }
 
   intervals
+}
+
+// The same history, with no work spent on the time outside the container's life. `seen` has to come
+// from this version of the store.
+pub fn excerpt_of(state: Frozen<State>, seen: Seen, grid: Grid) -> Excerpt {
+  part = around_life(seen, grid) else return Excerpt {}
+  Excerpt {
+    skipped: part.start / grid.resolution - grid.start / grid.resolution,
+    intervals: history_of(state, seen.container, part),
+  }
+}
+
+// Only whole days are cached, so a container that lived for a day or more keeps its first and last
+// days whole. The thousands that lived for hours would only crowd the cache.
+fn around_life(seen: Seen, grid: Grid) -> Grid? {
+  uses_cache = grid.resolution >= finest_cached and seen.last - seen.first >= day_length
+  unit = if uses_cache { day_length } else { 1 }
+  start = max(grid.start, seen.first / unit * unit)
+  end = min(grid.end, (seen.last / unit + 1) * unit)
+  if start < end { Grid { ..grid, start, end } } else { none }
 }
 
 // With `splits_interval`, the first of `next` is the rest of the last of `intervals`.

@@ -129,3 +129,39 @@ test "a history agrees with a model, whatever order the snapshots come in" (
     expect answer(state, last) == model_history(known, last)
   }
 }
+
+test "an excerpt has the same intervals as the whole history" (
+  scrapes: List<(Scrape, Bool)>,
+  question: Question,
+) {
+  var state = State.new()
+  for (scrape, follows_trend) in scrapes {
+    container = if scrape.is_ours { "web" } else { "web2" }
+    _ = state.record(container, scrape.at * tick, counters_of(scrape, follows_trend))
+  }
+
+  seen = state.next_container("", "") else return
+  grid = Grid {
+    start: question.start * tick,
+    end: (question.start + question.length) * tick,
+    resolution: question.resolution * tick,
+  }
+
+  frozen = Frozen.of(state)
+  (excerpt, whole) = (excerpt_of(frozen, seen, grid), history_of(frozen, seen.container, grid))
+  expect excerpt.end() <= whole.size
+  expect List.filled_by(whole.size, i => excerpt.at(i)) == whole
+}
+
+test "only a container's life is worked out, in whole days if it's long and they're cached" {
+  month = Grid { start: 0, end: 28 * day_length, resolution: day_length }
+  brief = Seen { container: "web", first: 5 * tick, last: 6 * tick }
+  expect around_life(brief, month) == Grid { ..month, start: 5 * tick, end: 6 * tick + 1 }
+  expect around_life(brief, Grid { ..month, end: 5 * tick }) is none
+  expect around_life(brief, Grid { ..month, start: 6 * tick + 1 }) is none
+
+  long = Seen { ..brief, last: 9 * tick }
+  expect around_life(long, month) == Grid { ..month, start: day_length, end: 3 * day_length }
+  fine = Grid { ..month, resolution: finest_cached - 1 }
+  expect around_life(long, fine) == Grid { ..fine, start: 5 * tick, end: 9 * tick + 1 }
+}

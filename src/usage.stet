@@ -57,6 +57,16 @@ pub fn Usage.extend(edit self, next: Usage) {
   @restarts += next.restarts
 }
 
+// A history with the empty intervals at either end left out, or some of them.
+pub data Excerpt { skipped: Size = 0, intervals: List<Usage> = [] }
+
+pub fn Excerpt.end(self) -> Int { @skipped + @intervals.size }
+
+// Interval `i` of the whole history.
+pub fn Excerpt.at(self, i: Int) -> Usage {
+  if @skipped <= i < @end() { @intervals[i - @skipped] } else { Usage {} }
+}
+
 pub spec fn in_order(snapshots: [Snapshot]) -> Bool {
   every j in 0..snapshots.size {
     every i in 0..j { snapshots[i].at < snapshots[j].at }
