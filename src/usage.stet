@@ -29,6 +29,8 @@ pub Usage is Json {
   restarts as "r"
 }
 
+pub fn Usage.empty() -> Usage { Usage {} }
+
 // Each of the six things that a history shows of an interval.
 pub type Column = counter(Counter) | covered_usec | scrapes | restarts
 

@@ -1,0 +1,43 @@
+import ./snapshot { Counters, Snapshot }
+
+// Each pair is the periods and the throttled periods of an interval of ten microseconds.
+fn history_with(rises: [(Int, Int)], skipped: Size = 0) -> Excerpt {
+  var counters = Counters { periods: 0, throttled_periods: 0, throttled_usec: 0 }
+  var snapshots: List<Snapshot> = [Snapshot { at: 0, counters }]
+  for (periods, throttled) in rises {
+    counters.periods += periods
+    counters.throttled_periods += throttled
+    snapshots.push(Snapshot { at: snapshots.size * 10, counters })
+  }
+
+  Excerpt { skipped, intervals: usage.apportion(snapshots, snapshots.map(it => it.at)) }
+}
+
+fn spans(history: Excerpt, threshold: Threshold, min_covered_usec: Int = 0) -> List<(Int, Int)> {
+  episodes_in(history, Criteria { threshold, min_covered_usec }).map(it => (it.first, it.past))
+}
+
+test "the threshold is compared exactly, and an idle interval ends an episode" {
+  history = history_with([(600, 149), (600, 150), (600, 450), (0, 0), (1, 1)])
+  expect spans(history, 24) == [(0, 3), (4, 5)]
+  expect spans(history, 25) == [(1, 3), (4, 5)]
+  expect spans(history, 100) == [(4, 5)]
+
+  quarter = 1_000_000_000_000_000_000
+  expect spans(history_with([(4 * quarter, quarter - 1), (4 * quarter, quarter)]), 25) == [(1, 2)]
+}
+
+test "a run that's too short isn't an episode" {
+  history = history_with([(1, 1), (1, 0), (1, 1), (1, 1)], skipped: 7)
+  expect spans(history, 25, min_covered_usec: 10) == [(7, 8), (9, 11)]
+  expect spans(history, 25, min_covered_usec: 20) == [(9, 11)]
+  expect spans(history, 25, min_covered_usec: 21).is_empty()
+}
+
+test "the peak is the first interval with the highest percent, once that's rounded down" {
+  history = history_with([(1_000, 499), (1_000, 500), (1_000, 509), (10, 0), (10, 10)])
+  episodes = episodes_in(history, Criteria { threshold: 25, min_covered_usec: 0 })
+  expect episodes.map(it => (Int(it.peak_percent), it.peak)) == [(50, 1), (100, 4)]
+  expect episodes.map(it => Int(it.usage.throttled_periods)) == [1_508, 10]
+  expect total_of(episodes).periods == 3_010
+}
