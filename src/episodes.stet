@@ -1,4 +1,5 @@
 // Finds the times when a container was held back, in its history.
+import ./ranking
 import ./usage { Excerpt, Usage }
 
 pub type Threshold = Int where 1 <= it <= 100  // percent
@@ -51,4 +52,11 @@ pub fn total_of(episodes: [Episode]) -> Usage {
   var total = Usage.empty()
   for episode in episodes { total.extend(episode.usage) }
   total
+}
+
+// The `count` with the most throttled periods, preferring the earlier in a tie, in order of time.
+pub fn worst_of(episodes: [Episode], count: Size) -> List<Episode> {
+  var worst = ranking.of_at_most<()>(count)
+  for episode in episodes { worst.offer((), episode.usage.throttled_periods) }
+  worst.kept.map(entry => entry.turn).sorted().map(turn => episodes[turn])
 }

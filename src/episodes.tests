@@ -41,3 +41,12 @@ test "the peak is the first interval with the highest percent, once that's round
   expect episodes.map(it => Int(it.usage.throttled_periods)) == [1_508, 10]
   expect total_of(episodes).periods == 3_010
 }
+
+test "the worst episodes are shown in order of time, and the earlier wins a tie" {
+  history = history_with([(9, 5), (1, 0), (9, 3), (1, 0), (9, 5), (1, 0), (9, 9)])
+  episodes = episodes_in(history, Criteria { threshold: 25, min_covered_usec: 0 })
+  expect worst_of(episodes, 1).map(it => it.first) == [6]
+  expect worst_of(episodes, 2).map(it => it.first) == [0, 6]
+  expect worst_of(episodes, 3).map(it => it.first) == [0, 4, 6]
+  expect worst_of(episodes, 5) == episodes
+}
