@@ -11,8 +11,9 @@ limits src/main.stet
   // So that a route elsewhere can't get round the checks on scrapers and readers.
   only src/ingest may use src/state.State.record
   only src/query may use src/history.history_of
+  only src/report may use src/history.excerpt_of
   only src/history may use src/state.State.snapshots_around
-  only src/containers may use src/state.State.next_container
+  only src/containers, src/report may use src/state.State.next_container
   // So that only the settings add or remove an operator.
   only src/operators may use members.allowed_by_app, members.add_admin_from_env
   only src/main may use src/operators.apply_settings

@@ -19,6 +19,7 @@ import ./ingest
 import ./keys
 import ./operators
 import ./query
+import ./report
 import ./state { database }
 
 // A history takes far more memory than the server allows for a stream, so no route works one out
@@ -41,6 +42,7 @@ fn add_routes(edit router: http.Router<Text>) {
   ingest.add_routes(edit router)
   containers.add_routes(edit router)
   query.add_routes(edit router)
+  report.add_routes(edit router)
   router.health("/healthz", () => true)
 }
 

@@ -572,15 +572,16 @@ fn read_statuses(client: TestClient) -> List<Int> {
     client.get("/containers").status(),
     histories(client, ["web"], noon, five_past, "1m").status(),
     histories_by_url(client, ["web"], noon, five_past, "1m").status(),
+    report_between(client, noon, five_past, "1m").status(),
   ]
 }
 
 test "only a dashboard or an operator can read" with scenarios {
   with_server(() => {
-    expect read_statuses(anonymous()) == [401, 401, 401]
-    expect read_statuses(with_new_key("scraper")) == [403, 403, 403]
-    expect read_statuses(with_new_key("dashboard")) == [200, 200, 200]
-    expect read_statuses(log_in()) == [200, 200, 200]
+    expect read_statuses(anonymous()) == [401, 401, 401, 401]
+    expect read_statuses(with_new_key("scraper")) == [403, 403, 403, 403]
+    expect read_statuses(with_new_key("dashboard")) == [200, 200, 200, 200]
+    expect read_statuses(log_in()) == [200, 200, 200, 200]
   })
 }
 
@@ -588,14 +589,14 @@ test "a revoked dashboard key reads nothing, even after a power failure" with sc
   with_server(() => {
     operator = log_in()
     (key, other) = (create_key(operator, "dashboard"), with_new_key("dashboard"))
-    expect read_statuses(holder_of(key)) == [200, 200, 200]
+    expect read_statuses(holder_of(key)) == [200, 200, 200, 200]
     expect operator.delete("/keys/{key.text_at("id")}").status() == 204
-    expect read_statuses(holder_of(key)) == [401, 401, 401]
+    expect read_statuses(holder_of(key)) == [401, 401, 401, 401]
 
     power_loss()
     start([])
-    expect read_statuses(holder_of(key)) == [401, 401, 401]
-    expect read_statuses(other) == [200, 200, 200]
+    expect read_statuses(holder_of(key)) == [401, 401, 401, 401]
+    expect read_statuses(other) == [200, 200, 200, 200]
     expect operator.get("/keys").int_at("dashboard.size") == 1
   })
 }
@@ -610,12 +611,12 @@ test "logging out ends that session for good, but not other sessions or its keys
       start([])
     }
 
-    expect read_statuses(operator) == [401, 401, 401]
+    expect read_statuses(operator) == [401, 401, 401, 401]
     expect operator.get("/keys").status() == 401
     expect create_key(operator, "scraper").status() == 401
     expect operator.delete("/keys/{key.text_at("id")}").status() == 401
-    expect read_statuses(elsewhere) == [200, 200, 200]
-    expect read_statuses(holder_of(key)) == [200, 200, 200]
+    expect read_statuses(elsewhere) == [200, 200, 200, 200]
+    expect read_statuses(holder_of(key)) == [200, 200, 200, 200]
   })
 }
 
@@ -625,7 +626,7 @@ test "a wrong password gets no session, and changes no password" with scenarios 
       == 401
     change = `{"password":"not the password","new_password":"a longer one"}`
     expect log_in().post("/password", change).status() == 403
-    expect read_statuses(log_in()) == [200, 200, 200]
+    expect read_statuses(log_in()) == [200, 200, 200, 200]
   })
 }
 
@@ -635,7 +636,7 @@ fn start_with(admin: Str, removed: Str) { start(["ADMIN_NAME={admin}", "REMOVE_A
 fn expect_locked_out(name: Str, session: TestClient) {
   expect try_login(name).status() == 401
   expect session.get("/keys").status() == 401
-  expect read_statuses(session) == [401, 401, 401]
+  expect read_statuses(session) == [401, 401, 401, 401]
 }
 
 test "a removed operator is locked out, and their keys work until they're revoked" with scenarios {
@@ -757,6 +758,7 @@ test "a key is shown once, and no key or password is logged or saved" with scena
 }
 
 test "a stranger or a revoked key can't tell that a container has snapshots" with scenarios {
+  set_time_limit(5m)  // It tries the scene's words in each input of each route.
   two_worlds.run(with_server, worlds => {
     (operator, scraper) = (log_in(), with_new_key("scraper"))
     revoked = create_key(operator, "dashboard")
@@ -993,6 +995,100 @@ test "the server agrees with the model, through late snapshots, conflicts and po
   })
 }
 
+fn report_between(
+  client: TestClient,
+  from: Str,
+  to: Str,
+  resolution: Str,
+  options: Str = "",
+) -> Reply {
+  client.get("/episodes?from={from}&to={to}&resolution={resolution}&{options}")
+}
+
+fn six_minute_report(client: TestClient, options: Str = "") -> Reply {
+  report_between(client, on_january_4("12:00:00"), on_january_4("12:06:00"), "1m", options)
+}
+
+// Each row has a time on January 4, and the three counters.
+fn post_rows(scraper: TestClient, container: Str, rows: [(Str, Int, Int, Int)]) {
+  batch = rows.map(((at, periods, throttled, usec)) => {
+    reading(container, on_january_4(at), periods, throttled, usec)
+  })
+
+  expect post(scraper, batch).status() == 200
+}
+
+fn post_prod_web(scraper: TestClient) {
+  var throttled = 0
+  for minute, more in [0, 149, 150, 450, 0, 600, 30] {
+    throttled += more
+    post_rows(scraper, "prod/web", [
+      ("12:0{minute}:00", minute * 600, throttled, throttled * 1_000),
+    ])
+  }
+}
+
+test "a report shows when a container was held back" with scenarios {
+  with_server(() => {
+    post_prod_web(with_new_key("scraper"))
+    dashboard = with_new_key("dashboard")
+    reply = six_minute_report(dashboard)
+    expect reply.header("content-type").starts_with("application/json")
+    expect reply.body
+      == `{"checked":1,"held_back":1,"containers":[{"container":"prod/web","episode_count":2,`
+        + `"periods":1800,"throttled_periods":1200,"throttled_usec":1200000,`
+        + `"covered_usec":180000000,"scrapes":3,"restarts":0,"episodes":[`
+        + `{"from":"2027-01-04T12:01:00Z","to":"2027-01-04T12:03:00Z",`
+        + `"periods":1200,"throttled_periods":600,"throttled_usec":600000,`
+        + `"covered_usec":120000000,"scrapes":2,"restarts":0,`
+        + `"peak_percent":75,"peak_at":"2027-01-04T12:02:00Z"},`
+        + `{"from":"2027-01-04T12:04:00Z","to":"2027-01-04T12:05:00Z",`
+        + `"periods":600,"throttled_periods":600,"throttled_usec":600000,`
+        + `"covered_usec":60000000,"scrapes":1,"restarts":0,`
+        + `"peak_percent":100,"peak_at":"2027-01-04T12:04:00Z"}]}]}`
+
+    packed = six_minute_report(dashboard.with_header("accept-encoding", "gzip"))
+    expect packed.header("content-encoding") == "gzip"
+    expect gzip.decompress(packed.bytes(), 1 << 20) == reply.bytes()
+  })
+}
+
+test "a report's bad value is refused and named, and each limit is accepted" with scenarios {
+  with_server(() => {
+    dashboard = with_new_key("dashboard")
+    for (field, refused, accepted) in [
+      ("threshold", "0,101,2.5,-1,many,", "1,100"),
+      ("limit", "0,1001,", "1,1000"),
+      ("per_container", "0,101,", "1,100"),
+      ("min_duration", "soon,5,-1m,-1ns,", "0s,0m,1ns,1h30m,100y"),
+      ("prefix", "x".repeat(513), "x".repeat(512) + ","),
+    ] {
+      for value in refused.split(',') {
+        reply = six_minute_report(dashboard, "{field}={value}")
+        expect reply.status() == 400 and reply.text_at("field") == field
+      }
+
+      for value in accepted.split(',') {
+        expect six_minute_report(dashboard, "{field}={value}").status() == 200
+      }
+    }
+
+    // The range is refused just as a history's is.
+    for (from, to, resolution, field) in [
+      (noon, "2027-02-01T12:06:00Z", "1ms", "resolution"),
+      (noon, five_past, "0s", "resolution"),
+      (noon, noon, "1m", "to"),
+      (noon, "2028-03-07T12:00:01Z", "1d", "to"),
+      ("2027-02-01T12:00:00.0000000001Z", five_past, "1m", "from"),
+      ("noon", five_past, "1m", "from"),
+    ] {
+      reply = report_between(dashboard, from, to, resolution)
+      expect reply.status() == 400 and reply.text_at("field") == field
+      expect reply.body == histories_by_url(dashboard, ["web"], from, to, resolution).body
+    }
+  })
+}
+
 // Like main, but with UNREADABLE set, the disk can't read that container's snapshots.
 fn main_with_bad_disk() -> u8 {
   {
@@ -1051,13 +1147,14 @@ fn set_up_site(name: Str) -> Customer {
   _ = post(scraper, [reading(name, noon, 9, 3, 70), reading(name, five_past, 20, 5, 90)])
   _ = histories(dashboard, [name], noon, five_past, "1m")
   _ = dashboard.get("/histories?container={name}&from={noon}&to={five_past}&resolution=1m")
+  _ = report_between(dashboard, noon, five_past, "1m", "threshold=10&min_duration=1m&limit=5")
   _ = operator.delete("/keys/{create_key(operator, "scraper").text_at("id")}")
   Customer {
     people: [operator, scraper, dashboard],
     refused: [
       (operator, "/snapshots"),
       (scraper, "/* except /snapshots /login /healthz"),
-      (dashboard, "/* except /histories /containers /login /healthz"),
+      (dashboard, "/* except /histories /episodes /containers /login /healthz"),
     ],
   }
 }

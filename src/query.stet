@@ -32,9 +32,9 @@ pub fn add_routes(edit router: http.Router<Text>) {
 type Containers = List<Container> where 1 <= it.size <= 1_000, "must name 1 to 1000 containers"
 
 // A Timestamp drops the digits after the ninth, so the text is kept beside it.
-type WrittenTime { written: Text, timestamp: time.Timestamp }
+pub type WrittenTime { written: Text, timestamp: time.Timestamp }
 
-WrittenTime is Shown, FromText {
+pub WrittenTime is Shown, FromText {
   misfit = "must be a date and time, such as 2026-01-02T03:04:05Z"
 
   fn text(self) -> Text { @written }
@@ -81,7 +81,7 @@ fn most_bytes_in(request: Request) -> Size {
   min(stated, max_body)
 }
 
-fn grid_for(from: WrittenTime, to: WrittenTime, resolution_text: Str) -> Grid {
+pub fn grid_for(from: WrittenTime, to: WrittenTime, resolution_text: Str) -> Grid {
   // A range is served exactly as it was asked for, or else refused.
   claim if succeeds {
     is_exactly(result.start, from) and is_exactly(result.end, to)

@@ -1,4 +1,5 @@
-// Shares out the memory for histories, so that readers take turns when there isn't enough for all.
+// Shares out the memory for histories and reports, so that readers take turns when there isn't
+// enough for all.
 import error
 import runtime
 import server/slots
@@ -9,6 +10,11 @@ import ./grid { Grid }
 // and the snapshots that it's reading. These are a little over what was measured.
 const bytes_per_response = 1 << 20
 const bytes_per_interval = 400
+
+// A report holds one container's intervals and episodes at a time, which fit in the same room. It
+// also keeps these for each container and episode that it may list.
+const bytes_per_container = 1_000
+const bytes_per_episode = 150
 
 const assumed_memory = 2 << 30  // if the system doesn't say
 
@@ -29,7 +35,23 @@ pub fn for_request(reader: Reader, body_size: Size, work: fn() fails error.Error
 
 // The same, for a response on this grid.
 pub fn for_response(reader: Reader, grid: Grid, work: fn() fails error.Error) {
-  hold(:responses, reader, bytes_per_response + grid.interval_count() * bytes_per_interval, work)
+  hold(:responses, reader, response_bytes(grid), work)
+}
+
+// The same, for a report that lists up to this many containers, and episodes of each.
+pub fn for_report(
+  reader: Reader,
+  grid: Grid,
+  containers: Size,
+  episodes_each: Size,
+  work: fn() fails error.Error,
+) {
+  listed = containers * (bytes_per_container + episodes_each * bytes_per_episode)
+  hold(:responses, reader, response_bytes(grid) + listed, work)
+}
+
+fn response_bytes(grid: Grid) -> Size {
+  bytes_per_response + grid.interval_count() * bytes_per_interval
 }
 
 fn hold(pool: Pool, reader: Reader, bytes: Size, work: fn() fails error.Error) {
