@@ -1053,6 +1053,171 @@ test "a report shows when a container was held back" with scenarios {
   })
 }
 
+fn sums_at(reply: Reply, path: Str) -> Text {
+  columns = [
+    "periods", "throttled_periods", "throttled_usec", "covered_usec", "scrapes", "restarts",
+  ]
+  columns.map(column => reply.json_at("{path}.{column}")).join(" ")
+}
+
+// The first container's episodes, each as its edges, its six sums and its peak.
+fn episodes_of(reply: Reply) -> List<Text> {
+  List.filled_by(reply.int_at("containers.0.episodes.size"), i => {
+    path = "containers.0.episodes.{i}"
+    times = ["from", "to", "peak_at"].map(name => {
+      copy reply.text_at("{path}.{name}").trim_prefix("2027-01-04T").trim_suffix("Z")
+    })
+
+    peak = reply.int_at("{path}.peak_percent")
+    "{times[0]} to {times[1]}: {sums_at(reply, path)}, {peak}% at {times[2]}"
+  })
+}
+
+test "a report's options choose its episodes, and only per_container leaves the sums alone"
+    with scenarios {
+  with_server(() => {
+    post_prod_web(with_new_key("scraper"))
+    dashboard = with_new_key("dashboard")
+    first = "12:01:00 to 12:03:00: 1200 600 600000 120000000 2 0, 75% at 12:02:00"
+    second = "12:04:00 to 12:05:00: 600 600 600000 60000000 1 0, 100% at 12:04:00"
+    for (option, shown, count, sums) in [
+      ("per_container=1", first, 2, "1800 1200 1200000 180000000 3 0"),
+      ("min_duration=2m", first, 1, "1200 600 600000 120000000 2 0"),
+      ("threshold=76", second, 1, "600 600 600000 60000000 1 0"),
+    ] {
+      reply = six_minute_report(dashboard, option)
+      expect episodes_of(reply) == [shown]
+      expect reply.int_at("containers.0.episode_count") == count
+      expect sums_at(reply, "containers.0") == sums
+    }
+
+    to = on_january_4("12:06:00")
+    expect episodes_of(report_between(dashboard, on_january_4("12:00:00"), to, "2m"))
+      == ["12:02:00 to 12:06:00: 2400 1080 1080000 240000000 4 0, 52% at 12:04:00"]
+    expect episodes_of(report_between(dashboard, on_january_4("12:02:30"), to, "1m"))
+      == ["12:02:30 to 12:03:00: 300 225 225000 30000000 0 0, 75% at 12:02:30", second]
+  })
+}
+
+fn post_prod_job(scraper: TestClient) {
+  post_rows(scraper, "prod/job", [
+    ("12:00:00", 0, 0, 0),
+    ("12:01:30", 900, 450, 9_000),
+    ("12:01:45", 10, 0, 0),
+    ("12:03:00", 760, 375, 7_500),
+    ("12:04:00", 5, 0, 0),
+    ("12:05:00", 605, 300, 6_000),
+  ])
+}
+
+test "a restart ends an episode only if it leaves an interval with nothing covered" with scenarios {
+  with_server(() => {
+    (scraper, dashboard) = (with_new_key("scraper"), with_new_key("dashboard"))
+    post_prod_web(scraper)
+    post_prod_job(scraper)
+    expect episodes_of(six_minute_report(dashboard, "prefix=prod/job")) == [
+      "12:00:00 to 12:03:00: 1650 825 16500 165000000 3 1, 50% at 12:00:00",
+      "12:04:00 to 12:05:00: 600 300 6000 60000000 1 1, 50% at 12:04:00",
+    ]
+    expect six_minute_report(dashboard, "prefix=prod/job&min_duration=3m").body
+      == `{"checked":1,"held_back":0,"containers":[]}`
+  })
+}
+
+// A report's two counts, and the throttled periods of each container that it lists.
+fn ranks_in(reply: Reply) -> Text {
+  listed = List.filled_by(reply.int_at("containers.size"), i => {
+    "{reply.text_at("containers.{i}.container")} {reply.int_at("containers.{i}.throttled_periods")}"
+  })
+
+  "{reply.int_at("held_back")} of {reply.int_at("checked")}: {listed.join(", ")}"
+}
+
+test "a report counts the containers that match, and lists the most throttled first"
+    with scenarios {
+  with_server(() => {
+    (scraper, dashboard) = (with_new_key("scraper"), with_new_key("dashboard"))
+    post_prod_web(scraper)
+    post_prod_job(scraper)
+    post_rows(scraper, "prod/api", [("12:00:00", 0, 0, 0), ("12:02:00", 1_200, 1_200, 0)])
+    post_rows(scraper, "prod/idle", [("12:00:00", 0, 0, 0), ("12:06:00", 0, 0, 0)])
+    post_rows(scraper, "test/x", [("12:00:00", 0, 0, 0), ("12:06:00", 3_600, 3_600, 0)])
+    post_rows(scraper, "prod/new", [("12:00:00", 9, 9, 9)])
+
+    expect ranks_in(six_minute_report(dashboard, "prefix=prod/"))
+      == "3 of 4: prod/api 1200, prod/web 1200, prod/job 1125"
+    expect ranks_in(six_minute_report(dashboard, "limit=1")) == "4 of 5: test/x 3600"
+    expect ranks_in(six_minute_report(dashboard, "limit=2&prefix="))
+      == "4 of 5: test/x 3600, prod/api 1200"
+    nobody = six_minute_report(dashboard, "prefix=dev/")
+    expect nobody.status() == 200 and nobody.body == `{"checked":0,"held_back":0,"containers":[]}`
+  })
+}
+
+test "unless it's told otherwise, a report lists 50 containers and 10 episodes of each"
+    with scenarios {
+  with_server(() => {
+    scraper = with_new_key("scraper")
+    for i in 0..51 {
+      rows =
+        List.filled_by(22, n => reading("web{i}", on_january_4("12:00:{n + 10}"), n, (n + 1) / 2))
+      expect post(scraper, rows).status() == 200
+    }
+
+    reply = report_between(log_in(), on_january_4("12:00:00"), on_january_4("12:01:00"), "1s")
+    expect reply.int_at("held_back") == 51 and reply.int_at("containers.size") == 50
+    expect reply.int_at("containers.0.episode_count") == 11 and episodes_of(reply).size == 10
+  })
+}
+
+test "a late snapshot shows in a report at once, in an episode that crosses midnight"
+    with scenarios {
+  with_server(() => {
+    (scraper, dashboard) = (with_new_key("scraper"), with_new_key("dashboard"))
+    (from, to) = ("2027-01-01T00:00:00Z", "2027-01-04T00:00:00Z")
+    _ = post(scraper, [reading("late", from, 0, 0), reading("late", to, 2_592_000, 36_000)])
+    expect ranks_in(report_between(dashboard, from, to, "1h")) == "0 of 1: "
+
+    _ = post(scraper, [
+      reading("late", "2027-01-02T23:00:00Z", 1_692_000, 0),
+      reading("late", "2027-01-03T01:00:00Z", 1_764_000, 36_000),
+    ])
+    expect episodes_of(report_between(dashboard, from, to, "1h")) == [
+      "2027-01-02T23:00:00 to 2027-01-03T01:00:00: 72000 36000 0 7200000000 1 0, "
+        + "50% at 2027-01-02T23:00:00",
+    ]
+  })
+}
+
+test "a report is exact for the largest counters, and for sums that an Int can't hold"
+    with scenarios {
+  with_server(() => {
+    (scraper, dashboard) = (with_new_key("scraper"), with_new_key("dashboard"))
+    post_rows(scraper, "big", [
+      ("12:00:00", 0, 0, 0),
+      ("12:01:00", 4_000_000_000_000_000_000, 999_999_999_999_999_999, 0),
+      ("12:02:00", 8_000_000_000_000_000_000, 1_999_999_999_999_999_999, 0),
+    ])
+    expect episodes_of(six_minute_report(dashboard, "prefix=big")) == [
+      "12:01:00 to 12:02:00: 4000000000000000000 1000000000000000000 0 60000000 1 0, "
+        + "25% at 12:01:00",
+    ]
+
+    (most, twice) = (Int.max_value(), "18446744073709551614")
+    post_rows(scraper, "huge", [
+      ("12:00:00", 0, 0, 0),
+      ("12:00:10", most, most, most),
+      ("12:00:20", 0, 0, 0),
+      ("12:00:30", most, most, most),
+    ])
+    reply = six_minute_report(dashboard)
+    sums = "{twice} {twice} {twice} 20000000 4 1"
+    expect reply.text_at("containers.0.container") == "huge"
+      and sums_at(reply, "containers.0") == sums
+    expect episodes_of(reply) == ["12:00:00 to 12:01:00: {sums}, 100% at 12:00:00"]
+  })
+}
+
 test "a report's bad value is refused and named, and each limit is accepted" with scenarios {
   with_server(() => {
     dashboard = with_new_key("dashboard")
