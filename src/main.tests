@@ -11,7 +11,7 @@ import server/scenarios {
   power_loss, run_command, send_sigterm, start, wait, write,
 }
 import server/two_worlds
-import ./model { Question, Reading, Scrape, Spacing, time_text }
+import ./model { Options, Question, Reading, Scrape, Spacing, time_text }
 
 const password = "a long password"
 const admin_settings: [Str] = ["ADMIN_NAME=olga", "ADMIN_PASSWORD={password}"]
@@ -1254,6 +1254,76 @@ test "a report's bad value is refused and named, and each limit is accepted" wit
   })
 }
 
+type Pod = Int where 0 <= it <= 3
+type Fleet = List<(Pod, Scrapes)> where 2 <= it.size <= 8
+type Reports = List<(Spacing, Question, Options)> where 4 <= it.size <= 8
+
+// Asking after each batch leaves days in the cache for the next one to make stale.
+test "reports agree with the model" (scraped: Spacing, fleet: Fleet, reports: Reports)
+    with scenarios {
+  set_time_limit(2m)
+  with_server(() => {
+    (scraper, dashboard) = (with_new_key("scraper"), with_new_key("dashboard"))
+    for outsider in ["pod", "pod0"] {
+      _ = post(scraper, [reading(outsider, noon, 0, 0), reading(outsider, five_past, 9, 9)])
+    }
+
+    var known = Map<Text, List<Reading>>()
+    for (pod, scrapes) in fleet {
+      (name, batch) = ("pod/{pod}", scrapes.map(scrape => scrape.reading(scraped)))
+      known[name] = after_batch(known.get_or_insert(name, []), batch) else continue
+      _ = post(
+        scraper,
+        batch.map(it => reading(name, time_text(it.at), it.periods, it.throttled, it.usec)),
+      )
+      for (spacing, question, options) in reports {
+        (from, to) = question.range(spacing)
+        reply = report_between(
+          dashboard,
+          time_text(from),
+          time_text(to),
+          "{spacing.micros}us",
+          "prefix=pod/&threshold={options.threshold}&min_duration={options.min_usec(spacing)}us"
+            + "&limit={options.limit}&per_container={options.per_container}",
+        )
+        expect reply.body == model.report(known, question, spacing, options)
+      }
+    }
+  })
+}
+
+// Each late snapshot moves the first or the last of a container's life, and changes who ranks
+// first.
+test "a report agrees with itself while snapshots arrive, and has those that were acknowledged"
+    with scenarios {
+  with_server(() => {
+    (scraper, dashboard) = (with_new_key("scraper"), with_new_key("dashboard"))
+    post_rows(scraper, "a", [("12:02:00", 100, 100, 0), ("12:03:00", 110, 110, 0)])
+    post_rows(scraper, "b", [("12:02:00", 0, 0, 0), ("12:03:00", 20, 20, 0)])
+    replies = simulate(only: [], () => {
+      tasks.map_index(3, i => {
+        if i == 1 {
+          post_rows(scraper, "a", [("12:00:00", 0, 0, 0), ("12:04:00", 111, 111, 0)])
+        }
+
+        if i == 2 { post_rows(scraper, "b", [("12:05:00", 220, 220, 0)]) }
+        six_minute_report(dashboard)
+      })
+    })
+
+    (neither, just_a) = ("2 of 2: b 20, a 10", "2 of 2: a 111, b 20")
+    (just_b, both) = ("2 of 2: b 220, a 10", "2 of 2: b 220, a 111")
+    expect [neither, just_a, just_b, both].has(ranks_in(replies[0]))
+    expect [just_a, both].has(ranks_in(replies[1]))
+    expect [just_b, both].has(ranks_in(replies[2]))
+    for reply in replies {
+      for path in ["containers.0", "containers.1"] {
+        expect sums_at(reply, path) == sums_at(reply, "{path}.episodes.0")
+      }
+    }
+  })
+}
+
 // Like main, but with UNREADABLE set, the disk can't read that container's snapshots.
 fn main_with_bad_disk() -> u8 {
   {
@@ -1291,6 +1361,25 @@ test "a failed read is never shown as a history with nothing in it" with scenari
 
     start(["UNREADABLE=none of them"])
     expect histories(plain, ["mail"], from, to, "1d").json_at("histories.0.periods") == "[864001]"
+  })
+}
+
+test "a failed read is never shown as a report that lacks a container" with scenarios {
+  scenarios.run(main_with_bad_disk, settings: admin_settings, () => {
+    (scraper, dashboard) = (with_new_key("scraper"), with_new_key("dashboard"))
+    (from, to) = ("2027-02-01T00:00:00Z", "2027-02-02T00:00:00Z")
+    for name in ["cron", "mail", "web"] {
+      _ = post(scraper, [reading(name, from, 0, 0), reading(name, to, 900, 900)])
+    }
+
+    start(["UNREADABLE={each("cron", "mail", "web")}"])
+    for resolution in ["1h", "4m"] {
+      expect report_between(dashboard, from, to, resolution).status() == 503
+    }
+
+    start(["UNREADABLE=none of them"])
+    expect ranks_in(report_between(dashboard, from, to, "1h"))
+      == "3 of 3: cron 900, mail 900, web 900"
   })
 }
 

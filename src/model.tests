@@ -1,5 +1,6 @@
 // A slow, plain version of the service, which is exact to the microsecond. It's written from
-// SPEC.md and NOTES.md, and uses none of the service's code.
+// SPEC.md, README.md and NOTES.md, and uses none of the service's code.
+import format { Flat }
 import json { Json }
 import time
 
@@ -136,14 +137,17 @@ fn where_covered(covered: [Int], counts: [Int]) -> List<Int?> {
   List.filled_by(counts.size, i => if covered[i] > 0 { some(counts[i]) } else { none })
 }
 
-// The JSON that a dashboard should get for one container, whose readings may be in any order.
-pub fn body(container: Str, readings: [Reading], start: Int, end: Int, resolution: Int) -> Text {
+fn edges_between(start: Int, end: Int, resolution: Int) -> List<Int> {
   var edges: List<Int> = [start], edge = start
   while edge < end {
     edge = min(edge - edge % resolution + resolution, end)
     edges.push(edge)
   }
 
+  edges
+}
+
+fn history_of(container: Str, readings: [Reading], edges: [Int]) -> History {
   in_order = readings.sorted_by(it => it.at)
   var events = Events {}
   for i in 1..in_order.size { events.add_pair(in_order[i - 1], in_order[i]) }
@@ -152,7 +156,7 @@ pub fn body(container: Str, readings: [Reading], start: Int, end: Int, resolutio
     events.covered.sum(((from, to)) => max(min(to, edges[i + 1]) - max(from, edges[i]), 0))
   })
 
-  history = History {
+  History {
     container,
     periods: where_covered(covered, count_in_each(edges, events.periods)),
     throttled_periods: where_covered(covered, count_in_each(edges, events.throttled)),
@@ -161,6 +165,108 @@ pub fn body(container: Str, readings: [Reading], start: Int, end: Int, resolutio
     scrapes: count_in_each(edges, readings.map(it => it.at)),
     restarts: count_in_each(edges, events.restarts),
   }
+}
 
+// The JSON that a dashboard should get for one container, whose readings may be in any order.
+pub fn body(container: Str, readings: [Reading], start: Int, end: Int, resolution: Int) -> Text {
+  edges = edges_between(start, end, resolution)
+  history = history_of(container, readings, edges)
   json.encode(Body { edges: edges.map(time_text), histories: [history] })
+}
+
+type Percent = Int where 1 <= it <= 100
+type Few = Int where 1 <= it <= 3
+type IntervalCount = Int where 0 <= it <= 2
+
+// What a report is asked for. Its least duration is within a microsecond of a few intervals.
+pub data Options {
+  threshold: Percent,
+  least_intervals: IntervalCount,
+  nudge: Nudge,
+  limit: Few,
+  per_container: Few,
+}
+
+pub fn Options.min_usec(self, spacing: Spacing) -> Int {
+  max(@least_intervals * spacing.micros + @nudge, 0)
+}
+
+data Sums {
+  periods: Int,
+  throttled_periods: Int,
+  throttled_usec: Int,
+  covered_usec: Int,
+  scrapes: Int,
+  restarts: Int,
+}
+
+fn History.sums(self, intervals: [Int]) -> Sums {
+  Sums {
+    periods: intervals.sum(i => @periods[i] else 0),
+    throttled_periods: intervals.sum(i => @throttled_periods[i] else 0),
+    throttled_usec: intervals.sum(i => @throttled_usec[i] else 0),
+    covered_usec: intervals.sum(i => @covered_usec[i]),
+    scrapes: intervals.sum(i => @scrapes[i]),
+    restarts: intervals.sum(i => @restarts[i]),
+  }
+}
+
+// This is none for an interval that's idle, or has nothing covered.
+fn History.percent(self, i: Int) -> Int? {
+  (periods, throttled) = (try @periods[i], try @throttled_periods[i])
+  if periods == 0 { none } else { throttled * 100 / periods }
+}
+
+data Episode { from: Text, to: Text, sums: Flat<Sums>, peak_percent: Int, peak_at: Text }
+data Listed { container: Text, episode_count: Int, sums: Flat<Sums>, episodes: List<Episode> }
+data Report is Json { checked: Int, held_back: Int, containers: List<Listed> }
+
+// `run` has the number of each of its intervals.
+fn History.episode(self, run: [Int], edges: [Int]) -> Episode {
+  percents = run.filter_map(i => @percent(i))
+  peak_percent = percents.max() else panic("a run isn't empty")
+  Episode {
+    from: time_text(edges[run[0]]),
+    to: time_text(edges[run[run.size - 1] + 1]),
+    sums: Flat { value: @sums(run) },
+    peak_percent,
+    peak_at: time_text(edges[run[percents.find(peak_percent) else panic("it's one of them")]]),
+  }
+}
+
+fn History.listed(self, edges: [Int], options: Options, spacing: Spacing) -> Listed {
+  runs = List
+    .filled_by(edges.size - 1, i => i)
+    .split_where(i => (@percent(i) else 0) < options.threshold)
+    .filter(run => not run.is_empty() and @sums(run).covered_usec >= options.min_usec(spacing))
+    .map(run => copy run)
+  worst_first = runs.sorted_by(run => (-@sums(run).throttled_periods, run[0]))
+  shown = worst_first.first_items(options.per_container).sorted_by(run => run[0])
+  Listed {
+    container: @container,
+    episode_count: runs.size,
+    sums: Flat { value: @sums(runs.flat_map(run => copy run)) },
+    episodes: shown.map(run => @episode(run, edges)),
+  }
+}
+
+// The JSON of a report on all of these containers.
+pub fn report(
+  containers: Map<Text, List<Reading>>,
+  question: Question,
+  spacing: Spacing,
+  options: Options,
+) -> Text {
+  (start, end) = question.range(spacing)
+  edges = edges_between(start, end, spacing.micros)
+  histories = containers.map((name, readings) => history_of(name, readings, edges))
+  held_back = histories
+    .map(it => it.listed(edges, options, spacing))
+    .filter(it => it.episode_count > 0)
+    .sorted_by(it => (-it.sums.value.throttled_periods, it.container[..]))
+  json.encode(Report {
+    checked: histories.count(it => it.covered_usec.sum() > 0),
+    held_back: held_back.size,
+    containers: copy held_back.first_items(options.limit),
+  })
 }
