@@ -18,8 +18,12 @@ import ./state { database }
 import ./usage { Excerpt, Usage }
 
 pub fn add_routes(edit router: http.Router<Text>) {
-  options = http.Options { ..access.for_readers, cpu: 20s }
-  router.with(options, group => group.stream("GET /episodes", respond))
+  // A stream's CPU limit is a total until it sends something, so any limit here would limit how
+  // many containers can be checked. Other requests get their turns at each read of the store, and a
+  // read fails once the client has hung up.
+  router.any_cpu(unlimited => {
+    unlimited.with(access.for_readers, group => group.stream("GET /episodes", respond))
+  })
 }
 
 type Limit = Int where 1 <= it <= 1_000

@@ -8,6 +8,7 @@ import os
 import subprocess
 import tempfile
 import time
+import urllib.parse
 import urllib.request
 
 START = datetime.datetime(2024, 1, 1, tzinfo=datetime.timezone.utc)
@@ -67,6 +68,10 @@ class Service:
         with urllib.request.urlopen(urllib.request.Request(url, data, headers), timeout=300) as reply:
             return reply.read()
 
+    def post_snapshots(self, key, snapshots):
+        for first in range(0, len(snapshots), 5000):
+            self.post("/snapshots", key, {"snapshots": snapshots[first:first + 5000]})
+
     def post(self, path, token, body):
         return json.loads(self.post_for_bytes(path, token, body))
 
@@ -79,6 +84,28 @@ class Service:
         with timed(f"{len(containers)} containers over {(end - start) / DAY:g} days at {resolution}"):
             packed = self.post_for_bytes("/histories", key, wanted)
         return json.loads(gzip.decompress(packed))
+
+    def ask_for_report(self, key, start, end, resolution, **options):
+        """Sends the request, and returns its connection with the response unread."""
+        query = urllib.parse.urlencode({"from": at(start), "to": at(end), "resolution": resolution} | options)
+        connection = http.client.HTTPConnection("127.0.0.1", os.environ["PORT"], timeout=330)
+        connection.request("GET", f"/episodes?{query}", None, {"authorization": f"Bearer {key}", "accept-encoding": "gzip"})
+        return connection
+
+    def report_bytes(self, *args, **options):
+        with contextlib.closing(self.ask_for_report(*args, **options)) as connection:
+            reply = connection.getresponse()
+            assert reply.status == 200, reply.read()
+            return gzip.decompress(reply.read())
+
+    def report(self, key, start, end, resolution, **options):
+        with timed(f"a report over {(end - start) / DAY:g} days at {resolution}"):
+            body = self.report_bytes(key, start, end, resolution, **options)
+        return json.loads(body)
+
+
+def snapshot_of(container, second, periods, throttled):
+    return {"container": container, "at": at(second), "periods": periods, "throttled_periods": throttled, "throttled_usec": 0}
 
 
 def check_totals(history, expected):
