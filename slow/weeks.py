@@ -1,9 +1,10 @@
 #!/usr/bin/env python3
-"""Stores four weeks of scrapes of 300 containers, and times their histories while scraping goes on.
+"""Stores four weeks of scrapes of 300 containers, and times their histories and reports while scraping goes on.
 
 Run it with the built program's path in PROGRAM, and a free port in PORT.
 """
 import concurrent.futures
+import itertools
 import os
 import random
 import sys
@@ -45,14 +46,31 @@ with Service() as service, concurrent.futures.ThreadPoolExecutor(1) as pool:
             batch = [snapshot for second in seconds[i:i + 16] for snapshot in scrape(second)]
             service.post("/snapshots", scraper, {"snapshots": batch})
 
-    now = END
-    for resolution in ["1m", "5m", "5m", "15m", "15m", "1h", "1h", "1d", "1d"]:
-        reading, slowest = pool.submit(service.histories, dashboard, names, 0, END, resolution), 0
-        for _ in range(10):
-            now += 60
+    later = itertools.count(END + 60, 60)
+
+    def while_scraping(read, *args, **options):
+        reading, slowest = pool.submit(read, *args, **options), 0
+        for second in itertools.islice(later, 10):
             began = time.monotonic()
-            service.post("/snapshots", scraper, {"snapshots": scrape(now)})
+            service.post("/snapshots", scraper, {"snapshots": scrape(second)})
             slowest = max(slowest, time.monotonic() - began)
-        for history in reading.result()["histories"]:
-            check_totals(history, totals[history["container"]])
+        result = reading.result()
         print(f"  the slowest scrape meanwhile: {slowest:.2f} s")
+        return result
+
+    resolutions = ["1m", "5m", "5m", "15m", "15m", "1h", "1h", "1d", "1d"]
+    in_episodes = {}
+    for resolution in resolutions:
+        for history in while_scraping(service.histories, dashboard, names, 0, END, resolution)["histories"]:
+            check_totals(history, totals[history["container"]])
+            pairs = zip(history["throttled_periods"], history["periods"])
+            held_back = [throttled for throttled, periods in pairs if periods and throttled * 4 >= periods]
+            in_episodes[resolution, history["container"]] = sum(held_back)
+
+    # This empties the cache, so that each first report starts as the first history did.
+    service.kill()
+    service.start()
+    for resolution in resolutions:
+        report = while_scraping(service.report, dashboard, 0, END, resolution)
+        ranked = sorted((-in_episodes[resolution, name], name) for name in names)
+        assert [(-it["throttled_periods"], it["container"]) for it in report["containers"]] == ranked[:50]
