@@ -1,6 +1,6 @@
 // Finds the times when a container was held back, in its history.
 import ./ranking
-import ./usage { Excerpt, Usage }
+import ./usage { Column, Excerpt, Usage }
 
 pub type Threshold = Int where 1 <= it <= 100  // percent
 
@@ -10,10 +10,86 @@ pub data Criteria { threshold: Threshold, min_covered_usec: Int }
 // reaches `peak_percent`.
 pub data Episode { first: Int, past: Int, usage: Usage, peak_percent: i128, peak: Int }
 
-// Returns every episode, in order of time.
+spec fn is_held(history: Excerpt, i: Int, threshold: Int) -> Bool {
+  periods = history.amount(i, :counter(:periods))
+  periods > 0 and 100 * history.amount(i, :counter(:throttled_periods)) >= threshold * periods
+}
+
+spec fn percent_at(history: Excerpt, i: Int) -> Int {
+  periods = history.amount(i, :counter(:periods))
+  if periods > 0 {
+    100 * history.amount(i, :counter(:throttled_periods)) / periods
+  } else {
+    0
+  }
+}
+
+spec fn sum_over(history: Excerpt, column: Column, first: Int, past: Int) -> Int {
+  range_list(first, past).sum(i => history.amount(i, column))
+}
+
+// Whether these intervals are all held back, can't be made longer, and last long enough.
+pub spec fn is_episode(history: Excerpt, first: Int, past: Int, criteria: Criteria) -> Bool {
+  first < past
+    and (every i in first..past { is_held(history, i, criteria.threshold) })
+    and not is_held(history, first - 1, criteria.threshold)
+    and not is_held(history, past, criteria.threshold)
+    and sum_over(history, :covered_usec, first, past) >= criteria.min_covered_usec
+}
+
+// Whether its sums and its peak are those of its intervals.
+pub spec fn Episode.matches(self, history: Excerpt) -> Bool {
+  (every column: Column {
+    @usage.amount(column) == sum_over(history, column, @first, @past)
+  })
+    and @first <= @peak < @past
+    and percent_at(history, @peak) == @peak_percent
+    and (every i in @first..@past { percent_at(history, i) <= @peak_percent })
+    and every i in @first..@peak { percent_at(history, i) < @peak_percent }
+}
+
+// Whether they're in order of time, and no interval is in two of them.
+pub spec fn are_apart(episodes: [Episode]) -> Bool {
+  every j in 0..episodes.size {
+    every i in 0..j { episodes[i].past < episodes[j].first }
+  }
+}
+
 pub fn episodes_in(history: Excerpt, criteria: Criteria) -> List<Episode> {
+  // None is invented, split, missed or counted twice.
+  claim every it in result {
+    is_episode(history, it.first, it.past, criteria) and it.matches(history)
+  }
+
+  claim every first: Int {
+    every past: Int {
+      if is_episode(history, first, past, criteria) {
+        any it in result { it.first == first and it.past == past }
+      }
+    }
+  }
+
+  claim are_apart(result)
+
   var episodes = List<Episode>(), next: Int = history.skipped
   while next < history.end() {
+    invariant next >= history.skipped
+    invariant not (is_held(history, next - 1, criteria.threshold)
+      and is_held(history, next, criteria.threshold))
+    invariant every it in episodes {
+      is_episode(history, it.first, it.past, criteria) and it.matches(history) and it.past <= next
+    }
+
+    invariant every first: Int {
+      every past: Int {
+        if first < next and is_episode(history, first, past, criteria) {
+          any it in episodes { it.first == first and it.past == past }
+        }
+      }
+    }
+
+    invariant are_apart(episodes)
+
     if is_held_back(history.at(next), criteria.threshold) {
       run = run_from(history, next, criteria.threshold)
       if run.usage.covered_usec >= criteria.min_covered_usec { episodes.push(run) }
@@ -28,8 +104,25 @@ pub fn episodes_in(history: Excerpt, criteria: Criteria) -> List<Episode> {
 
 // Goes on from a held-back interval for as long as they stay held back.
 fn run_from(history: Excerpt, first: Int, threshold: Threshold) -> Episode {
+  proved require is_held(history, first, threshold)
+  claim result.first == first and result.matches(history)
+  claim every i in first..result.past { is_held(history, i, threshold) }
+  claim not is_held(history, result.past, threshold)
+
   var run = Episode { first, past: first, usage: Usage.empty(), peak_percent: 0, peak: first }
   while is_held_back(history.at(run.past), threshold) {
+    invariant run.first == first and run.past >= first
+    invariant every i in first..run.past { is_held(history, i, threshold) }
+    invariant every column: Column {
+      run.usage.amount(column) == sum_over(history, column, first, run.past)
+    }
+
+    invariant if run.past == first {
+      run.peak_percent == 0 and run.peak == first
+    } else {
+      run.matches(history)
+    }
+
     interval = history.at(run.past)
     percent = interval.throttled_periods * 100 / interval.periods
     if percent > run.peak_percent {
@@ -49,6 +142,10 @@ fn is_held_back(interval: Usage, threshold: Threshold) -> Bool {
 }
 
 pub fn total_of(episodes: [Episode]) -> Usage {
+  claim every column: Column {
+    result.amount(column) == episodes.sum(it => it.usage.amount(column))
+  }
+
   var total = Usage.empty()
   for episode in episodes { total.extend(episode.usage) }
   total

@@ -64,8 +64,14 @@ pub data Excerpt { skipped: Size = 0, intervals: List<Usage> = [] }
 
 pub fn Excerpt.end(self) -> Int { @skipped + @intervals.size }
 
-// Interval `i` of the whole history.
+// What the whole history shows for interval `i`.
+pub spec fn Excerpt.amount(self, i: Int, column: Column) -> Int {
+  if 0 <= i - @skipped < @intervals.size { @intervals[i - @skipped].amount(column) } else { 0 }
+}
+
 pub fn Excerpt.at(self, i: Int) -> Usage {
+  claim every column: Column { result.amount(column) == @amount(i, column) }
+
   if @skipped <= i < @end() { @intervals[i - @skipped] } else { Usage {} }
 }
 
