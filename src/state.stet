@@ -203,6 +203,12 @@ fn State.last_time_before(self, container: Container, at: Instant) -> Instant? {
 
 pub data Seen { container: Text, first: Instant, last: Instant }
 
+// Whether none of the container's snapshots is before `first` or after `last`. That
+// `next_container` meets this is only tested, since the prover can't see what `with_prefix` takes.
+pub spec fn Seen.spans_life_in(self, state: State) -> Bool {
+  every it in state.snapshots_of(@container) { @first <= it.at <= @last }
+}
+
 // The first container after `previous` whose name starts with `prefix`. It takes two lookups,
 // however many snapshots there are.
 pub fn State.next_container(self, prefix: Str, previous: Str) -> Seen? {

@@ -38,3 +38,23 @@ test "a fingerprint changes exactly when the snapshots around its range do" (
       == (state.snapshots_around("web", 3, 6) == snapshots)
   }
 }
+
+type Name = Int where 0 <= it <= 3
+
+test "each container that matches is found once, with its first and last times" (
+  rows: List<(Name, Time)>,
+  prefix_size: Name,
+) {
+  (names, prefix) = (["w", "web", "web2", "z"], "web2".first_bytes(prefix_size))
+  var state = State {}, previous = ""
+  for (name, at) in rows { _ = state.record(names[name], at, idle) }
+  for i, name in names {
+    times = rows.filter(row => row.0 == i).map(row => row.1).sorted()
+    if times.is_empty() or not name.starts_with(prefix) { continue }
+    expect state.next_container(prefix, previous)
+      == Seen { container: name, first: times[0], last: times[times.size - 1] }
+    previous = name
+  }
+
+  expect state.next_container(prefix, previous) is none
+}
