@@ -153,7 +153,24 @@ pub fn total_of(episodes: [Episode]) -> Usage {
 
 // The `count` with the most throttled periods, preferring the earlier in a tie, in order of time.
 pub fn worst_of(episodes: [Episode], count: Size) -> List<Episode> {
+  proved require are_apart(episodes) and every it in episodes { it.first < it.past }
+  claim result.size == min(count, episodes.size) and are_apart(result)
+  claim every shown in result { episodes.has(shown) }
+  claim every other in episodes {
+    result.has(other) or every shown in result {
+      shown.usage.throttled_periods > other.usage.throttled_periods
+        or (shown.usage.throttled_periods == other.usage.throttled_periods
+          and shown.first < other.first)
+    }
+  }
+
   var worst = ranking.of_at_most<()>(count)
-  for episode in episodes { worst.offer((), episode.usage.throttled_periods) }
+  for done, episode in episodes {
+    invariant worst.offered == done and worst.limit == count
+    invariant every i in 0..done { worst.weights[i] == episodes[i].usage.throttled_periods }
+
+    worst.offer((), episode.usage.throttled_periods)
+  }
+
   worst.kept.map(entry => entry.turn).sorted().map(turn => episodes[turn])
 }
