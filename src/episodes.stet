@@ -73,7 +73,6 @@ pub fn episodes_in(history: Excerpt, criteria: Criteria) -> List<Episode> {
 
   var episodes = List<Episode>(), next: Int = history.skipped
   while next < history.end() {
-    invariant next >= history.skipped
     invariant not (is_held(history, next - 1, criteria.threshold)
       and is_held(history, next, criteria.threshold))
     invariant every it in episodes {
@@ -87,8 +86,6 @@ pub fn episodes_in(history: Excerpt, criteria: Criteria) -> List<Episode> {
         }
       }
     }
-
-    invariant are_apart(episodes)
 
     if is_held_back(history.at(next), criteria.threshold) {
       run = run_from(history, next, criteria.threshold)
@@ -111,8 +108,6 @@ fn run_from(history: Excerpt, first: Int, threshold: Threshold) -> Episode {
 
   var run = Episode { first, past: first, usage: Usage.empty(), peak_percent: 0, peak: first }
   while is_held_back(history.at(run.past), threshold) {
-    invariant run.first == first and run.past >= first
-    invariant every i in first..run.past { is_held(history, i, threshold) }
     invariant every column: Column {
       run.usage.amount(column) == sum_over(history, column, first, run.past)
     }

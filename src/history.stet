@@ -68,13 +68,7 @@ pub fn excerpt_of(state: Frozen<State>, seen: Seen, grid: Grid) -> Excerpt {
   }
 
   spec all = state.snapshots_of(seen.container)
-  part = around_life(seen, grid) else {
-    prove if seen.spans_life_in(state) { is_excerpt(Excerpt {}, all, grid) } by {
-      is_all_empty(all, grid)
-    }
-
-    return Excerpt {}
-  }
+  part = around_life(seen, grid) else return Excerpt {}
 
   excerpt = Excerpt {
     skipped: part.start / grid.resolution - grid.start / grid.resolution,

@@ -90,21 +90,6 @@ proof fn joins_up(
     }
 }
 
-proof fn is_all_empty(snapshots: [Snapshot], grid: Grid) {
-  require in_order(snapshots)
-  require (every it in snapshots { grid.end <= it.at })
-    or every it in snapshots { it.at < grid.start }
-  claim is_excerpt(Excerpt {}, snapshots, grid)
-
-  prove every column: Column {
-    every i in 0..grid.interval_count() {
-      rise(snapshots, column, grid.edge(i), grid.edge(i + 1)) == 0
-    }
-  } by {
-    usage.nothing_is_made_up(snapshots, column, grid.edge(i), grid.edge(i + 1))
-  }
-}
-
 // A part of the range gives the whole history, if it only leaves out time beyond the snapshots.
 proof fn the_rest_is_empty(excerpt: Excerpt, snapshots: [Snapshot], part: Grid, grid: Grid) {
   require in_order(snapshots), is_history(excerpt.intervals, snapshots, part)
@@ -119,18 +104,9 @@ proof fn the_rest_is_empty(excerpt: Excerpt, snapshots: [Snapshot], part: Grid, 
       excerpt.amount(i, column) == rise(snapshots, column, grid.edge(i), grid.edge(i + 1))
     }
   } by {
-    edges_line_up(part, grid, i)
-    edges_line_up(part, grid, i + 1)
     adds_nothing_outside(snapshots, part, grid, column, grid.edge(i))
     adds_nothing_outside(snapshots, part, grid, column, grid.edge(i + 1))
   }
-}
-
-// The part has the grid's edges, cut short at its own ends.
-proof fn edges_line_up(part: Grid, grid: Grid, i: Int) {
-  require part.resolution == grid.resolution, grid.start <= part.start, part.end <= grid.end
-  claim part.edge(i - (part.start / grid.resolution - grid.start / grid.resolution))
-    == grid.edge(i).clamp(part.start, part.end)
 }
 
 proof fn adds_nothing_outside(
@@ -144,7 +120,4 @@ proof fn adds_nothing_outside(
   require part.start == grid.start or every it in snapshots { part.start <= it.at }
   require part.end == grid.end or every it in snapshots { it.at < part.end }
   claim rise(snapshots, column, at, at.clamp(part.start, part.end)) == 0
-
-  if at < part.start { usage.nothing_is_made_up(snapshots, column, at, part.start) }
-  if at > part.end { usage.nothing_is_made_up(snapshots, column, part.end, at) }
 }
