@@ -1,7 +1,8 @@
 # Throttling History Service
 An HTTP service that stores the CPU throttling counters scraped from containers, and serves them as
 histories at any resolution. It spreads the counters' change over missed scrapes, and counts nothing
-across a restart. NOTES.md has the finer rules.
+across a restart. It also reports which containers were held back most, and when. NOTES.md has the
+finer rules.
 
 ## Running it
 Build it with `stet build`, and start it with an operator's name and password:
@@ -42,16 +43,66 @@ interval with none was reconstructed, and `restarts` counts those that start a n
 | `POST /snapshots` | scraper | Stores up to 5,000 snapshots (4 MiB), in any order |
 | `GET /histories` | dashboard, operator | Takes `container` once for each container, `from`, `to` and `resolution`, such as `100ms`, `5m` or `1d` |
 | `POST /histories` | dashboard, operator | The same as JSON, with a list named `containers`, for more names than fit in a URL (4 MiB) |
+| `GET /episodes` | dashboard, operator | Reports who was held back, and when (A capacity review, below) |
 | `GET /containers` | dashboard, operator | Lists containers, with their first and last snapshots' times. Takes `prefix`, `limit`, and the last page's `next` as `after` |
 | `POST /keys`, `GET /keys`, `DELETE /keys/:id` | operator | Makes, lists and revokes keys. Ten minutes after login, making one takes `password` too |
 | `POST /login`, `POST /logout`, `POST /password` | operator | The last takes `password` and `new_password` |
 | `GET /healthz` | anyone | Says whether it's ready |
 
-One request may ask for 1,000 containers, 400 days and 100,000 intervals. Histories are streamed, in
+One request may ask for 1,000 histories, 400 days and 100,000 intervals. Histories are streamed, in
 gzip if the client accepts it, and whole days at 5m or coarser are cached. With 300 containers scraped
 each minute, four weeks at 1h took 6 s the first time and 0.4 s after that (slow/weeks.py).
 Raise `STET_MEMORY` if readers have to take turns for memory, or if a repeated request is no faster
 because its days don't fit in the cache, which gets a 32nd of it.
+
+## A capacity review
+Begin by asking which containers their quotas hurt most. With the two snapshots that were posted above:
+
+    curl --compressed -H "Authorization: Bearer $DASHBOARD_KEY" \
+      '127.0.0.1:8080/episodes?from=2027-01-01T00:00:00Z&to=2027-01-29T00:00:00Z&resolution=1m&min_duration=2m'
+
+```json
+{"checked": 1, "held_back": 1, "containers": [
+  {"container": "web", "episode_count": 1,
+   "periods": 1200, "throttled_periods": 301, "throttled_usec": 3010,
+   "covered_usec": 120000000, "scrapes": 1, "restarts": 0,
+   "episodes": [
+     {"from": "2027-01-04T12:00:00Z", "to": "2027-01-04T12:02:00Z",
+      "periods": 1200, "throttled_periods": 301, "throttled_usec": 3010,
+      "covered_usec": 120000000, "scrapes": 1, "restarts": 0,
+      "peak_percent": 25, "peak_at": "2027-01-04T12:00:00Z"}]}]}
+```
+
+Then fetch the history around an episode, as above, to see how it began and ended.
+
+| Parameter | Default | Meaning |
+|-|-|-|
+| `from`, `to`, `resolution` | | The same intervals and limits as a history's |
+| `prefix` | all containers | What their names start with |
+| `threshold` | 25 | An interval is *held back* if it has periods, and at least this whole percent of them (1 to 100) were throttled |
+| `min_duration` | `0s` | A run with less covered time than this counts nowhere |
+| `limit` | 50 | How many containers to list, up to 1,000 |
+| `per_container` | 10 | How many episodes to show of each, up to 100 |
+
+An *episode* is a run of held-back intervals that can't be made longer within the range. An interval
+that's idle or has nothing covered ends it, but a restart or a midnight doesn't by itself. It has the
+sums of a history's six columns. `peak_percent` is its highest interval's percent, rounded down, and
+`peak_at` is the start of the first interval with that percent.
+
+`checked` counts the containers that match and have any time covered in the range, so 0 suggests a
+wrong prefix or range, and `held_back` counts those with an episode. The container with the most
+throttled periods in episodes comes first, and ties go by name. Its sums cover all `episode_count` of
+its episodes. It shows those with the most throttled periods, the earlier in a tie, in order of time.
+
+**Missed scrapes and coarse resolutions can hide a burst.** A minute that's fully throttled is 10% of
+a busy ten-minute interval, or of ten minutes between two scrapes, and so isn't held back at 25%.
+**Detail finer than the scrapes is only the even spreading.** The example knows that 301 periods were
+throttled in those two minutes, and not which minute had more.
+
+There's no limit on how many containers are checked. Four weeks of 10,000 that lived for an hour each
+took 0.3 s (test/many_pods.py). Long-lived ones take about as long as their histories, and share
+their cache (slow/weeks.py). Nothing is sent until all have been read, so give a client or a proxy
+a long enough timeout. Hanging up stops the work.
 
 ## If a password leaks
 Whoever has it can change it, so replace the operator. Restart with a name that has never been used,
@@ -97,15 +148,25 @@ The numbers are those of the rules in NOTES.md.
   had each snapshot put in the store.
 - A day that was worked out is still right for as long as its key in the cache is the same (6).
 - Every route but `POST /login` and `GET /healthz` needs a session or a key (7).
-- A history is worked out only during its turn for memory, and from at most 8,192 snapshots at a
-  time, plus one on each side (8). A request that never gets its turn fails.
+- A history is worked out only during its turn for memory, even for a report, and from at most 8,192
+  snapshots at a time, plus one on each side (8, 13). A request that never gets its turn fails.
 - No route calls the library to remove an operator.
+- Leaving out the time before a container's first snapshot and after its last, as a report does,
+  changes none of its intervals. Looking up those two times is only tested (11).
+- The episodes that are found in a history are exactly its runs of held-back intervals that can't be
+  made longer and last long enough. No interval is in two. Each has its intervals' sums and peak, and
+  their total is the sum of them all (11).
+- The episodes that are chosen to be shown are as many as were asked for, or else all. They're in
+  order of time, and none that's left out ranks above one of them (12).
+- The ranking that holds a report's containers is in order, never holds more than its limit, and
+  leaves one out only if it's full of others that rank above it (12, 13). That each container is put
+  to it once, by name and with its own throttled periods, is only tested.
 
 **Where the proofs stop:**
 - They take the store's word for what its tables hold. For whole days at 5m or coarser, they also
   take it that server/cached returns what was worked out for the same key.
 - They start from the snapshots, container, range and resolution that a route passes on, and end
-  with a history that hasn't yet been written as JSON.
+  with a history or episodes that haven't yet been written as JSON.
 - They're about requests that succeed, and don't say that a valid one does.
 
 **Only tested:**
@@ -114,6 +175,11 @@ The numbers are those of the rules in NOTES.md.
   the real cache. The whole server is compared with a plain model (src/model.tests) at resolutions
   from a microsecond to a week, with snapshots and ranges that lie a microsecond from midnights and
   edges.
+- Putting a report together from those proved parts: the prefix, the options, the counts, the times of
+  its episodes and its JSON. Whole reports are compared with the model too, and are checked while
+  snapshots arrive. That a failed read gives an error, and never a report that lacks a container.
+- That many of the largest reports at once fit in a small server's memory (13), and that a long one
+  doesn't hold up a scraper (the scripts in test/), or run out of CPU time (slow/long_report.py).
 - That valid requests are accepted up to each limit, and refused past it. That a `from` or `to` is
   refused for digits past the nanoseconds, since the proof starts from the time as it was parsed.
 - That a refused batch stores nothing and names the first snapshot at fault, for every pair of 18
