@@ -1,5 +1,10 @@
 # Notes
 
+## Open question
+Should episodes that `shoulder` widens into each other become one? The ticket doesn't say. Minutes at
+40%, 15% and 40% are two episodes, and at `shoulder=10` each widens to all three minutes. Showing both
+would count those twice (rule 11), so they're one, and `episode_count` falls from 2 to 1.
+
 ## Rules that must always hold
 1. No interval shows more throttled periods than elapsed periods.
 2. The intervals add up to exactly what the counters changed by, at any resolution.
@@ -21,6 +26,9 @@
     container's episodes.
 13. However many containers, episodes and readers there are, reports don't run the server out of
     memory.
+14. Without `shoulder`, or with it equal to `threshold`, no episode is widened.
+15. `shoulder` never changes `checked`, or which containers are held back.
+16. No episode has an interval that's below `shoulder`.
 
 ## Other rules
 - A batch is saved whole or not at all. A refusal has the status and the reason of the first
@@ -50,6 +58,9 @@
   stood at one moment, so a batch that arrives meanwhile may show for some containers and not others.
 - A report's `min_duration` is rounded down to a microsecond, as a resolution is. It may be zero in
   any unit, but not negative. An empty `prefix` is like none, and any other empty value gets 400.
+- `min_duration` is asked of each run at `threshold`, before it's widened, so short runs never add up
+  to an episode. A short run that an episode widens over is part of it, and may hold its peak.
+- A report takes about as long with `shoulder` as without it.
 - A report spends next to nothing on the time before a container's first snapshot or after its last.
   On a long-lived container, it takes no longer than the history does. It doesn't hold up scrapers.
 - Histories and reports share a quarter of the memory limit until they're sent, and the bodies that
