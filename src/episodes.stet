@@ -4,7 +4,9 @@ import ./usage { Column, Excerpt, Usage }
 
 pub type Threshold = Int where 1 <= it <= 100  // percent
 
-pub data Criteria { threshold: Threshold, min_covered_usec: Int }
+// Episodes are found by `threshold` and `min_covered_usec`, and then widened down to `shoulder`.
+pub data Criteria { threshold: Threshold, shoulder: Threshold, min_covered_usec: Int }
+  where shoulder <= threshold
 
 // The history's intervals from `first` until just before `past`. `peak` is the first of them that
 // reaches `peak_percent`.
@@ -89,14 +91,29 @@ pub fn episodes_in(history: Excerpt, criteria: Criteria) -> List<Episode> {
 
     if is_held_back(history.at(next), criteria.threshold) {
       run = run_from(history, next, criteria.threshold)
-      if run.usage.covered_usec >= criteria.min_covered_usec { episodes.push(run) }
-      next = run.past
+      if run.usage.covered_usec >= criteria.min_covered_usec {
+        // A later run that this one widens over is part of the same episode.
+        episode = widened(history, run, criteria.shoulder)
+        episodes.push(episode)
+        next = episode.past
+      } else {
+        next = run.past
+      }
     } else {
       next += 1
     }
   }
 
   episodes
+}
+
+// Takes in the intervals on both sides of a run, for as long as they reach `shoulder`.
+fn widened(history: Excerpt, run: Episode, shoulder: Threshold) -> Episode {
+  var first = run.first
+  while is_held_back(history.at(first - 1), shoulder) { first -= 1 }
+
+  is_wider = first < run.first or is_held_back(history.at(run.past), shoulder)
+  if is_wider { run_from(history, first, shoulder) } else { run }
 }
 
 // Goes on from a held-back interval for as long as they stay held back.

@@ -47,7 +47,7 @@ fn respond(reader: Reader, edit out: http.Stream, request: Request, wanted: Want
     parse_min_duration(wanted.min_duration),
     "must be a length of time, such as 0s, 5m or 1d",
   )
-  criteria = Criteria { threshold: wanted.threshold, min_covered_usec }
+  criteria = Criteria { threshold: wanted.threshold, shoulder: wanted.threshold, min_covered_usec }
   room.for_report(reader, grid, wanted.limit, wanted.per_container, () => {
     send(edit out, request, report_on(wanted, grid, criteria), grid)
   })
