@@ -1223,6 +1223,7 @@ test "a report's bad value is refused and named, and each limit is accepted" wit
     dashboard = with_new_key("dashboard")
     for (field, refused, accepted) in [
       ("threshold", "0,101,2.5,-1,many,", "1,100"),
+      ("shoulder", "0,26,101,2.5,-1,many,", "1,25"),
       ("limit", "0,1001,", "1,1000"),
       ("per_container", "0,101,", "1,100"),
       ("min_duration", "soon,5,-1m,-1ns,", "0s,0m,1ns,1h30m,100y"),
@@ -1251,6 +1252,112 @@ test "a report's bad value is refused and named, and each limit is accepted" wit
       expect reply.status() == 400 and reply.text_at("field") == field
       expect reply.body == histories_by_url(dashboard, ["web"], from, to, resolution).body
     }
+  })
+}
+
+fn on_january_5(time_of_day: Str) -> Text { "2027-01-05T{time_of_day}Z" }
+
+fn eight_minute_report(client: TestClient, options: Str) -> Reply {
+  report_between(client, on_january_5("12:00:00"), on_january_5("12:08:00"), "1m", options)
+}
+
+// From noon on January 5, each minute has 600 periods, and this many of them are throttled.
+fn post_minutes(scraper: TestClient, container: Str, throttled: [Int]) {
+  batch = List.filled_by(throttled.size + 1, minute => {
+    so_far = throttled[..minute].sum()
+    reading(container, on_january_5("12:0{minute}:00"), minute * 600, so_far, so_far * 1_000)
+  })
+
+  expect post(scraper, batch).status() == 200
+}
+
+fn post_ramp_web(scraper: TestClient) {
+  post_minutes(scraper, "ramp/web", [59, 60, 120, 240, 108, 66, 0, 90])
+}
+
+fn january_5_episodes_of(reply: Reply) -> List<Text> {
+  episodes_of(reply).map(it => it.replace("2027-01-05T", ""))
+}
+
+test "a shoulder shows where an episode builds up and tails off" with scenarios {
+  with_server(() => {
+    post_ramp_web(with_new_key("scraper"))
+    dashboard = with_new_key("dashboard")
+    for (options, span, sums) in [
+      ("", "12:03:00 to 12:04:00", "600 240 240000 60000000 1 0"),
+      ("shoulder=25", "12:03:00 to 12:04:00", "600 240 240000 60000000 1 0"),
+      ("shoulder=19", "12:02:00 to 12:04:00", "1200 360 360000 120000000 2 0"),
+      ("shoulder=10", "12:01:00 to 12:06:00", "3000 594 594000 300000000 5 0"),
+      ("shoulder=26&threshold=40", "12:03:00 to 12:04:00", "600 240 240000 60000000 1 0"),
+    ] {
+      reply = eight_minute_report(dashboard, "prefix=ramp/web&{options}")
+      expect january_5_episodes_of(reply) == ["{span}: {sums}, 40% at 12:03:00"]
+      expect sums_at(reply, "containers.0") == sums
+    }
+
+    (from, to) = (on_january_5("12:02:30"), on_january_5("12:05:00"))
+    expect january_5_episodes_of(report_between(dashboard, from, to, "1m", "shoulder=10"))
+      == ["12:02:30 to 12:05:00: 1500 408 408000 150000000 2 0, 40% at 12:03:00"]
+    expect ranks_in(eight_minute_report(dashboard, "shoulder=10&min_duration=2m")) == "0 of 1: "
+
+    refused = eight_minute_report(dashboard, "shoulder=11&threshold=10")
+    expect refused.status() == 400 and refused.text_at("field") == "shoulder"
+  })
+}
+
+test "containers are ranked, and their episodes chosen, once they're widened" with scenarios {
+  with_server(() => {
+    (scraper, dashboard) = (with_new_key("scraper"), with_new_key("dashboard"))
+    post_ramp_web(scraper)
+    post_minutes(scraper, "ramp/job", [300])
+    expect ranks_in(eight_minute_report(dashboard, "prefix=ramp/&limit=1"))
+      == "2 of 2: ramp/job 300"
+    expect ranks_in(eight_minute_report(dashboard, "prefix=ramp/&limit=1&shoulder=10"))
+      == "2 of 2: ramp/web 594"
+
+    post_minutes(scraper, "two", [300, 0, 120, 180, 120])
+    expect january_5_episodes_of(eight_minute_report(dashboard, "prefix=two&per_container=1"))
+      == ["12:00:00 to 12:01:00: 600 300 300000 60000000 1 0, 50% at 12:00:00"]
+    reply = eight_minute_report(dashboard, "prefix=two&per_container=1&shoulder=20")
+    expect january_5_episodes_of(reply)
+      == ["12:02:00 to 12:05:00: 1800 420 420000 180000000 3 0, 30% at 12:03:00"]
+    expect reply.int_at("containers.0.episode_count") == 2
+    expect sums_at(reply, "containers.0") == "2400 720 720000 240000000 4 0"
+  })
+}
+
+test "a shoulder crosses a midnight and a restart, but not an interval with nothing covered"
+    with scenarios {
+  with_server(() => {
+    (scraper, dashboard) = (with_new_key("scraper"), with_new_key("dashboard"))
+    post_rows(scraper, "night", [
+      ("23:57:00", 0, 0, 0),
+      ("23:58:00", 600, 90, 0),
+      ("23:59:00", 0, 0, 0),
+    ])
+    _ = post(scraper, [
+      reading("night", on_january_5("00:00:00"), 600, 90),
+      reading("night", on_january_5("00:01:00"), 1_200, 390),
+      reading("night", on_january_5("00:01:30"), 1_500, 435),
+      reading("night", on_january_5("00:01:45"), 0, 0),
+      reading("night", on_january_5("00:03:00"), 750, 90),
+    ])
+    (from, to) = (on_january_4("23:55:00"), on_january_5("00:05:00"))
+    expect january_5_episodes_of(report_between(dashboard, from, to, "1m", "shoulder=10"))
+      == ["23:59:00 to 00:03:00: 2250 525 0 225000000 5 2, 50% at 00:00:00"]
+  })
+}
+
+test "a report counts once the episodes that widen into each other" with scenarios {
+  with_server(() => {
+    post_minutes(with_new_key("scraper"), "dip", [240, 90, 240])
+    dashboard = with_new_key("dashboard")
+    expect eight_minute_report(dashboard, "").int_at("containers.0.episode_count") == 2
+
+    (reply, sums) = (eight_minute_report(dashboard, "shoulder=10"), "1800 570 570000 180000000 3 0")
+    expect january_5_episodes_of(reply) == ["12:00:00 to 12:03:00: {sums}, 40% at 12:00:00"]
+    expect reply.int_at("containers.0.episode_count") == 1
+    expect sums_at(reply, "containers.0") == sums
   })
 }
 
@@ -1401,7 +1508,13 @@ fn set_up_site(name: Str) -> Customer {
   _ = post(scraper, [reading(name, noon, 9, 3, 70), reading(name, five_past, 20, 5, 90)])
   _ = histories(dashboard, [name], noon, five_past, "1m")
   _ = dashboard.get("/histories?container={name}&from={noon}&to={five_past}&resolution=1m")
-  _ = report_between(dashboard, noon, five_past, "1m", "threshold=10&min_duration=1m&limit=5")
+  _ = report_between(
+    dashboard,
+    noon,
+    five_past,
+    "1m",
+    "threshold=10&shoulder=5&min_duration=1m&limit=5",
+  )
   _ = operator.delete("/keys/{create_key(operator, "scraper").text_at("id")}")
   Customer {
     people: [operator, scraper, dashboard],

@@ -35,6 +35,7 @@ data Wanted is http.Query {
   resolution: Text,
   prefix: Container?,
   threshold: Threshold = 25,
+  shoulder: Threshold??,  // It's some(none) if it's sent empty.
   min_duration: Text = "0s",
   limit: Limit = 50,
   per_container: PerContainer = 10,
@@ -47,7 +48,12 @@ fn respond(reader: Reader, edit out: http.Stream, request: Request, wanted: Want
     parse_min_duration(wanted.min_duration),
     "must be a length of time, such as 0s, 5m or 1d",
   )
-  criteria = Criteria { threshold: wanted.threshold, shoulder: wanted.threshold, min_covered_usec }
+  shoulder = error.check_field(
+    "shoulder",
+    wanted.valid_shoulder(),
+    "must be a whole percent from 1 to threshold",
+  )
+  criteria = Criteria { threshold: wanted.threshold, shoulder, min_covered_usec }
   room.for_report(reader, grid, wanted.limit, wanted.per_container, () => {
     send(edit out, request, report_on(wanted, grid, criteria), grid)
   })
@@ -56,6 +62,12 @@ fn respond(reader: Reader, edit out: http.Stream, request: Request, wanted: Want
 fn parse_min_duration(text: Str) -> Int? {
   duration = try time.parse_duration(text)
   if duration < 0s { none } else { duration.micros() }
+}
+
+fn Wanted.valid_shoulder(self) -> Threshold? {
+  sent = @shoulder else return @threshold
+  shoulder = try sent
+  if shoulder <= @threshold { shoulder } else { none }
 }
 
 data HeldBack { container: Text, episode_count: Int, total: Usage, shown: List<Episode> }
