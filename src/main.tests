@@ -11,7 +11,7 @@ import server/scenarios {
   power_loss, run_command, send_sigterm, start, wait, write,
 }
 import server/two_worlds
-import ./model { Options, Question, Reading, Scrape, Spacing, time_text }
+import ./model { Options, Point, Question, Reading, Scrape, Spacing, time_text }
 
 const password = "a long password"
 const admin_settings: [Str] = ["ADMIN_NAME=olga", "ADMIN_PASSWORD={password}"]
@@ -1365,6 +1365,24 @@ type Pod = Int where 0 <= it <= 3
 type Fleet = List<(Pod, Scrapes)> where 2 <= it.size <= 8
 type Reports = List<(Spacing, Question, Options)> where 4 <= it.size <= 8
 
+fn report_on_pods(
+  client: TestClient,
+  question: Question,
+  spacing: Spacing,
+  options: Options,
+) -> Reply {
+  (from, to) = question.range(spacing)
+  report_between(
+    client,
+    time_text(from),
+    time_text(to),
+    "{spacing.micros}us",
+    "prefix=pod/&threshold={options.threshold}&min_duration={options.min_usec(spacing)}us"
+      + "&limit={options.limit}&per_container={options.per_container}"
+      + (options.shoulder().map(shoulder => "&shoulder={shoulder}") else ""),
+  )
+}
+
 // Asking after each batch leaves days in the cache for the next one to make stale.
 test "reports agree with the model" (scraped: Spacing, fleet: Fleet, reports: Reports)
     with scenarios {
@@ -1384,17 +1402,57 @@ test "reports agree with the model" (scraped: Spacing, fleet: Fleet, reports: Re
         batch.map(it => reading(name, time_text(it.at), it.periods, it.throttled, it.usec)),
       )
       for (spacing, question, options) in reports {
-        (from, to) = question.range(spacing)
-        reply = report_between(
-          dashboard,
-          time_text(from),
-          time_text(to),
-          "{spacing.micros}us",
-          "prefix=pod/&threshold={options.threshold}&min_duration={options.min_usec(spacing)}us"
-            + "&limit={options.limit}&per_container={options.per_container}",
-        )
+        reply = report_on_pods(dashboard, question, spacing, options)
         expect reply.body == model.report(known, question, spacing, options)
       }
+    }
+  })
+}
+
+type PeriodCount = Int where 0 <= it <= 9
+type Rises = List<(PeriodCount, PeriodCount)> where 8 <= it.size <= 16  // unthrottled, throttled
+type BusyFleet = List<Rises> where 2 <= it.size <= 4
+type Variations = List<Options> where 4 <= it.size <= 8
+
+// A reading every five minutes, from half an hour before `midnight`.
+fn readings_around(midnight: Int, rises: Rises) -> List<Reading> {
+  List.filled_by(rises.size + 1, i => {
+    (unthrottled, throttled) = (rises[..i].sum(it => it.0), rises[..i].sum(it => it.1))
+    at = midnight + (i - 6) * Spacing.five_minutes.micros
+    Reading { at, periods: unthrottled + throttled, throttled, usec: throttled }
+  })
+}
+
+// The scrapes above are far apart, so their episodes seldom have a shoulder or meet each other.
+test "reports agree with the model when the throttling changes in every interval" (
+  fleet: BusyFleet,
+  variations: Variations,
+) with scenarios {
+  set_time_limit(2m)
+  with_server(() => {
+    (scraper, dashboard) = (with_new_key("scraper"), with_new_key("dashboard"))
+    one_end = Point { day: 0, mark: :midnight, nudge: 0 }
+    question = Question { one_end, other_end: Point { ..one_end, day: 2 } }
+    midnight = Point { ..one_end, day: 1 }.micros(:five_minutes)
+
+    var known = Map<Text, List<Reading>>()
+    for pod, rises in fleet {
+      (name, batch) = ("pod/{pod}", readings_around(midnight, rises))
+      _ = post(
+        scraper,
+        batch.map(it => reading(name, time_text(it.at), it.periods, it.throttled, it.usec)),
+      )
+      known[name] = batch
+    }
+
+    for options in variations {
+      reply = report_on_pods(dashboard, question, :five_minutes, options)
+      expect reply.body == model.report(known, question, :five_minutes, options)
+
+      plain = Options { ..options, shoulder_share: none }
+      unwidened = report_on_pods(dashboard, question, :five_minutes, plain)
+      expect reply.int_at("checked") == unwidened.int_at("checked")
+      expect reply.int_at("held_back") == unwidened.int_at("held_back")
     }
   })
 }

@@ -181,6 +181,7 @@ type IntervalCount = Int where 0 <= it <= 2
 // What a report is asked for. Its least duration is within a microsecond of a few intervals.
 pub data Options {
   threshold: Percent,
+  shoulder_share: Percent?,  // of the threshold
   least_intervals: IntervalCount,
   nudge: Nudge,
   limit: Few,
@@ -189,6 +190,10 @@ pub data Options {
 
 pub fn Options.min_usec(self, spacing: Spacing) -> Int {
   max(@least_intervals * spacing.micros + @nudge, 0)
+}
+
+pub fn Options.shoulder(self) -> Int? {
+  @shoulder_share.map(share => (@threshold * share).ceil_div(100))
 }
 
 data Sums {
@@ -234,12 +239,20 @@ fn History.episode(self, run: [Int], edges: [Int]) -> Episode {
   }
 }
 
+fn History.widen(self, run: [Int], shoulder: Int) -> List<Int> {
+  var first = run[0], last = run[run.size - 1]
+  while first > 0 and (@percent(first - 1) else 0) >= shoulder { first -= 1 }
+  while last + 1 < @periods.size and (@percent(last + 1) else 0) >= shoulder { last += 1 }
+  List.filled_by(last - first + 1, i => first + i)
+}
+
 fn History.listed(self, edges: [Int], options: Options, spacing: Spacing) -> Listed {
-  runs = List
+  var runs = List
     .filled_by(edges.size - 1, i => i)
     .split_where(i => (@percent(i) else 0) < options.threshold)
     .filter(run => not run.is_empty() and @sums(run).covered_usec >= options.min_usec(spacing))
-    .map(run => copy run)
+    .map(run => @widen(run, options.shoulder() else options.threshold))
+  runs.dedup()  // Those that widen into each other have the same intervals.
   worst_first = runs.sorted_by(run => (-@sums(run).throttled_periods, run[0]))
   shown = worst_first.first_items(options.per_container).sorted_by(run => run[0])
   Listed {
