@@ -30,13 +30,25 @@ spec fn sum_over(history: Excerpt, column: Column, first: Int, past: Int) -> Int
   range_list(first, past).sum(i => history.amount(i, column))
 }
 
-// Whether these intervals are all held back, can't be made longer, and last long enough.
-pub spec fn is_episode(history: Excerpt, first: Int, past: Int, criteria: Criteria) -> Bool {
+// Whether these intervals all reach `percent`, and can't be made longer.
+spec fn is_run(history: Excerpt, first: Int, past: Int, percent: Int) -> Bool {
   first < past
-    and (every i in first..past { is_held(history, i, criteria.threshold) })
-    and not is_held(history, first - 1, criteria.threshold)
-    and not is_held(history, past, criteria.threshold)
+    and (every i in first..past { is_held(history, i, percent) })
+    and not is_held(history, first - 1, percent)
+    and not is_held(history, past, percent)
+}
+
+// Whether they're a run at the threshold that lasts long enough: an episode before it's widened.
+pub spec fn is_core(history: Excerpt, first: Int, past: Int, criteria: Criteria) -> Bool {
+  is_run(history, first, past, criteria.threshold)
     and sum_over(history, :covered_usec, first, past) >= criteria.min_covered_usec
+}
+
+// Whether they're a run at the shoulder, with at least one core in it.
+pub spec fn is_episode(history: Excerpt, first: Int, past: Int, criteria: Criteria) -> Bool {
+  is_run(history, first, past, criteria.shoulder) and any core_first in first..past {
+    any core_past in core_first..=past { is_core(history, core_first, core_past, criteria) }
+  }
 }
 
 // Whether its sums and its peak are those of its intervals.
@@ -73,6 +85,15 @@ pub fn episodes_in(history: Excerpt, criteria: Criteria) -> List<Episode> {
 
   claim are_apart(result)
 
+  // Widening loses nothing that reaches the threshold for long enough.
+  claim every first: Int {
+    every past: Int {
+      if is_core(history, first, past, criteria) {
+        any it in result { it.first <= first and past <= it.past }
+      }
+    }
+  }
+
   var episodes = List<Episode>(), next: Int = history.skipped
   while next < history.end() {
     invariant not (is_held(history, next - 1, criteria.threshold)
@@ -83,8 +104,8 @@ pub fn episodes_in(history: Excerpt, criteria: Criteria) -> List<Episode> {
 
     invariant every first: Int {
       every past: Int {
-        if first < next and is_episode(history, first, past, criteria) {
-          any it in episodes { it.first == first and it.past == past }
+        if first < next and is_core(history, first, past, criteria) {
+          any it in episodes { it.first <= first and past <= it.past }
         }
       }
     }
@@ -107,8 +128,32 @@ pub fn episodes_in(history: Excerpt, criteria: Criteria) -> List<Episode> {
   episodes
 }
 
+pub proof fn no_shoulder_widens_nothing(
+  history: Excerpt,
+  first: Int,
+  past: Int,
+  criteria: Criteria,
+) {
+  require criteria.shoulder == criteria.threshold
+  claim is_episode(history, first, past, criteria) == is_core(history, first, past, criteria)
+}
+
+pub proof fn shoulder_never_changes_who_is_held_back(
+  history: Excerpt,
+  one: Criteria,
+  other: Criteria,
+) {
+  require one.threshold == other.threshold and one.min_covered_usec == other.min_covered_usec
+  claim episodes_in(history, one).is_empty() == episodes_in(history, other).is_empty()
+}
+
 // Takes in the intervals on both sides of a run, for as long as they reach `shoulder`.
 fn widened(history: Excerpt, run: Episode, shoulder: Threshold) -> Episode {
+  proved require run.matches(history)
+  proved require every i in run.first..run.past { is_held(history, i, shoulder) }
+  claim result.first <= run.first and run.past <= result.past
+  claim is_run(history, result.first, result.past, shoulder) and result.matches(history)
+
   var first = run.first
   while is_held_back(history.at(first - 1), shoulder) { first -= 1 }
 
