@@ -44,6 +44,7 @@ fn store_all(
 
   var receipt = Receipt {}
   for index, posted in snapshots {
+    // Recording a snapshot loses none of the batch's earlier ones.
     invariant every i in 0..index { is_stored(snapshots[i], state) }
 
     field = "snapshots[{index}]"
