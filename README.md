@@ -80,7 +80,8 @@ Then fetch the history around an episode, as above, to see how it began and ende
 | `from`, `to`, `resolution` | | The same intervals and limits as a history's |
 | `prefix` | all containers | What their names start with |
 | `threshold` | 25 | An interval is *held back* if it has periods, and at least this whole percent of them (1 to 100) were throttled |
-| `min_duration` | `0s` | A run with less covered time than this counts nowhere |
+| `min_duration` | `0s` | A run with less covered time than this isn't an episode |
+| `shoulder` | `threshold` | Widens each episode over the intervals beside it that reach this whole percent (1 to `threshold`) |
 | `limit` | 50 | How many containers to list, up to 1,000 |
 | `per_container` | 10 | How many episodes to show of each, up to 100 |
 
@@ -88,6 +89,14 @@ An *episode* is a run of held-back intervals that can't be made longer within th
 that's idle or has nothing covered ends it, but a restart or a midnight doesn't by itself. It has the
 sums of a history's six columns. `peak_percent` is its highest interval's percent, rounded down, and
 `peak_at` is the start of the first interval with that percent.
+
+**Use `shoulder` to see where an episode builds up and tails off,** as when you match its `from` with a
+deploy. Five minutes at 10%, 20%, 40%, 18% and 11% are a one-minute episode, but with `shoulder=10` it
+has all five. Unlike a lower `threshold`, that lists no container that was only mildly throttled.
+Episodes are found by `threshold` and `min_duration` first. Each is then widened on both sides, until
+an interval is below `shoulder`, idle, not covered or out of the range. Episodes that widen into each
+other become one, so `episode_count` can fall. The times, sums, peaks and ranks are all those of the
+widened episodes.
 
 `checked` counts the containers that match and have any time covered in the range, so 0 suggests a
 wrong prefix or range, and `held_back` counts those with an episode. The container with the most
@@ -154,8 +163,12 @@ The numbers are those of the rules in NOTES.md.
 - Leaving out the time before a container's first snapshot and after its last, as a report does,
   changes none of its intervals. Looking up those two times is only tested (11).
 - The episodes that are found in a history are exactly its runs of held-back intervals that can't be
-  made longer and last long enough. No interval is in two. Each has its intervals' sums and peak, and
-  their total is the sum of them all (11).
+  made longer and last long enough, each widened as far as `shoulder` allows. Those that meet are one,
+  and no interval is in two. Each has its intervals' sums and peak, and their total is the sum of them
+  all (11).
+- A `shoulder` that equals `threshold` widens nothing (14). No `shoulder` changes whether a history has
+  an episode (15), and no episode has an interval below it (16). That it defaults to `threshold`, and
+  leaves a report's two counts alone, is only tested.
 - The episodes that are chosen to be shown are as many as were asked for, or else all. They're in
   order of time, and none that's left out ranks above one of them (12).
 - The ranking that holds a report's containers is in order, never holds more than its limit, and
@@ -180,6 +193,7 @@ The numbers are those of the rules in NOTES.md.
   snapshots arrive. That a failed read gives an error, and never a report that lacks a container.
 - That many of the largest reports at once fit in a small server's memory (13), and that a long one
   doesn't hold up a scraper (the scripts in test/), or run out of CPU time (slow/long_report.py).
+- That a report takes about as long with `shoulder` as without it (test/long_shoulder.py).
 - That valid requests are accepted up to each limit, and refused past it. That a `from` or `to` is
   refused for digits past the nanoseconds, since the proof starts from the time as it was parsed.
 - That a refused batch stores nothing and names the first snapshot at fault, for every pair of 18
