@@ -141,46 +141,53 @@ A snapshot is kept for good, even a wrong one, and it doesn't say when its conta
 ## What's proved, and what's tested
 The numbers are those of the rules in NOTES.md.
 
-**Proved,** for any stored snapshots, any range and any resolution:
-- A history has one item for each interval, over any number of days, and its six columns hold just
-  what all of that container's stored snapshots give the interval.
+**Proved of histories,** for any stored snapshots, any range and any resolution:
+- A history has one item for each interval, and its six columns hold just what the container's stored
+  snapshots give that interval.
 - No interval has more throttled periods than elapsed periods, or a negative amount of a counter (1).
 - From one snapshot of a series to a later one, the intervals add up to exactly each counter's
   change (2).
-- A snapshot starts a new series exactly when a counter is lower than in the one before it (NOTES.md
-  counts the unthrottled periods as a counter), and nothing is counted between those two (3).
+- A snapshot starts a new series exactly when a counter, or the number of periods that weren't
+  throttled, is lower than in the one before it. Nothing is counted between those two (3).
 - All of the time within a series is covered. None is covered across a restart, before the first
   snapshot or after the last. `scrapes` and `restarts` count those that fall in the interval.
 - The edges begin and end exactly at `from` and `to`, and always rise, so intervals can't overlap (4).
-- No route changes or removes a stored snapshot, and sending one again changes nothing (5). That's
-  also checked on every write, including an operator's removal (9). A batch that gets a receipt has
-  had each snapshot put in the store.
-- A day that was worked out is still right for as long as its key in the cache is the same (6).
+- A cached day isn't used again once a late snapshot has changed it (6).
+
+**Proved of reports:**
+- A report works from the same intervals as the container's history. It skips the time before the
+  first snapshot and after the last, and looking up those two is only tested (11).
+- Every run of held-back intervals that lasts long enough is found, and widened as far as `shoulder`
+  allows. Nothing else is an episode. Those that meet are one, and no interval is in two (11).
+- An episode's sums and peak are those of its intervals, and a container's sums are those of all its
+  episodes (11).
+- A `shoulder` that equals `threshold` widens nothing (14). No `shoulder` changes whether a container
+  has an episode (15), and no episode has an interval below it (16). That it defaults to `threshold`,
+  and leaves `checked` and `held_back` alone, is only tested.
+- A container shows as many episodes as were asked for, or all if it has fewer. They're in order of
+  time, and none that's left out ranks above one of them (12).
+- Containers are ranked in order, up to `limit`, and one is left out only if the list is full of others
+  that rank above it (12). That each is ranked once, by its own throttled periods and then by name, is
+  only tested.
+
+**Proved of the server:**
+- No route changes or removes a stored snapshot, and sending one again changes nothing (5). Every write
+  is also checked for a changed or lost snapshot, including an operator's removal (9).
+- If a batch gets 200, each of its snapshots has been stored.
 - Every route but `POST /login` and `GET /healthz` needs a session or a key (7).
-- A history is worked out only during its turn for memory, even for a report, and from at most 8,192
-  snapshots at a time, plus one on each side (8, 13). A request that never gets its turn fails.
-- No route calls the library to remove an operator.
-- Leaving out the time before a container's first snapshot and after its last, as a report does,
-  changes none of its intervals. Looking up those two times is only tested (11).
-- The episodes that are found in a history are exactly its runs of held-back intervals that can't be
-  made longer and last long enough, each widened as far as `shoulder` allows. Those that meet are one,
-  and no interval is in two. Each has its intervals' sums and peak, and their total is the sum of them
-  all (11).
-- A `shoulder` that equals `threshold` widens nothing (14). No `shoulder` changes whether a history has
-  an episode (15), and no episode has an interval below it (16). That it defaults to `threshold`, and
-  leaves a report's two counts alone, is only tested.
-- The episodes that are chosen to be shown are as many as were asked for, or else all. They're in
-  order of time, and none that's left out ranks above one of them (12).
-- The ranking that holds a report's containers is in order, never holds more than its limit, and
-  leaves one out only if it's full of others that rank above it (12, 13). That each container is put
-  to it once, by name and with its own throttled periods, is only tested.
+- No route removes an operator.
+- A history or a report waits its turn for memory, and fails if it never gets one. It reads at most
+  8,192 snapshots at a time, plus one on each side. That this keeps the server from running out of
+  memory is only tested (8, 13).
 
 **Where the proofs stop:**
-- They take the store's word for what its tables hold. For whole days at 5m or coarser, they also
-  take it that server/cached returns what was worked out for the same key.
-- They start from the snapshots, container, range and resolution that a route passes on, and end
-  with a history or episodes that haven't yet been written as JSON.
-- They're about requests that succeed, and don't say that a valid one does.
+- They're about requests that succeed, and don't say that a valid one does. Some don't: a request for
+  coarse histories that takes over 20 s can get 500 (REVIEWS.md, bug 1).
+- They're about the intervals as they're reconstructed, in whole periods. At a resolution finer than
+  the scrapes, that rounding can make or hide an episode (REVIEWS.md has examples).
+- They trust the store and the cache to return what was put in them.
+- They begin after a request has been read, and end before its answer is put together and written as
+  JSON.
 
 **Only tested:**
 - Reading requests, and passing on just what they asked for. Writing the JSON, with its nulls and
@@ -205,7 +212,8 @@ The numbers are those of the rules in NOTES.md.
   the clear.
 - That `REMOVE_ADMIN` matches a name as login does, and never removes the last operator. That a
   removed operator stays locked out, and their keys keep working (9).
-- That a turn sets aside enough memory, even for a body that's sent in chunks, and that one dashboard
-  that stops reading leaves room for the others (the scripts in test/). That a request gets 503
-  after five minutes in a queue.
+- That a turn sets aside enough memory, even for a body that's sent in chunks (the scripts in test/).
+  That a request gets 503 after five minutes in a queue.
+- That a dashboard that stops reading leaves room for others' smaller requests, with 256 MB of memory
+  (test/many_readers.py). With 128 MB it may leave none (REVIEWS.md, bug 2).
 - The list of containers.
