@@ -57,3 +57,62 @@ README.md or NOTES.md allows each of these. I tried them, and they could hurt a 
 - Readers that hang up while others read the same days, and 600 reports at once with `256M`. Of 40 of
   the largest batches at once there, 26 got 500 or 503 for low memory, and succeeded when sent again.
 - A table's file cut short, and a second server on the same data through a link. Neither starts.
+
+## 2027-01-07, a second review, at c6f76e7
+The code hasn't changed, so I looked where the review above didn't. I found one more bug, a wrong
+answer in reports. I number it 3, since README.md points to the first two by number.
+
+### Bug
+**3. A container that was hardly throttled is reported as held back at 100%, at ordinary resolutions.**
+- Input, on 2027-01-05, as periods, throttled periods and throttled time: `calm` has (0, 0, 0) at
+  12:00:00.05 and (600, 1, 1000) at 12:01:00.05. That's a scraper that runs each minute and reads 50 ms
+  late. Ask `GET /episodes` from 12:00 to 12:05 at `1m`.
+- Right answer: 1 checked and 0 held back. One period in 600 was throttled, and the threshold is 25%.
+- What it did: `calm` is held back from 12:01 to 12:02, with (1, 1, 1000) and a `peak_percent` of 100.
+  It's listed even at `threshold=100`.
+- I saw it at a container's latest snapshot, before a restart, and where it goes idle. So it affects
+  running containers as well as pods that have ended. With a scrape each minute, 50 ms late unless
+  it says otherwise:
+  - Of 300 containers at a steady 1%, read 5 to 300 ms late, all 300 were held back. With their scrapes
+    spread over the whole minute, 4 were.
+  - A real episode gets a false peak. An hour at a steady 30% had a peak of 100, at its very end.
+  - `min_duration` doesn't always help. A job that ran for an hour at 1 in 600 and then sat idle had an
+    episode for the first *idle* hour, at `1h` with `min_duration=1h` and `threshold=100`.
+  - It can change the ranks. With `shoulder=10`, an hour at a steady 10% became an episode with 3,541
+    throttled periods, and ranked above a container that was fully throttled for five minutes.
+  - Scrapes that are exactly on the minute show it too, with `from` at 12:59:59.9 and `1h`.
+- Why I count it: the reports do follow the ticket's definition and NOTES.md's rounding, so no claim is
+  broken, and a model of those rules agrees with them. But no owner would want these answers, and
+  README.md warns of made-up episodes only "at a resolution finer than the scrapes".
+
+### For the owner to decide
+- **A body that never ends keeps its share of memory.** Two keys each began a chunked `POST /histories`,
+  and sent a space every 20 s. With `256M`, an operator's smallest `POST /histories` then waited five
+  minutes and got 503. With `128M` one key was enough, which is much like bug 2, so try it when that's
+  fixed. `GET /histories` still worked.
+- **One damaged byte can stop all scraping, while `GET /healthz` says `ok`.** I flipped a bit in a
+  table's file. The server started, one container's history and the report on all containers got 500,
+  and 385 batches later posts began to get 503. The log names the file. That's the store's documented
+  way, but README.md says nothing about backups.
+- After a kill, a journal that's cut in half starts with 390 of 1,000 acknowledged snapshots. The log
+  says only that it removed 350 bytes. After a clean stop, the same damage is refused.
+- A report's time grows with every container that was ever stored, and none can be removed. With a
+  million old pods, one hour that had 120 of them took 10 s, and 33 s with eight such reports at once.
+- With `256M`, 1,000 unread requests from one key got another key's smallest read a 503 after 29 s.
+  500 didn't delay it, and scrapers weren't held up either way.
+- A key that was revoked during a long response was cut off, but its client read on for 16 s.
+
+### What else I tried, and found right
+- The journal and the small files beside it, each halved, emptied, removed or with a bit flipped, after
+  a kill and after a clean stop. Except as above, the server had every snapshot or didn't start.
+- Replacing the data folder while it's in use (503), and files that can't grow (507, and then it
+  recovers). Just what was acknowledged was kept. SIGTERM breaks off a long response visibly.
+- 30,000 mangled batches, with bad UTF-8, deep nesting and repeated fields. None got a 500. Counters
+  that are written with points or exponents are exact or refused.
+- 28 odd names in URLs, and 961 pairs of `prefix` and `after` in the list of containers.
+- HEAD, HTTP/1.0, eight forms of `accept-encoding`, and repeats with an `idempotency-key`.
+- Replacing an operator when the new password is missing or too short, or the name differs only by
+  case. A key's `last_used_at` outlasts a restart, though it can be two minutes behind.
+- With `128M`: 1,000 histories of 100,000 intervals, 400 days of 1,000 containers through the cache,
+  400 scrapers or lists at once, and 300 wrong logins. The server stayed under 90 MB. Of 800 lists with
+  the longest escaped names, 8 got 503.
