@@ -1261,11 +1261,12 @@ fn eight_minute_report(client: TestClient, options: Str) -> Reply {
   report_between(client, on_january_5("12:00:00"), on_january_5("12:08:00"), "1m", options)
 }
 
-// From noon on January 5, each minute has 600 periods, and this many of them are throttled.
-fn post_minutes(scraper: TestClient, container: Str, throttled: [Int]) {
+// From `second` past noon on January 5, each minute has 600 periods, and this many are throttled.
+fn post_minutes(scraper: TestClient, container: Str, throttled: [Int], second: Str = "00") {
   batch = List.filled_by(throttled.size + 1, minute => {
     so_far = throttled[..minute].sum()
-    reading(container, on_january_5("12:0{minute}:00"), minute * 600, so_far, so_far * 1_000)
+    at = on_january_5("{12 + minute / 60}:{(minute % 60).zero_pad(2)}:{second}")
+    reading(container, at, minute * 600, so_far, so_far * 1_000)
   })
 
   expect post(scraper, batch).status() == 200
@@ -1358,6 +1359,76 @@ test "a report counts once the episodes that widen into each other" with scenari
     expect january_5_episodes_of(reply) == ["12:00:00 to 12:03:00: {sums}, 40% at 12:00:00"]
     expect reply.int_at("containers.0.episode_count") == 1
     expect sums_at(reply, "containers.0") == sums
+  })
+}
+
+fn two_hour_report(client: TestClient, resolution: Str, options: Str = "") -> Reply {
+  report_between(client, on_january_5("12:00:00"), on_january_5("14:00:00"), resolution, options)
+}
+
+test "a throttled period that rounding leaves alone in an interval is no episode" with scenarios {
+  with_server(() => {
+    (scraper, dashboard) = (with_new_key("scraper"), with_new_key("dashboard"))
+    post_minutes(scraper, "calm", [1], second: "00.05")
+    for options in ["", "threshold=1"] {
+      expect ranks_in(two_hour_report(dashboard, "1m", options)) == "0 of 1: "
+    }
+
+    calm = histories(dashboard, ["calm"], on_january_5("12:00:00"), on_january_5("12:02:00"), "1m")
+    expect calm.json_at("histories.0.periods") == "[599,1]"
+    expect calm.json_at("histories.0.throttled_periods") == "[0,1]"
+
+    post_minutes(scraper, "job", List.filled(60, 1), second: "00.05")
+    _ = post(scraper, [reading("job", on_january_5("15:00:00"), 36_000, 60, 60_000)])
+    (from, to) = (on_january_5("00:00:00"), "2027-01-06T00:00:00Z")
+    for _ in 0..2 {
+      reply = report_between(dashboard, from, to, "1h", "prefix=job&min_duration=1h&threshold=100")
+      expect ranks_in(reply) == "0 of 1: "
+    }
+  })
+}
+
+test "rounding makes up no peak, and changes no rank" with scenarios {
+  with_server(() => {
+    (scraper, dashboard) = (with_new_key("scraper"), with_new_key("dashboard"))
+    post_minutes(scraper, "thirty", List.filled(60, 180), second: "00.05")
+    expect january_5_episodes_of(two_hour_report(dashboard, "1m"))
+      == ["12:00:00 to 13:01:00: 36000 10800 10800000 3600000000 61 0, 30% at 12:00:00"]
+
+    post_minutes(scraper, "rank/mild", List.filled(60, 60), second: "00.05")
+    post_minutes(scraper, "rank/hard", List.filled(5, 600), second: "00.05")
+    reply = two_hour_report(dashboard, "1m", "prefix=rank/&shoulder=10")
+    expect ranks_in(reply) == "1 of 2: rank/hard 3000"
+    expect january_5_episodes_of(reply)
+      == ["12:00:00 to 12:06:00: 3000 3000 3000000 300000000 6 0, 100% at 12:00:00"]
+  })
+}
+
+test "rounding neither hides nor makes an episode at a fine resolution" with scenarios {
+  with_server(() => {
+    (scraper, dashboard) = (with_new_key("scraper"), with_new_key("dashboard"))
+    post_minutes(scraper, "quarter", List.filled(60, 150))
+    expect january_5_episodes_of(two_hour_report(dashboard, "15s", "min_duration=5m"))
+      == ["12:00:00 to 13:00:00: 36000 9000 9000000 3600000000 60 0, 25% at 12:00:00"]
+
+    post_minutes(scraper, "under", List.filled(10, 126))
+    for resolution in ["1s", "100ms"] {
+      expect ranks_in(two_hour_report(dashboard, resolution, "prefix=under")) == "0 of 1: "
+    }
+
+    expect january_5_episodes_of(two_hour_report(dashboard, "100ms", "prefix=under&threshold=21"))
+      == ["12:00:00 to 12:10:00: 6000 1260 1260000 600000000 10 0, 21% at 12:00:00"]
+  })
+}
+
+test "an interval that two gaps share has a percent between theirs" with scenarios {
+  with_server(() => {
+    post_minutes(with_new_key("scraper"), "mixed", [60, 360, 30], second: "30")
+    dashboard = with_new_key("dashboard")
+    expect january_5_episodes_of(two_hour_report(dashboard, "1m"))
+      == ["12:01:00 to 12:03:00: 1200 405 405000 120000000 2 0, 35% at 12:01:00"]
+    expect january_5_episodes_of(two_hour_report(dashboard, "1s", "shoulder=5"))
+      == ["12:00:30 to 12:03:30: 1800 450 450000 180000000 3 0, 60% at 12:01:30"]
   })
 }
 
