@@ -1,6 +1,11 @@
 // Finds the times when a container was held back, in its history.
+part proofs/episodes
+
+import ./grid { Grid }
+import ./history { is_excerpt }
 import ./ranking
-import ./usage { Column, Excerpt, Usage }
+import ./snapshot { Snapshot }
+import ./usage { Column, Excerpt, Usage, has_gap_at, in_order, rise }
 
 pub type Threshold = Int where 1 <= it <= 100  // percent
 

@@ -85,13 +85,17 @@ data History {
   covered_usec: List<Int>,
   scrapes: List<Int>,
   restarts: List<Int>,
+  gap_percents: List<List<Int>> = [],  // For each period, the percent of the gap that it came from.
 }
+
+History is Json { skip gap_percents }
 
 data Body is Json { edges: List<Text>, histories: List<History> }
 
 // The microsecond in which each thing is taken to have happened.
 data Events {
   periods: List<Int> = [],
+  gap_percents: List<Int> = [],  // This has an item for each of `periods`.
   throttled: List<Int> = [],
   usec: List<Int> = [],
   restarts: List<Int> = [],
@@ -111,6 +115,7 @@ fn Events.add_pair(edit self, earlier: Reading, later: Reading) {
   for period in 1..=periods {
     at = earlier.at + (period * length).ceil_div(periods) - 1
     @periods.push(at)
+    @gap_percents.push(throttled * 100 / periods)
     if (throttled_so_far + 1) * periods > period * throttled { continue }
     throttled_so_far += 1
     @throttled.push(at)
@@ -156,6 +161,12 @@ fn history_of(container: Str, readings: [Reading], edges: [Int]) -> History {
     events.covered.sum(((from, to)) => max(min(to, edges[i + 1]) - max(from, edges[i]), 0))
   })
 
+  // The periods are in order of time.
+  periods_before = edges.map(edge => events.periods.partition_point(at => at < edge))
+  gap_percents = List.filled_by(edges.size - 1, i => {
+    copy events.gap_percents[periods_before[i]..periods_before[i + 1]]
+  })
+
   History {
     container,
     periods: where_covered(covered, count_in_each(edges, events.periods)),
@@ -164,6 +175,7 @@ fn history_of(container: Str, readings: [Reading], edges: [Int]) -> History {
     covered_usec: covered,
     scrapes: count_in_each(edges, readings.map(it => it.at)),
     restarts: count_in_each(edges, events.restarts),
+    gap_percents,
   }
 }
 
@@ -219,7 +231,9 @@ fn History.sums(self, intervals: [Int]) -> Sums {
 // This is none for an interval that's idle, or has nothing covered.
 fn History.percent(self, i: Int) -> Int? {
   (periods, throttled) = (try @periods[i], try @throttled_periods[i])
-  if periods == 0 { none } else { throttled * 100 / periods }
+  if periods == 0 { return none }
+  of_gaps = @gap_percents[i].sorted()
+  (throttled * 100 / periods).clamp(of_gaps[0], of_gaps[periods - 1])
 }
 
 data Episode { from: Text, to: Text, sums: Flat<Sums>, peak_percent: Int, peak_at: Text }

@@ -122,6 +122,23 @@ pub spec fn rise(snapshots: [Snapshot], column: Column, start: Int, end: Int) ->
     - total_by(snapshots, snapshots.size, column, start)
 }
 
+// Whether the two have a gap between them that's at `percent`, and gives periods to the time from
+// `start` until `end`.
+spec fn is_gap_at(earlier: Snapshot, later: Snapshot, percent: Int, start: Int, end: Int) -> Bool {
+  periods = later.counters.periods - earlier.counters.periods
+  throttled = later.counters.throttled_periods - earlier.counters.throttled_periods
+  periods > 0
+    and percent == 100 * throttled / periods
+    and pair_adds(earlier, later, :counter(:periods), start)
+      < pair_adds(earlier, later, :counter(:periods), end)
+}
+
+pub spec fn has_gap_at(snapshots: [Snapshot], percent: Int, start: Int, end: Int) -> Bool {
+  any i in 1..snapshots.size {
+    is_gap_at(snapshots[i - 1], snapshots[i], percent, start, end)
+  }
+}
+
 // Returns the usage between each edge and the next.
 pub fn apportion(snapshots: [Snapshot], edges: [Instant]) -> List<Usage> {
   require edges.size >= 2, edges.is_sorted()
