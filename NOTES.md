@@ -1,10 +1,5 @@
 # Notes
 
-## Open question
-Should episodes that `shoulder` widens into each other become one? The ticket doesn't say. Minutes at
-40%, 15% and 40% are two episodes, and at `shoulder=10` each widens to all three minutes. Showing both
-would count those twice (rule 11), so they're one, and `episode_count` falls from 2 to 1.
-
 ## Rules that must always hold
 1. No interval shows more throttled periods than elapsed periods.
 2. The intervals add up to exactly what the counters changed by, at any resolution.
@@ -20,15 +15,18 @@ would count those twice (rule 11), so they're one, and `episode_count` falls fro
 9. A removed operator can never again sign in or use a session, and removing one loses no key or
    snapshot.
 10. A refused batch stores nothing, and names the first snapshot at fault.
-11. A report says just what the histories say. It misses no episode, invents or splits none, and
-    counts no interval twice.
+11. A report has the histories' intervals and sums. An interval's *percent* is that of its own
+    periods, kept between the lowest and highest percents of the gaps that give it any. Going by that
+    percent, a report misses no episode, invents or splits none, and counts no interval twice.
 12. No container that's left out of a report ranks above one that's listed, and the same goes for a
     container's episodes.
 13. However many containers, episodes and readers there are, reports don't run the server out of
     memory.
 14. Without `shoulder`, or with it equal to `threshold`, no episode is widened.
 15. `shoulder` never changes `checked`, or which containers are held back.
-16. No episode has an interval that's below `shoulder`.
+16. No episode has an interval whose percent (rule 11) is below `shoulder`.
+17. A container is held back only if one of its gaps reaches the threshold, and no peak is above its
+    highest gap. An interval that has periods, all from gaps that reach it, is always held back.
 
 ## Other rules
 - A batch is saved whole or not at all. A refusal has the status and the reason of the first
@@ -60,6 +58,8 @@ would count those twice (rule 11), so they're one, and `episode_count` falls fro
   any unit, but not negative. An empty `prefix` is like none, and any other empty value gets 400.
 - `min_duration` is asked of each run at `threshold`, before it's widened, so short runs never add up
   to an episode. A short run that an episode widens over is part of it, and may hold its peak.
+- Episodes that widen into each other become one, since showing both would count intervals twice.
+  Minutes at 40%, 15% and 40% are two episodes, but one at `shoulder=10`.
 - A report takes about as long with `shoulder` as without it.
 - A report spends next to nothing on the time before a container's first snapshot or after its last.
   On a long-lived container, it takes no longer than the history does. It doesn't hold up scrapers.

@@ -79,16 +79,21 @@ Then fetch the history around an episode, as above, to see how it began and ende
 |-|-|-|
 | `from`, `to`, `resolution` | | The same intervals and limits as a history's |
 | `prefix` | all containers | What their names start with |
-| `threshold` | 25 | An interval is *held back* if it has periods, and at least this whole percent of them (1 to 100) were throttled |
+| `threshold` | 25 | An interval is *held back* if it has periods, and its percent is at least this (a whole number, 1 to 100) |
 | `min_duration` | `0s` | A run with less covered time than this isn't an episode |
 | `shoulder` | `threshold` | Widens each episode over the intervals beside it that reach this whole percent (1 to `threshold`) |
 | `limit` | 50 | How many containers to list, up to 1,000 |
 | `per_container` | 10 | How many episodes to show of each, up to 100 |
 
+A *gap* lies between two consecutive snapshots of a series, and its percent is the share of its periods
+that were throttled, rounded down. An interval's *percent* is worked out in the same way, but is then kept
+between the lowest and highest percents of the gaps that give it any periods. So if a gap at 30% spills
+one throttled period into the next minute, the history shows 1 of 1 there, and a report takes it as 30%.
+
 An *episode* is a run of held-back intervals that can't be made longer within the range. An interval
 that's idle or has nothing covered ends it, but a restart or a midnight doesn't by itself. It has the
-sums of a history's six columns. `peak_percent` is its highest interval's percent, rounded down, and
-`peak_at` is the start of the first interval with that percent.
+sums of a history's six columns. `peak_percent` is its highest interval's percent, and `peak_at` is the
+start of the first interval with that percent.
 
 **Use `shoulder` to see where an episode builds up and tails off,** as when you match its `from` with a
 deploy. Five minutes at 10%, 20%, 40%, 18% and 11% are a one-minute episode, but with `shoulder=10` it
@@ -107,6 +112,8 @@ its episodes. It shows those with the most throttled periods, the earlier in a t
 a busy ten-minute interval, or of ten minutes between two scrapes, and so isn't held back at 25%.
 **Detail finer than the scrapes is only the even spreading.** The example knows that 301 periods were
 throttled in those two minutes, and not which minute had more.
+**A very fine resolution can split an episode,** because an interval with no periods ends one. At 600
+periods a minute, any resolution under `100ms` leaves some intervals with none.
 
 There's no limit on how many containers are checked. Four weeks of 10,000 that lived for an hour each
 took 0.3 s (test/many_pods.py). Long-lived ones take about as long as their histories, and share

@@ -3,6 +3,7 @@
 
 Run it with the built program's path in PROGRAM, and a free port in PORT.
 """
+import bisect
 import concurrent.futures
 import itertools
 import os
@@ -20,15 +21,20 @@ names = [f"shop/web-{i:03}/app" for i in range(300)]
 latest = {name: (0, 0, 0) for name in names}
 totals = {name: dict.fromkeys(COUNTERS, 0) for name in names}
 
+# The percent of the gap that ends at each scrape, or None if that one starts a series.
+gaps = {name: [] for name in names}
+
 
 def scrape(second):
     """Returns a snapshot of each container. A few have restarted."""
     snapshots, stamp = [], at(second)
     for name in names:
+        gaps[name].append(None)
         if second > 0 and rng.random() < 0.0001:
             latest[name] = (0, 0, 0)
         elif second > 0:
             throttled = rng.randrange(601)
+            gaps[name][-1] = throttled // 6
             change = (600, throttled, throttled * 31_417)
             latest[name] = tuple(a + b for a, b in zip(latest[name], change))
             if second <= END:
@@ -36,6 +42,17 @@ def scrape(second):
                     totals[name][counter] += amount
         snapshots.append({"container": name, "at": stamp, **dict(zip(COUNTERS, latest[name]))})
     return snapshots
+
+
+def throttled_in_episodes(history):
+    total, step = 0, END // len(history["periods"])
+    for i, (throttled, periods) in enumerate(zip(history["throttled_periods"], history["periods"])):
+        if periods:
+            first, last = bisect.bisect_right(seconds, i * step), bisect.bisect_left(seconds, (i + 1) * step)
+            percents = [it for it in gaps[history["container"]][first:last + 1] if it is not None]
+            if min(percents) >= 25 or (max(percents) >= 25 and throttled * 4 >= periods):
+                total += throttled
+    return total
 
 
 with Service() as service, concurrent.futures.ThreadPoolExecutor(1) as pool:
@@ -63,9 +80,7 @@ with Service() as service, concurrent.futures.ThreadPoolExecutor(1) as pool:
     for resolution in resolutions:
         for history in while_scraping(service.histories, dashboard, names, 0, END, resolution)["histories"]:
             check_totals(history, totals[history["container"]])
-            pairs = zip(history["throttled_periods"], history["periods"])
-            held_back = [throttled for throttled, periods in pairs if periods and throttled * 4 >= periods]
-            in_episodes[resolution, history["container"]] = sum(held_back)
+            in_episodes[resolution, history["container"]] = throttled_in_episodes(history)
 
     # This empties the cache, so that each first report starts as the first history did.
     service.kill()

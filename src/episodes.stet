@@ -18,17 +18,16 @@ pub data Criteria { threshold: Threshold, shoulder: Threshold, min_covered_usec:
 pub data Episode { first: Int, past: Int, usage: Usage, peak_percent: i128, peak: Int }
 
 spec fn is_held(history: Excerpt, i: Int, threshold: Int) -> Bool {
-  periods = history.amount(i, :counter(:periods))
-  periods > 0 and 100 * history.amount(i, :counter(:throttled_periods)) >= threshold * periods
+  history.amount(i, :counter(:periods)) > 0 and percent_at(history, i) >= threshold
 }
 
+// An interval gets whole periods, so if it has few, its own percent can be far from any that was
+// scraped. That's why it's kept between those of its gaps.
 spec fn percent_at(history: Excerpt, i: Int) -> Int {
-  periods = history.amount(i, :counter(:periods))
-  if periods > 0 {
-    100 * history.amount(i, :counter(:throttled_periods)) / periods
-  } else {
-    0
-  }
+  interval = history.intervals.get(i - history.skipped) else return 0
+  if interval.periods <= 0 { return 0 }
+  own = 100 * interval.throttled_periods / interval.periods
+  min(max(own, interval.lowest_gap), interval.highest_gap)
 }
 
 spec fn sum_over(history: Excerpt, column: Column, first: Int, past: Int) -> Int {
@@ -186,7 +185,7 @@ fn run_from(history: Excerpt, first: Int, threshold: Threshold) -> Episode {
     }
 
     interval = history.at(run.past)
-    percent = interval.throttled_periods * 100 / interval.periods
+    percent = percent_of(interval)
     if percent > run.peak_percent {
       run.peak_percent = percent
       run.peak = run.past
@@ -200,7 +199,14 @@ fn run_from(history: Excerpt, first: Int, threshold: Threshold) -> Episode {
 }
 
 fn is_held_back(interval: Usage, threshold: Threshold) -> Bool {
-  interval.periods > 0 and interval.throttled_periods * 100 >= interval.periods * i128(threshold)
+  percent_of(interval) >= i128(threshold)
+}
+
+fn percent_of(interval: Usage) -> i128 {
+  // With no periods, or with gaps that all have one percent, there's nothing to work out.
+  if interval.lowest_gap >= interval.highest_gap { return interval.highest_gap }
+  own = interval.throttled_periods * 100 / interval.periods
+  own.clamp(interval.lowest_gap, interval.highest_gap)
 }
 
 pub fn total_of(episodes: [Episode]) -> Usage {

@@ -49,6 +49,16 @@ pub fn span_between(earlier: Snapshot, later: Snapshot) -> Span? {
   }
 }
 
+pub type Percent = u8 where it <= 100
+
+// How many in a hundred of its periods were throttled, rounded down.
+pub fn Span.percent(self) -> Percent {
+  proved require @change.periods > 0
+  claim result == 100 * @change.throttled_periods / @change.periods
+
+  u8(scale(100, @change.throttled_periods, @change.periods))
+}
+
 // How much of a counter's change is taken to have happened by the time `at`. Periods go by the
 // clock, throttled periods go by the periods, and throttled time goes by the throttled periods.
 pub spec fn Span.risen(self, counter: Counter, at: Int) -> Int {

@@ -3,7 +3,7 @@ part proofs/usage, proofs/nearby
 
 import json { Json }
 import ./snapshot { Instant, Snapshot }
-import ./spread { Counter, Span, goes_backwards, value_of }
+import ./spread { Counter, Percent, Span, goes_backwards, value_of }
 
 // What happened in one interval. The three counters' amounts are i128s because an interval can hold
 // several series, each of which may rise by as much as an Int holds.
@@ -14,10 +14,20 @@ pub type Usage {
   pub readonly covered_usec: Int = 0,  // How much of it lies between two snapshots of one series.
   pub readonly scrapes: Int = 0,       // How many snapshots were taken in it.
   pub readonly restarts: Int = 0,      // How many of those start a new series.
+
+  // The lowest and highest percents of the gaps that give it periods. A gap is the span between two
+  // consecutive snapshots of a series.
+  pub readonly lowest_gap: Percent = 100,
+  pub readonly highest_gap: Percent = 0,
 }
   claim 0 <= @throttled_periods <= @periods and @throttled_usec >= 0
   // So a history loses nothing by showing an interval that isn't covered as unknown.
   claim @covered_usec > 0 or (@covered_usec == 0 and @periods == 0 and @throttled_usec == 0)
+  claim if @periods > 0 {
+    @lowest_gap <= @highest_gap
+  } else {
+    @lowest_gap == 100 and @highest_gap == 0
+  }
 
 // This is for the cache, where the short names halve its size.
 pub Usage is Json {
@@ -27,6 +37,9 @@ pub Usage is Json {
   covered_usec as "c"
   scrapes as "s"
   restarts as "r"
+  lowest_gap as "l"
+  highest_gap as "h"
+  omits_defaults = true
 }
 
 pub fn Usage.empty() -> Usage { Usage {} }
@@ -57,6 +70,8 @@ pub fn Usage.extend(edit self, next: Usage) {
   @covered_usec += next.covered_usec
   @scrapes += next.scrapes
   @restarts += next.restarts
+  @lowest_gap = min(@lowest_gap, next.lowest_gap)
+  @highest_gap = max(@highest_gap, next.highest_gap)
 }
 
 // A history with the empty intervals at either end left out, or some of them.
@@ -210,4 +225,9 @@ fn Usage.add_share(edit self, span: Span, start: Instant, end: Instant) {
   @throttled_periods += share.throttled_periods
   @throttled_usec += share.throttled_usec
   @covered_usec += end.clamp(span.start, span.end) - start.clamp(span.start, span.end)
+  if share.periods > 0 {
+    percent = span.percent()
+    @lowest_gap = min(@lowest_gap, percent)
+    @highest_gap = max(@highest_gap, percent)
+  }
 }

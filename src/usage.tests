@@ -20,9 +20,24 @@ test "missed scrapes are reconstructed" {
 test "a restart is counted where its series begins, and nothing is counted across it" {
   snapshots = [at(0, 50, 5), at(5, 60, 6), at(20, 7, 7), at(30, 9, 8)]
   expect apportion(snapshots, [0, 10, 20, 30]) == [
-    Usage { periods: 10, throttled_periods: 1, covered_usec: 5, scrapes: 2 },
+    Usage {
+      periods: 10,
+      throttled_periods: 1,
+      covered_usec: 5,
+      scrapes: 2,
+      lowest_gap: 10,
+      highest_gap: 10,
+    },
     Usage {},
-    Usage { periods: 2, throttled_periods: 1, covered_usec: 10, scrapes: 1, restarts: 1 },
+    Usage {
+      periods: 2,
+      throttled_periods: 1,
+      covered_usec: 10,
+      scrapes: 1,
+      restarts: 1,
+      lowest_gap: 50,
+      highest_gap: 50,
+    },
   ]
 }
 
@@ -38,4 +53,11 @@ test "several series in one interval can add up to more than an Int holds" {
   most = Int.max_value()
   snapshots = [at(0, 0, 0), at(1, most, most), at(2, 0, 0), at(3, most, most)]
   expect apportion(snapshots, [0, 10])[0].throttled_periods == i128(most) * 2
+}
+
+// The second gap's one period falls in its last microsecond, and the third gap is idle.
+test "only the gaps that give an interval periods bound its percent" {
+  snapshots = [at(0, 0, 0), at(5, 30, 10), at(12, 31, 11), at(15, 31, 11), at(20, 40, 15)]
+  expect apportion(snapshots, [0, 10, 20]).map(it => (Int(it.lowest_gap), Int(it.highest_gap)))
+    == [(33, 33), (44, 100)]
 }

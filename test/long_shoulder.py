@@ -9,6 +9,7 @@ sys.path.insert(0, os.path.join(os.path.dirname(os.path.abspath(__file__)), "sup
 from service import Service, snapshot_of
 
 END = 100_000
+COUNT = 5
 
 
 def fastest_report(**options):
@@ -25,16 +26,16 @@ def fastest_report(**options):
 with Service(STET_MEMORY="256M") as service:
     scraper, dashboard = service.new_key("scraper"), service.new_key("dashboard")
 
-    # The even spreading throttles each one's seconds by 20% and 30% in turn.
+    # Each one's seconds are throttled by 20% and 30% in turn.
     service.post_snapshots(scraper, [
-        snapshot_of(f"web/{i:02}", second, second * 10, second * 5 // 2) for i in range(20) for second in [0, END]
+        snapshot_of(f"web/{i:02}", second, second * 10, second * 5 // 2) for i in range(COUNT) for second in range(END + 1)
     ])
 
     plain, plain_time = fastest_report()
-    assert [it["episode_count"] for it in plain["containers"]] == [END // 2] * 20
+    assert [it["episode_count"] for it in plain["containers"]] == [END // 2] * COUNT
 
     wide, wide_time = fastest_report(shoulder=20)
-    assert [(it["episode_count"], it["throttled_periods"]) for it in wide["containers"]] == [(1, 250_000)] * 20
+    assert [(it["episode_count"], it["throttled_periods"]) for it in wide["containers"]] == [(1, 250_000)] * COUNT
     [episode] = wide["containers"][0]["episodes"]
     assert (episode["from"], episode["to"]) == ("2024-01-01T00:00:00Z", "2024-01-02T03:46:40Z")
 
