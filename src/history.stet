@@ -7,18 +7,22 @@ import server/store
 import ./grid { day_length, Grid }
 import ./snapshot { Container, Snapshot }
 import ./state { Fingerprint, Seen, State, max_read_at_once }
-import ./usage { Column, Excerpt, Usage, in_order, rise }
+import ./usage { Column, Excerpt, Usage, give_the_same, has_gap_at, in_order, rise }
 
 // Finer days would crowd the cache, and save little, since they have few snapshots to an interval.
 const finest_cached = 300_000_000  // five minutes
 
 // Whether there's an item for each of the grid's intervals, which shows what the snapshots give it.
 pub spec fn is_history(intervals: [Usage], snapshots: [Snapshot], grid: Grid) -> Bool {
-  intervals.size == grid.interval_count() and every column: Column {
-    every i in 0..intervals.size {
-      intervals[i].amount(column) == rise(snapshots, column, grid.edge(i), grid.edge(i + 1))
+  intervals.size == grid.interval_count()
+    and (every i in 0..intervals.size {
+      intervals[i].has_gaps_of(snapshots, grid.edge(i), grid.edge(i + 1))
+    })
+    and every column: Column {
+      every i in 0..intervals.size {
+        intervals[i].amount(column) == rise(snapshots, column, grid.edge(i), grid.edge(i + 1))
+      }
     }
-  }
 }
 
 // Returns the usage in each of the grid's intervals. It goes a day at a time, so that a range that
@@ -53,11 +57,19 @@ pub fn history_of(state: Frozen<State>, container: Container, grid: Grid) -> Lis
 
 // The same as `is_history`, counting the intervals that are left out as empty.
 pub spec fn is_excerpt(excerpt: Excerpt, snapshots: [Snapshot], grid: Grid) -> Bool {
-  excerpt.skipped + excerpt.intervals.size <= grid.interval_count() and every column: Column {
-    every i in 0..grid.interval_count() {
-      excerpt.amount(i, column) == rise(snapshots, column, grid.edge(i), grid.edge(i + 1))
+  excerpt.skipped + excerpt.intervals.size <= grid.interval_count()
+    and (every i in 0..excerpt.intervals.size {
+      excerpt.intervals[i].has_gaps_of(
+        snapshots,
+        grid.edge(excerpt.skipped + i),
+        grid.edge(excerpt.skipped + i + 1),
+      )
+    })
+    and every column: Column {
+      every i in 0..grid.interval_count() {
+        excerpt.amount(i, column) == rise(snapshots, column, grid.edge(i), grid.edge(i + 1))
+      }
     }
-  }
 }
 
 // The same history, with no work spent on the time outside the container's life. `seen` has to come
@@ -187,12 +199,8 @@ fn from_rows(state: State, container: Container, grid: Grid) -> List<Usage> {
 
   nearby = state.snapshots_around(container, grid.start, grid.end)
   edges = grid.edges()
-  prove every column: Column {
-    every i in 0..edges.size - 1 {
-      rise(nearby, column, edges[i], edges[i + 1]) == rise(all, column, edges[i], edges[i + 1])
-    }
-  } by {
-    usage.nearby_are_enough(nearby, all, grid.start, grid.end, column, edges[i], edges[i + 1])
+  prove every i in 0..edges.size - 1 { give_the_same(nearby, all, edges[i], edges[i + 1]) } by {
+    usage.nearby_are_enough(nearby, all, grid.start, grid.end, edges[i], edges[i + 1])
   }
 
   usage.apportion(nearby, edges)

@@ -5,7 +5,7 @@ part proofs/fingerprint
 import server/saved_state { Tx }
 import server/store
 import ./snapshot { Container, Counters, Instant, Snapshot }
-import ./usage { Column, accounts_for, in_order, rise }
+import ./usage { accounts_for, give_the_same, in_order }
 
 // The table is on disk because it only grows.
 pub type State { snapshots: store.Table<(Text, Instant), Counters, store.OnDisk> = store.Table() }

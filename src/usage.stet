@@ -154,6 +154,17 @@ pub spec fn has_gap_at(snapshots: [Snapshot], percent: Int, start: Int, end: Int
   }
 }
 
+// Whether it has the lowest and highest percents of the gaps that give periods to that time.
+pub spec fn Usage.has_gaps_of(self, snapshots: [Snapshot], start: Int, end: Int) -> Bool {
+  (every percent: Int {
+    if has_gap_at(snapshots, percent, start, end) { @lowest_gap <= percent <= @highest_gap }
+  })
+    and if @periods > 0 {
+      has_gap_at(snapshots, @lowest_gap, start, end)
+        and has_gap_at(snapshots, @highest_gap, start, end)
+    }
+}
+
 // Returns the usage between each edge and the next.
 pub fn apportion(snapshots: [Snapshot], edges: [Instant]) -> List<Usage> {
   require edges.size >= 2, edges.is_sorted()
@@ -165,6 +176,7 @@ pub fn apportion(snapshots: [Snapshot], edges: [Instant]) -> List<Usage> {
     }
   }
 
+  claim every i in 0..result.size { result[i].has_gaps_of(snapshots, edges[i], edges[i + 1]) }
   claim every column: Column {
     result.sum(usage => usage.amount(column))
       == rise(snapshots, column, edges[0], edges[edges.size - 1])
@@ -178,6 +190,7 @@ pub fn apportion(snapshots: [Snapshot], edges: [Instant]) -> List<Usage> {
 fn usage_in(snapshots: [Snapshot], start: Instant, end: Instant) -> Usage {
   proved require in_order(snapshots) and start <= end
   claim every column: Column { result.amount(column) == rise(snapshots, column, start, end) }
+  claim result.has_gaps_of(snapshots, start, end)
 
   first = snapshots.partition_point(snapshot => snapshot.at < start)
   past = snapshots.partition_point(snapshot => snapshot.at < end)
@@ -205,6 +218,19 @@ fn usage_in(snapshots: [Snapshot], start: Instant, end: Instant) -> Usage {
       column is :scrapes
         or usage.amount(column)
           == total_by(snapshots, i, column, end) - total_by(snapshots, i, column, start)
+    }
+
+    invariant every j in 1..min(i, snapshots.size) {
+      every percent: Int {
+        if is_gap_at(snapshots[j - 1], snapshots[j], percent, start, end) {
+          usage.lowest_gap <= percent <= usage.highest_gap
+        }
+      }
+    }
+
+    invariant if usage.periods > 0 {
+      has_gap_at(snapshots, usage.lowest_gap, start, end)
+        and has_gap_at(snapshots, usage.highest_gap, start, end)
     }
 
     if spread.span_between(snapshots[i - 1], snapshots[i]) is some(span) {

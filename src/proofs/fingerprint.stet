@@ -8,14 +8,13 @@ pub proof fn Fingerprint.settles(
   later: [Snapshot],
   start: Int,
   end: Int,
-  column: Column,
   from: Int,
   to: Int,
 ) {
   require in_order(earlier), in_order(later), every it in earlier { later.has(it) }
   require @stands_for(earlier, start, end), @stands_for(later, start, end)
   require start <= from <= to <= end, end - start < 1 << 50
-  claim rise(earlier, column, from, to) == rise(later, column, from, to)
+  claim give_the_same(earlier, later, from, to)
 
   none_was_added(earlier, later, start, end)
   low = if @before is some(at) { Int(at) } else { start }
@@ -23,8 +22,8 @@ pub proof fn Fingerprint.settles(
   nearby = taken_in(earlier, low, high)
 
   // Both versions have the same snapshots in the range, and the same nearest one on each side.
-  usage.nearby_are_enough(nearby, earlier, start, end, column, from, to)
-  usage.nearby_are_enough(nearby, later, start, end, column, from, to)
+  usage.nearby_are_enough(nearby, earlier, start, end, from, to)
+  usage.nearby_are_enough(nearby, later, start, end, from, to)
 }
 
 // A snapshot that was added in the range would have raised the count.

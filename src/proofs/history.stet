@@ -30,13 +30,8 @@ pub proof fn a_cached_day_is_never_stale(
 
   DayKey { container, day, snapshots } = key
   (had, has) = (earlier.snapshots_of(container), later.snapshots_of(container))
-  prove every column: Column {
-    every i in 0..intervals.size {
-      rise(had, column, day.edge(i), day.edge(i + 1))
-        == rise(has, column, day.edge(i), day.edge(i + 1))
-    }
-  } by {
-    snapshots.settles(had, has, day.start, day.end, column, day.edge(i), day.edge(i + 1))
+  prove every i in 0..intervals.size { give_the_same(had, has, day.edge(i), day.edge(i + 1)) } by {
+    snapshots.settles(had, has, day.start, day.end, day.edge(i), day.edge(i + 1))
   }
 }
 
@@ -51,6 +46,13 @@ spec fn is_joined(whole: [Usage], earlier: [Usage], next: [Usage], splits_interv
   earlier.size >= shared
     and next.size >= shared
     and whole.size == earlier.size + next.size - shared
+    and (every i in 0..earlier.size - shared { whole[i] == earlier[i] })
+    and (every i in earlier.size..whole.size { whole[i] == next[i - earlier.size + shared] })
+    and (if splits_interval {
+      last = earlier.size - 1
+      whole[last].lowest_gap == min(earlier[last].lowest_gap, next[0].lowest_gap)
+        and whole[last].highest_gap == max(earlier[last].highest_gap, next[0].highest_gap)
+    })
     and every column: Column {
       every i in 0..whole.size {
         whole[i].amount(column)
@@ -88,6 +90,10 @@ proof fn joins_up(
     and every i in earlier.size..=whole.size {
       both.edge(i) == second.edge(i - earlier.size + shared)
     }
+
+  if shared == 1 {
+    usage.gaps_join_up(snapshots, first.edge(earlier.size - 1), first.end, second.edge(1))
+  }
 }
 
 // A part of the range gives the whole history, if it only leaves out time beyond the snapshots.
@@ -106,6 +112,22 @@ proof fn the_rest_is_empty(excerpt: Excerpt, snapshots: [Snapshot], part: Grid, 
   } by {
     adds_nothing_outside(snapshots, part, grid, column, grid.edge(i))
     adds_nothing_outside(snapshots, part, grid, column, grid.edge(i + 1))
+  }
+
+  prove every i in 0..excerpt.intervals.size {
+    excerpt.intervals[i].has_gaps_of(
+      snapshots,
+      grid.edge(excerpt.skipped + i),
+      grid.edge(excerpt.skipped + i + 1),
+    )
+  } by {
+    usage.gaps_join_up(snapshots, grid.edge(excerpt.skipped + i), part.edge(i), part.edge(i + 1))
+    usage.gaps_join_up(
+      snapshots,
+      grid.edge(excerpt.skipped + i),
+      part.edge(i + 1),
+      grid.edge(excerpt.skipped + i + 1),
+    )
   }
 }
 
