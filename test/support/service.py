@@ -85,6 +85,18 @@ class Service:
             packed = self.post_for_bytes("/histories", key, wanted)
         return json.loads(gzip.decompress(packed))
 
+    def ask_for_histories(self, method, key, containers, start, end, resolution, encoding="identity"):
+        """Sends the request, and returns its connection with the response unread."""
+        wanted = {"from": at(start), "to": at(end), "resolution": resolution}
+        headers = {"authorization": f"Bearer {key}", "accept-encoding": encoding}
+        connection = http.client.HTTPConnection("127.0.0.1", os.environ["PORT"], timeout=330)
+        if method == "GET":
+            query = urllib.parse.urlencode(wanted | {"container": containers}, doseq=True)
+            connection.request("GET", f"/histories?{query}", None, headers)
+        else:
+            connection.request("POST", "/histories", json.dumps(wanted | {"containers": containers}), headers)
+        return connection
+
     def ask_for_report(self, key, start, end, resolution, **options):
         """Sends the request, and returns its connection with the response unread."""
         query = urllib.parse.urlencode({"from": at(start), "to": at(end), "resolution": resolution} | options)

@@ -1,0 +1,29 @@
+#!/usr/bin/env python3
+"""Asks for histories that take long to work out, and are too short for any part to be sent meanwhile.
+
+Run it with the built program's path in PROGRAM, and a free port in PORT.
+"""
+import json
+import os
+import sys
+
+sys.path.insert(0, os.path.join(os.path.dirname(os.path.abspath(__file__)), "..", "test", "support"))
+from service import DAY, Service, at, timed
+
+MIDNIGHT = 1100 * DAY  # 2027-01-05
+HISTORY = {
+    "container": "dense", "periods": [859_999], "throttled_periods": [286_666], "throttled_usec": [7_739_991],
+    "covered_usec": [85_999_899_999], "scrapes": [859_999], "restarts": [0],
+}
+
+with Service() as service:
+    scraper, dashboard = service.new_key("scraper"), service.new_key("dashboard")
+    service.post_snapshots(scraper, [
+        {"container": "dense", "at": at(MIDNIGHT + i / 10), "periods": i, "throttled_periods": i // 3, "throttled_usec": 9 * i}
+        for i in range(860_000)
+    ])
+
+    with timed("300 histories"):
+        reply = service.ask_for_histories("POST", dashboard, ["dense"] * 300, MIDNIGHT + 1e-6, MIDNIGHT + DAY, "1d").getresponse()
+        assert reply.status == 200, reply.read()
+        assert json.load(reply)["histories"] == [HISTORY] * 300
