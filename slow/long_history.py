@@ -3,6 +3,7 @@
 
 Run it with the built program's path in PROGRAM, and a free port in PORT.
 """
+import gzip
 import json
 import os
 import sys
@@ -23,7 +24,11 @@ with Service() as service:
         for i in range(860_000)
     ])
 
-    with timed("300 histories"):
-        reply = service.ask_for_histories("POST", dashboard, ["dense"] * 300, MIDNIGHT + 1e-6, MIDNIGHT + DAY, "1d").getresponse()
-        assert reply.status == 200, reply.read()
-        assert json.load(reply)["histories"] == [HISTORY] * 300
+    # The last two need more CPU time than any request's limit could be set to.
+    for method, count, encoding in [("POST", 300, "identity"), ("POST", 600, "gzip"), ("GET", 600, "gzip")]:
+        with timed(f"{count} histories by {method}"):
+            wanted = (["dense"] * count, MIDNIGHT + 1e-6, MIDNIGHT + DAY, "1d")
+            reply = service.ask_for_histories(method, dashboard, *wanted, encoding).getresponse()
+            body = reply.read()
+        assert reply.status == 200, body
+        assert json.loads(gzip.decompress(body) if encoding == "gzip" else body)["histories"] == [HISTORY] * count

@@ -21,12 +21,15 @@ const digits = ascii_set("0123456789")
 const max_body = 4 << 20
 
 pub fn add_routes(edit router: http.Router<Text>) {
-  options = http.Options { ..access.for_readers, cpu: 20s }
-  router.with(options, group => group.stream("GET /histories", by_url))
+  // Coarse histories can take minutes before there's enough to send, so any limit on CPU time would
+  // fail some. As with a report, each read of the store lets others run, and notices a hang-up.
+  router.any_cpu(unlimited => {
+    unlimited.with(access.for_readers, group => group.stream("GET /histories", by_url))
 
-  // Hundreds of names don't fit in a URL.
-  with_body = http.Options { ..options, max_body, stream_body: true }
-  router.with(with_body, group => group.stream("POST /histories", by_body))
+    // Hundreds of names don't fit in a URL.
+    with_body = http.Options { ..access.for_readers, max_body, stream_body: true }
+    unlimited.with(with_body, group => group.stream("POST /histories", by_body))
+  })
 }
 
 type Containers = List<Container> where 1 <= it.size <= 1_000, "must name 1 to 1000 containers"
