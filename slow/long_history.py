@@ -12,12 +12,15 @@ sys.path.insert(0, os.path.join(os.path.dirname(os.path.abspath(__file__)), ".."
 from service import DAY, Service, at, timed
 
 MIDNIGHT = 1100 * DAY  # 2027-01-05
+WANTED = (MIDNIGHT + 1e-6, MIDNIGHT + DAY, "1d")
 HISTORY = {
     "container": "dense", "periods": [859_999], "throttled_periods": [286_666], "throttled_usec": [7_739_991],
     "covered_usec": [85_999_899_999], "scrapes": [859_999], "restarts": [0],
 }
 
-with Service() as service:
+os.sched_setaffinity(0, [min(os.sched_getaffinity(0))])  # so that every request shares one core
+
+with Service(STET_MEMORY="4G") as service:
     scraper, dashboard = service.new_key("scraper"), service.new_key("dashboard")
     service.post_snapshots(scraper, [
         {"container": "dense", "at": at(MIDNIGHT + i / 10), "periods": i, "throttled_periods": i // 3, "throttled_usec": 9 * i}
@@ -27,8 +30,15 @@ with Service() as service:
     # The last two need more CPU time than any request's limit could be set to.
     for method, count, encoding in [("POST", 300, "identity"), ("POST", 600, "gzip"), ("GET", 600, "gzip")]:
         with timed(f"{count} histories by {method}"):
-            wanted = (["dense"] * count, MIDNIGHT + 1e-6, MIDNIGHT + DAY, "1d")
-            reply = service.ask_for_histories(method, dashboard, *wanted, encoding).getresponse()
+            reply = service.ask_for_histories(method, dashboard, ["dense"] * count, *WANTED, encoding).getresponse()
             body = reply.read()
         assert reply.status == 200, body
         assert json.loads(gzip.decompress(body) if encoding == "gzip" else body)["histories"] == [HISTORY] * count
+
+    # These slow each other down, so that a single day of a single history takes over a minute.
+    with timed("700 readers"):
+        readers = [service.ask_for_histories("GET", dashboard, ["dense"], *WANTED) for _ in range(700)]
+        for connection in readers:
+            reply = connection.getresponse()
+            assert reply.status == 200, reply.read()
+            assert json.load(reply)["histories"] == [HISTORY]
