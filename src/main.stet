@@ -12,6 +12,7 @@ import server/members
 import server/saved_state
 import server/saved_state_disk
 import server/slots
+import server/store
 import ./accounts
 import ./containers
 import ./history
@@ -25,6 +26,11 @@ import ./state { database }
 // A history takes far more memory than the server allows for a stream, so no route works one out
 // until room has been set aside for it.
 claim before history.history_of inside slots.run_when_free_by_size { true }
+
+// The store fails a read that lasts a minute, so each takes just one bounded run of snapshots.
+claim before state.State.snapshots_around inside store.read_state {
+  not state.State.snapshots_around called
+}
 
 fn add_routes(edit router: http.Router<Text>) {
   // Every route but these two needs a session or a key.
