@@ -27,6 +27,7 @@
 16. No episode has an interval whose percent (rule 11) is below `shoulder`.
 17. A container is held back only if one of its gaps reaches the threshold, and no peak is above its
     highest gap. An interval that has periods, all from gaps that reach it, is always held back.
+18. A valid request for histories never fails because working them out takes long.
 
 ## Other rules
 - A batch is saved whole or not at all. A refusal has the status and the reason of the first

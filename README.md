@@ -55,6 +55,9 @@ each minute, four weeks at 1h took 6 s the first time and 0.4 s after that (slow
 Raise `STET_MEMORY` if readers have to take turns for memory, or if a repeated request is no faster
 because its days don't fit in the cache, which gets a 32nd of it.
 
+Histories may take as long as they need, and coarse ones may send nothing until the end, so give a client
+or a proxy a long enough timeout. They don't hold up scrapers, and hanging up stops the work.
+
 ## A capacity review
 Begin by asking which containers their quotas hurt most. With the two snapshots that were posted above:
 
@@ -188,8 +191,7 @@ The numbers are those of the rules in NOTES.md.
   memory is only tested (8, 13).
 
 **Where the proofs stop:**
-- They're about requests that succeed, and don't say that a valid one does. Some don't: a request for
-  coarse histories that takes over 20 s can get 500 (REVIEWS.md, bug 1).
+- They're about requests that succeed, and don't say that a valid one does.
 - They're about the intervals as they're reconstructed, in whole periods. At a resolution finer than
   the scrapes, that rounding can make or hide an episode (REVIEWS.md has examples).
 - They trust the store and the cache to return what was put in them.

@@ -174,29 +174,42 @@ spec fn cache_was_right() -> Bool {
   }
 }
 
+// This is called once for a range, and not for its parts, so that `cached_day` can claim which
+// range.
 fn work_out(state: Frozen<State>, container: Container, grid: Grid) -> List<Usage> {
   claim if succeeds { is_history(result, state.snapshots_of(container), grid) }
 
-  store.read_state(copy state, rows => from_rows(rows, container, grid))
+  in_parts(state, container, grid)
 }
 
-// A range with too many snapshots to hold in memory is worked out in halves.
-fn from_rows(state: State, container: Container, grid: Grid) -> List<Usage> {
+// A range with too many snapshots for one read is worked out in halves.
+fn in_parts(state: Frozen<State>, container: Container, grid: Grid) -> List<Usage> {
   decreases grid.end - grid.start
-  claim is_history(result, state.snapshots_of(container), grid)
+  claim if succeeds { is_history(result, state.snapshots_of(container), grid) }
 
-  spec all = state.snapshots_of(container)
-  if state.count_in(container, grid.start, grid.end) > max_read_at_once {
-    middle = (grid.start + grid.end) / 2
-    (first, second) = (Grid { ..grid, end: middle }, Grid { ..grid, start: middle })
-    var intervals = from_rows(state, container, first)
-    next = from_rows(state, container, second)
-    spec earlier = intervals
-    join(edit intervals, next, splits_interval: middle % grid.resolution != 0)
-    proof joins_up(all, first, second, earlier, next, intervals)
-    return intervals
+  at_once = store.read_state(copy state, rows => from_rows(rows, container, grid))
+  if take at_once is some(intervals) { return intervals }
+
+  middle = (grid.start + grid.end) / 2
+  (first, second) = (Grid { ..grid, end: middle }, Grid { ..grid, start: middle })
+  var intervals = in_parts(state, container, first)
+  next = in_parts(state, container, second)
+  spec earlier = intervals
+  join(edit intervals, next, splits_interval: middle % grid.resolution != 0)
+  proof joins_up(state.snapshots_of(container), first, second, earlier, next, intervals)
+  intervals
+}
+
+// Returns none if the range has too many snapshots to read at once.
+fn from_rows(state: State, container: Container, grid: Grid) -> List<Usage>? {
+  claim match result {
+    some(intervals) => is_history(intervals, state.snapshots_of(container), grid)
+    none => grid.end - grid.start >= 2
   }
 
+  if state.count_in(container, grid.start, grid.end) > max_read_at_once { return none }
+
+  spec all = state.snapshots_of(container)
   nearby = state.snapshots_around(container, grid.start, grid.end)
   edges = grid.edges()
   prove every i in 0..edges.size - 1 { give_the_same(nearby, all, edges[i], edges[i + 1]) } by {
