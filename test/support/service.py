@@ -57,6 +57,15 @@ class Service:
         connection.request("POST", path, json.dumps(body, separators=(",", ":")), headers)
         return connection
 
+    def begin_body(self, path, token, start=b" ", stated_size=None):
+        """Sends the start of a body, in chunks unless it has a stated size, and returns its connection."""
+        connection = http.client.HTTPConnection("127.0.0.1", os.environ["PORT"], timeout=330)
+        connection.putrequest("POST", path)
+        connection.putheader("authorization", f"Bearer {token}")
+        connection.putheader(*(("content-length", stated_size) if stated_size else ("transfer-encoding", "chunked")))
+        connection.endheaders(start if stated_size else b"%x\r\n%s\r\n" % (len(start), start))
+        return connection
+
     def post_for_bytes(self, path, token, body, in_chunks=False):
         headers = {"content-type": "application/json", "accept-encoding": "gzip"}
         if token:
@@ -75,9 +84,11 @@ class Service:
     def post(self, path, token, body):
         return json.loads(self.post_for_bytes(path, token, body))
 
+    def log_in(self):
+        return self.post("/login", None, LOGIN)["token"]
+
     def new_key(self, purpose):
-        session = self.post("/login", None, LOGIN)["token"]
-        return self.post("/keys", session, {"purpose": purpose, "label": "test"})["key"]
+        return self.post("/keys", self.log_in(), {"purpose": purpose, "label": "test"})["key"]
 
     def histories(self, key, containers, start, end, resolution):
         wanted = {"containers": containers, "from": at(start), "to": at(end), "resolution": resolution}
