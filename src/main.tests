@@ -838,6 +838,27 @@ test "a request that has waited five minutes for room gets 503" with scenarios {
   })
 }
 
+type Seconds = Int where 1 <= it <= 59
+
+test "any route waits just a minute for a body, however steadily it arrives" (margin: Seconds)
+    with scenarios {
+  with_server(() => {
+    (operator, scraper) = (log_in(), with_new_key("scraper"))
+    padded = " ".repeat(200) + `{"unknown":1}`
+    for (client, path) in [
+      (operator, "/histories"),
+      (scraper, "/snapshots"),
+      (operator, "/keys"),
+      (operator, "/password"),
+      (anonymous(), "/login"),
+    ] {
+      patient = client.with_timeout(10m)
+      expect patient.with_slow_body(1m - 1s * margin).post(path, padded).status() == 400
+      expect patient.with_slow_body(1m + 1s * margin).post(path, padded).status() == 408
+    }
+  })
+}
+
 test "containers are listed by name, in pages" with scenarios {
   with_server(() => {
     (scraper, dashboard) = (with_new_key("scraper"), with_new_key("dashboard"))
