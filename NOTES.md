@@ -67,6 +67,8 @@
 - Histories and reports share a quarter of the memory limit until they're sent, and the bodies that
   asked for histories a sixteenth. One key or operator gets at most three quarters of each. A request
   that doesn't fit waits its turn, and gets 503 if it spends five minutes in any one queue.
+- On any route, a body gets 408 once the server has spent a minute in all waiting for it. Time in a
+  queue doesn't count.
 - If the server fails partway through a long response, the response breaks off, and isn't valid JSON.
   A short one gets the failure's status, such as 503 if the disk can't be read. So does a report of
   any length, since none of it is sent until every container has been read.

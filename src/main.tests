@@ -793,14 +793,10 @@ test "a history is compressed for a client that accepts gzip" with scenarios {
 // take all of the room that one key gets for bodies.
 const uploads_that_fit = 12
 
-fn add_to_uploads(text: Str) {
-  for i in 0..uploads_that_fit { expect write("upload {i}", text, 10ms)[0].end is :gave_up }
-}
-
-fn begin_uploads(key: Reply) {
+fn begin_uploads(key: Reply, count: Int = uploads_that_fit) {
   head = "POST /histories HTTP/1.1\r\nhost: 127.0.0.1\r\ntransfer-encoding: chunked\r\n"
     + "authorization: Bearer {key.text_at("key")}\r\n\r\n"
-  add_to_uploads(head)
+  for i in 0..count { expect write("upload {i}", head, 10ms)[0].end is :gave_up }
 }
 
 test "a body in chunks takes the room of the largest, until its client hangs up" with scenarios {
@@ -819,22 +815,21 @@ test "a body in chunks takes the room of the largest, until its client hangs up"
 test "a request that has waited five minutes for room gets 503" with scenarios {
   with_server(() => {
     key = create_key(log_in(), "dashboard")
-    begin_uploads(key)
-    (_, (reply, waited)) = tasks.all(
-      // A byte now and then keeps them from being cut off.
-      () => for _ in 0..8 {
-        wait(45s)
-        add_to_uploads("1\r\n \r\n")
-      },
-      () => {
-        began = Clock.monotonic()
-        reply = histories(holder_of(key).with_timeout(10m), ["web"], noon, five_past, "1m")
-        (reply, Clock.monotonic() - began)
-      },
-    )
-
+    begin_uploads(key, 6 * uploads_that_fit)  // Each holds its room for a minute.
+    began = Clock.monotonic()
+    reply = histories(holder_of(key).with_timeout(10m), ["web"], noon, five_past, "1m")
+    waited = Clock.monotonic() - began
     expect reply.status() == 503 and reply.text_at("error") == "busy"
     expect 5m <= waited < 5m + 1s
+  })
+}
+
+test "the time that a body spends in a queue isn't part of its minute" with scenarios {
+  with_server(() => {
+    key = create_key(log_in(), "dashboard")
+    begin_uploads(key, 2 * uploads_that_fit)
+    slow = holder_of(key).with_timeout(10m).with_slow_body(2m + 50s)
+    expect histories(slow, List.filled(100, "x".repeat(512)), noon, five_past, "1m").status() == 200
   })
 }
 
