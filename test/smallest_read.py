@@ -1,5 +1,5 @@
 #!/usr/bin/env python3
-"""Has one key stall on a small server, while another asks for one minute of one container."""
+"""Has one key stall a small server in every way, while another asks for one minute of one container."""
 import json
 import os
 import sys
@@ -10,14 +10,31 @@ from service import DAY, Service, snapshot_of
 
 START = 1072 * DAY  # 2026-12-08
 END = START + 28 * DAY
+MINUTE = (START, START + 60, "1m")
+
+# The first makes the most intervals that are allowed. The others fill the room in smaller pieces.
+RESOLUTIONS = ["24.193s", "30s", "1m", "5m", "1h"]
 
 
-def unread_histories():
-    return service.ask_for_histories("POST", hog, ["web"] * 300, START, END, "30s")
+def unread_histories(method, resolution, count):
+    return lambda: service.ask_for_histories(method, hog, ["web"] * count, START, END, resolution)
 
 
-def endless_body():
-    return service.begin_body("/histories", hog)
+def endless_report(resolution, **options):
+    return lambda: service.ask_for_report(hog, START, END, resolution, **options)
+
+
+def endless_body(sent, stated_size):
+    return lambda: service.begin_body("/histories", hog, b" " * sent, stated_size)
+
+
+STALLS = [
+    unread_histories("POST", "30s", 300),
+    *[unread_histories("GET", resolution, 1000) for resolution in RESOLUTIONS],
+    endless_report(RESOLUTIONS[0], limit=1000, per_container=100),
+    endless_report("1m"),
+    *[endless_body(sent, size) for sent, size in [(1, None), (50_000, None), (1, 100), (1, 4 << 20), (50_000, 4 << 20)]],
+]
 
 
 def answer_to(connection):
@@ -28,18 +45,37 @@ def answer_to(connection):
 
 
 def check_smallest_reads():
-    for method in ["GET", "POST"]:
-        reply = answer_to(service.ask_for_histories(method, other, ["web"], START, START + 60, "1m"))
+    for method, in_chunks in [("GET", False), ("POST", False), ("POST", True)]:
+        reply = answer_to(service.ask_for_histories(method, other, ["web"], *MINUTE, in_chunks=in_chunks))
         assert reply["histories"][0]["periods"] == [600]
+    assert answer_to(service.ask_for_report(other, *MINUTE, prefix="web"))["containers"][0]["periods"] == 600
 
 
-with Service(STET_MEMORY="128M") as service:
-    scraper, hog, other = service.new_key("scraper"), service.new_key("dashboard"), service.new_key("dashboard")
-    last = snapshot_of("web", END, 24_192_000, 8_000_000) | {"throttled_usec": 90_000_000_000}
-    service.post_snapshots(scraper, [snapshot_of("web", START, 0, 0), last])
+def check_behind(stalls):
+    connections = [stall() for stall in stalls]
+    time.sleep(0.3)
+    check_smallest_reads()
 
-    for stall in [unread_histories, endless_body]:
-        stalled = stall()
-        time.sleep(1)
-        check_smallest_reads()
-        stalled.close()
+    # Nor do they wait behind the same key's larger reads, which may have to wait for the stalled ones.
+    for names in [["web"], ["x" * 512] * 100]:
+        connections.append(service.ask_for_histories("POST", other, names, START, END, "25s", in_chunks=True))
+    time.sleep(0.1)
+    check_smallest_reads()
+    for connection in connections:
+        connection.close()
+
+
+for memory in ["128M", "200M"]:
+    with Service(STET_MEMORY=memory) as service:
+        scraper, hog, other = service.new_key("scraper"), service.new_key("dashboard"), service.new_key("dashboard")
+        last = snapshot_of("web", END, 24_192_000, 8_000_000) | {"throttled_usec": 90_000_000_000}
+        service.post_snapshots(scraper, [
+            it | {"container": name}
+            for name in ["web"] + [f"pod/{i}" for i in range(2000)]
+            for it in [snapshot_of("web", START, 0, 0), last]
+        ])
+
+        for stall in STALLS:
+            check_behind([stall])
+            check_behind([stall] * 8)
+        check_behind(STALLS * 3)

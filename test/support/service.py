@@ -96,7 +96,7 @@ class Service:
             packed = self.post_for_bytes("/histories", key, wanted)
         return json.loads(gzip.decompress(packed))
 
-    def ask_for_histories(self, method, key, containers, start, end, resolution, encoding="identity"):
+    def ask_for_histories(self, method, key, containers, start, end, resolution, encoding="identity", in_chunks=False):
         """Sends the request, and returns its connection with the response unread."""
         wanted = {"from": at(start), "to": at(end), "resolution": resolution}
         headers = {"authorization": f"Bearer {key}", "accept-encoding": encoding}
@@ -105,7 +105,8 @@ class Service:
             query = urllib.parse.urlencode(wanted | {"container": containers}, doseq=True)
             connection.request("GET", f"/histories?{query}", None, headers)
         else:
-            connection.request("POST", "/histories", json.dumps(wanted | {"containers": containers}), headers)
+            body = json.dumps(wanted | {"containers": containers}).encode()
+            connection.request("POST", "/histories", [body[:10], body[10:]] if in_chunks else body, headers)
         return connection
 
     def ask_for_report(self, key, start, end, resolution, **options):
