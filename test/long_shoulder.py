@@ -40,7 +40,7 @@ with Service(STET_MEMORY="256M") as service:
     assert (episode["from"], episode["to"]) == ("2024-01-01T00:00:00Z", "2024-01-02T03:46:40Z")
 
     brief, brief_time = fastest_report(shoulder=20, min_duration="2s")
-    assert (brief["checked"], brief["held_back"]) == (20, 0)
+    assert (brief["checked"], brief["held_back"]) == (COUNT, 0)
 
     # This leaves room for a busy machine. Widening each run by itself would take hours.
     assert max(wide_time, brief_time) < 3 * plain_time + 1
