@@ -28,6 +28,7 @@
 17. A container is held back only if one of its gaps reaches the threshold, and no peak is above its
     highest gap. An interval that has periods, all from gaps that reach it, is always held back.
 18. A valid request for histories never fails because working them out takes long.
+19. A few stalled requests from one key never hold up another key's smallest read, with 128 MB or more.
 
 ## Other rules
 - A batch is saved whole or not at all. A refusal has the status and the reason of the first
@@ -64,9 +65,12 @@
 - A report takes about as long with `shoulder` as without it.
 - A report spends next to nothing on the time before a container's first snapshot or after its last.
   On a long-lived container, it takes no longer than the history does. It doesn't hold up scrapers.
-- Histories and reports share a quarter of the memory limit until they're sent, and the bodies that
-  asked for histories a sixteenth. One key or operator gets at most three quarters of each. A request
-  that doesn't fit waits its turn, and gets 503 if it spends five minutes in any one queue.
+- Histories and reports share a quarter of the memory limit until they're sent. If that's full, those
+  that need up to 2 MB (about 2,000 intervals) share a spare sixteenth. Bodies of over 8 KiB that ask
+  for histories share a sixteenth too. One that's sent in chunks first takes 96 KiB of a 32nd, and
+  counts as 4 MiB if it's over 8 KiB.
+- One key or operator gets at most three quarters of each of those, or else one request that's larger.
+  A request that doesn't fit waits its turn, and gets 503 if it spends five minutes in any one queue.
 - On any route, a body gets 408 once the server has spent a minute in all waiting for it. Time in a
   queue doesn't count.
 - If the server fails partway through a long response, the response breaks off, and isn't valid JSON.

@@ -58,6 +58,14 @@ because its days don't fit in the cache, which gets a 32nd of it.
 Histories may take as long as they need, and coarse ones may send nothing until the end, so give a client
 or a proxy a long enough timeout. They don't hold up scrapers, and hanging up stops the work.
 
+With 128 MB or more, a small read, such as a minute of one container, is answered at once, however large
+one other key's histories, reports or bodies are. A body that takes over a minute to arrive gets 408.
+There are two limits:
+- **Larger reads may wait their turn** for memory, and get 503 after five minutes in a queue. Those have
+  over about 2,000 intervals, a body of over 8 KiB, or room for thousands of episodes in a report.
+- **A flood of unread requests may get others a 503,** even for the smallest read, as 1,000 from one key
+  did with 256 MB. Revoke a key that does that.
+
 ## A capacity review
 Begin by asking which containers their quotas hurt most. With the two snapshots that were posted above:
 
@@ -224,5 +232,7 @@ The numbers are those of the rules in NOTES.md.
 - That a turn sets aside enough memory, even for a body that's sent in chunks (the scripts in test/).
   That a request gets 503 after five minutes in a queue.
 - That a dashboard that stops reading leaves room for others' smaller requests, with 256 MB of memory
-  (test/many_readers.py). With 128 MB it may leave none (REVIEWS.md, bug 2).
+  (test/many_readers.py). That no kind of stall holds up another key's smallest read, with 128 MB (19,
+  test/smallest_read.py).
+- That a body gets just a minute to arrive, not counting its time in a queue.
 - The list of containers.

@@ -70,18 +70,46 @@ fn by_url(reader: Reader, edit out: http.Stream, request: Request, wanted: InUrl
 }
 
 fn by_body(reader: Reader, edit out: http.Stream, request: Request, body: http.Later<InBody>) {
+  size = request.header("content-length")?.to_int() else return by_chunks(reader, edit out, request)
+
   // The body is left unread until there's room for it, so that waiting takes no memory.
-  room.for_request(reader, most_bytes_in(request), () => {
+  room.for_request(reader, min(size, max_body), () => {
     wanted = out.with_full_body(body, given => given)
-    grid = grid_for(wanted.from, wanted.to, wanted.resolution)
-    room.for_response(reader, grid, () => send(edit out, request, wanted.containers, grid))
+    answer(reader, edit out, request, wanted)
   })
 }
 
-// A body that's sent in chunks doesn't state its size.
-fn most_bytes_in(request: Request) -> Size {
-  stated = request.header("content-length")?.to_int() else return max_body
-  min(stated, max_body)
+// A body that's sent in chunks doesn't state its size, so its start is read to see whether it's
+// small. If it isn't, it takes the room of the largest.
+fn by_chunks(reader: Reader, edit out: http.Stream, request: Request) {
+  room.for_first_chunks(reader, () => {
+    var body = List<u8>()
+    while body.size <= room.max_small_body {
+      chunk = out.next_chunk(request)
+        else return answer(reader, edit out, request, parse_body(request, body))
+      body.append(chunk)
+    }
+
+    room.for_request(reader, max_body, () => {
+      while out.next_chunk(request) is some(chunk) { body.append(chunk) }
+      answer(reader, edit out, request, parse_body(request, replace(edit body, [])))
+    })
+  })
+}
+
+// Reads it just as the server would read a handler's input, and frees it.
+fn parse_body(request: Request, take body: List<u8>) -> InBody {
+  if body.utf8() is some(text) { return request.with_body(text).any_sent().read<InBody>() }
+  if request.header("content-encoding") is none {
+    fail error.bad_request("the body isn't valid UTF-8")
+  }
+
+  fail error.new(415, "the body has to be sent with no content-encoding", code: "bad_type")
+}
+
+fn answer(reader: Reader, edit out: http.Stream, request: Request, wanted: InBody) {
+  grid = grid_for(wanted.from, wanted.to, wanted.resolution)
+  room.for_response(reader, grid, () => send(edit out, request, wanted.containers, grid))
 }
 
 pub fn grid_for(from: WrittenTime, to: WrittenTime, resolution_text: Str) -> Grid {

@@ -16,26 +16,43 @@ const bytes_per_interval = 400
 const bytes_per_container = 1_000
 const bytes_per_episode = 150
 
+// A body of this size takes no more memory than a URL may, so it doesn't wait for room.
+pub const max_small_body = 8 << 10
+
+// The chunk that takes a body past that size may be much larger. This is a little over what was
+// measured.
+const bytes_for_first_chunks = 96 << 10
+
 const assumed_memory = 2 << 30  // if the system doesn't say
 
 // It's long because a response keeps its room until the client has read it.
 const longest_wait = 5m
 
-// Each pool has its own part of the memory limit. A request that needs both takes them in this
-// order.
-table Pool  | divisor: Int {
-  requests  | 16
-  responses | 4
+// Each pool has its own part of the memory limit. A request that needs several takes them in this
+// order. One large response may fill `responses`, so `spare` is kept for small ones.
+table Pool     | divisor: Int {
+  first_chunks | 32
+  requests     | 16
+  responses    | 4
+  spare        | 16
 }
+
+// With 128 MB, this is the quarter of `spare` that one reader always leaves for the others.
+const max_small_response = 2_000_000
 
 // Waits until there's room for a body and the names in it, and holds it while `work` runs.
 pub fn for_request(reader: Reader, body_size: Size, work: fn() fails error.Error) {
-  hold(:requests, reader, 2 * body_size, work)
+  if body_size <= max_small_body { work() } else { hold(:requests, reader, 2 * body_size, work) }
+}
+
+// The same, for reading enough of a body to tell whether it's small.
+pub fn for_first_chunks(reader: Reader, work: fn() fails error.Error) {
+  hold(:first_chunks, reader, bytes_for_first_chunks, work)
 }
 
 // The same, for a response on this grid.
 pub fn for_response(reader: Reader, grid: Grid, work: fn() fails error.Error) {
-  hold(:responses, reader, response_bytes(grid), work)
+  hold_response(reader, response_bytes(grid), work)
 }
 
 // The same, for a report that lists up to this many containers, and episodes of each.
@@ -47,27 +64,42 @@ pub fn for_report(
   work: fn() fails error.Error,
 ) {
   listed = containers * (bytes_per_container + episodes_each * bytes_per_episode)
-  hold(:responses, reader, response_bytes(grid) + listed, work)
+  hold_response(reader, response_bytes(grid) + listed, work)
 }
 
 fn response_bytes(grid: Grid) -> Size {
   bytes_per_response + grid.interval_count() * bytes_per_interval
 }
 
+fn hold_response(reader: Reader, bytes: Size, work: fn() fails error.Error) {
+  if bytes > max_small_response { return hold(:responses, reader, bytes, work) }
+  if not try_hold(:responses, reader, bytes, 0s, work) { hold(:spare, reader, bytes, work) }
+}
+
 fn hold(pool: Pool, reader: Reader, bytes: Size, work: fn() fails error.Error) {
+  // A request that never gets its turn fails.
+  claim if succeeds { try_hold returned true }
+
+  if not try_hold(pool, reader, bytes, longest_wait, work) {
+    fail error.unavailable("too many histories are being read", code: "busy")
+  }
+}
+
+// Returns false, without running `work`, if either of its queues takes longer than `patience`.
+fn try_hold(
+  pool: Pool,
+  reader: Reader,
+  bytes: Size,
+  patience: Duration,
+  work: fn() fails error.Error,
+) -> Bool {
+  claim if succeeds and result { slots.run_when_free_by_size<()> returned some(_) }
+
   for_all = (runtime.read(:memory_limit) else assumed_memory) / pool.divisor
 
   // So that a dashboard that has stopped reading can't hold up all of the others.
   for_one = for_all * 3 / 4
-  take_turn("{pool.name} of {reader.id}", bytes, for_one, () => {
-    take_turn(pool.name, bytes, for_all, work)
-  })
-}
-
-fn take_turn(queue: Str, bytes: Size, max_bytes: Size, work: fn() fails error.Error) {
-  // A request that never gets its turn fails, whichever queue it's in.
-  claim if succeeds { slots.run_when_free_by_size<()> returned some(_) }
-
-  slots.run_when_free_by_size(queue, bytes, max_bytes, longest_wait, work)
-    else fail error.unavailable("too many histories are being read", code: "busy")
+  slots.run_when_free_by_size("{pool.name} of {reader.id}", bytes, for_one, patience, () => {
+    slots.run_when_free_by_size(pool.name, bytes, for_all, patience, work) is not none
+  }) else false
 }

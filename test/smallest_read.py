@@ -1,5 +1,6 @@
 #!/usr/bin/env python3
 """Has one key stall a small server in every way, while another asks for one minute of one container."""
+import gzip
 import json
 import os
 import sys
@@ -41,7 +42,7 @@ def answer_to(connection):
     connection.sock.settimeout(5)
     reply = connection.getresponse()
     assert reply.status == 200, reply.read()
-    return json.load(reply)
+    return json.load(gzip.open(reply) if reply.getheader("content-encoding") else reply)
 
 
 def check_smallest_reads():
