@@ -1,3 +1,5 @@
+import error
+import tasks
 import ./grid { day_length }
 import ./snapshot { Counters }
 
@@ -164,4 +166,15 @@ test "only a container's life is worked out, in whole days if it's long and they
   expect around_life(long, month) == Grid { ..month, start: day_length, end: 3 * day_length }
   fine = Grid { ..month, resolution: finest_cached - 1 }
   expect around_life(long, fine) == Grid { ..fine, start: 5 * tick, end: 9 * tick + 1 }
+}
+
+// The server cancels a read whose client has hung up.
+test "no history is worked out for a request that was canceled" (question: Question) {
+  tasks.cancel_when(
+    () => {
+      _ = tasks.sleep(1h)
+      expect answer(State.new(), question) fails error.Error { status: 503, .. }
+    },
+    () => {},
+  )
 }
