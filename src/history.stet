@@ -1,7 +1,9 @@
 // Works out a container's history from the store.
 part proofs/history
 
+import error
 import json { Json }
+import tasks
 import server/cached
 import server/store
 import ./grid { day_length, Grid }
@@ -40,6 +42,9 @@ pub fn history_of(state: Frozen<State>, container: Container, grid: Grid) -> Lis
     invariant if done > 0 and cache_was_right() {
       is_history(intervals, all, Grid { ..grid, end: days[done - 1].end })
     }
+
+    // The store only notices a hang-up if it has to wait.
+    if tasks.is_canceled() { fail error.stopped("the request was canceled") }
 
     splits_interval = day.start != grid.start and day.start % grid.resolution != 0
     next = day_of(state, container, day)

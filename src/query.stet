@@ -22,7 +22,7 @@ const max_body = 4 << 20
 
 pub fn add_routes(edit router: http.Router<Text>) {
   // Coarse histories can take minutes before there's enough to send, so any limit on CPU time would
-  // fail some. As with a report, each read of the store lets others run, and notices a hang-up.
+  // fail some. As with a report, each read of the store lets others run, and a hang-up stops it.
   router.any_cpu(unlimited => {
     unlimited.with(access.for_readers, group => group.stream("GET /histories", by_url))
 

@@ -20,7 +20,7 @@ import ./usage { Excerpt, Usage }
 pub fn add_routes(edit router: http.Router<Text>) {
   // A stream's CPU limit is a total until it sends something, so any limit here would limit how
   // many containers can be checked. Other requests get their turns at each read of the store, and a
-  // read fails once the client has hung up.
+  // hang-up stops the work.
   router.any_cpu(unlimited => {
     unlimited.with(access.for_readers, group => group.stream("GET /episodes", respond))
   })
