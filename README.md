@@ -47,7 +47,7 @@ interval with none was reconstructed, and `restarts` counts those that start a n
 | `GET /containers` | dashboard, operator | Lists containers, with their first and last snapshots' times. Takes `prefix`, `limit`, and the last page's `next` as `after` |
 | `POST /keys`, `GET /keys`, `DELETE /keys/:id` | operator | Makes, lists and revokes keys. Ten minutes after login, making one takes `password` too |
 | `POST /login`, `POST /logout`, `POST /password` | operator | The last takes `password` and `new_password` |
-| `GET /healthz` | anyone | Says whether it's ready |
+| `GET /healthz` | anyone | Says whether it's ready, but not whether its data is sound (Damaged data, below) |
 
 One request may ask for 1,000 histories, 400 days and 100,000 intervals. Histories are streamed, in
 gzip if the client accepts it, and whole days at 5m or coarser are cached. With 300 containers scraped
@@ -145,6 +145,55 @@ Her keys keep working, so that scraping goes on, and **that includes any that th
 in as pavel, and go through `GET /keys`, which shows when each was made and last used. Revoke each
 one that you can't account for, by `DELETE /keys/:id`.
 
+## Damaged data
+The server can't repair its files, and doesn't always notice that they're damaged:
+- **It starts even if stored snapshots are damaged,** as by one flipped bit. A history or a report that
+  reads them gets 500. Later, perhaps after 1,000 batches, posts get 503 too, and restarting doesn't help.
+- **After a kill, it starts even if its journal has been cut short,** and lacks the snapshots that were
+  cut off, though they were acknowledged. With half of the journal, it had 390 of 1,000.
+
+**`GET /healthz` says `ok` through all of that.** Watch these instead:
+- The log, on standard error, for the word `damaged`, and at a start for `weren't complete lines`.
+  That means the journal was cut, or only that a write was unfinished, so check `last_at` as below.
+- The scrapers' replies, for any 5xx from `POST /snapshots`.
+- A regular report over all the time that you keep, up to 400 days in each, for a 500 with
+  `"error": "damaged"`. Days can be cached for 24 hours, so it may take that long to show.
+- Each container's `last_at` in `GET /containers`, which should keep up with its scraper. After a kill,
+  compare it with the last snapshot that was acknowledged, before scraping resumes.
+
+### Backing up
+Stop the server with Ctrl-C or SIGTERM, and wait until it has exited, since a copy of a running
+server's folder may be unusable. Then run this where you ran the server, with the same `DATA`:
+
+```sh
+BACKUP=backup-$(date -u +%Y%m%dT%H%M%SZ).tar.gz
+(umask 077 && tar -czf "$BACKUP" -C "${DATA:-data}" .)
+```
+
+Start the server again, and copy the file to another machine. Keep it private, since it has the hashes
+of the keys and passwords. Keep older ones too, because a backup copies any damage that's already
+there. A report over all of your data, just after that restart, shows whether its snapshots can be read.
+
+### Restoring
+**Restoring loses every snapshot that came after the backup,** unless the scrapers post them again.
+**It also brings back keys and operators that were revoked or removed since,** with their old passwords
+and sessions, and loses those that were added since.
+
+Stop the server in the same way, and set `BACKUP` to the backup's file. This moves the damaged folder
+aside, if it's there, and unpacks the backup in its place:
+
+```sh
+folder=${DATA:-data}
+gzip -t "$BACKUP" &&
+  { [ ! -e "$folder" ] || mv "$folder" "${folder%/}.damaged-$(date +%s)"; } &&
+  mkdir -m 700 "$folder" &&
+  tar -xzf "$BACKUP" -C "$folder"
+```
+
+Start the server where only you can reach it, as it is without `HOST`. Remove those operators again
+(If a password leaks, above), one at each start, and change again any password that you had changed.
+Then go through `GET /keys`, revoke those keys again, and make new ones in place of any that were lost.
+
 ## Limits on scraping
 A snapshot is kept for good, even a wrong one, and it doesn't say when its container started. So:
 - **Give each container one scraper.** Any scraper's key can post for it, and two whose clocks differ
@@ -236,3 +285,5 @@ The numbers are those of the rules in NOTES.md.
   test/smallest_read.py).
 - That a body gets just a minute to arrive, not counting its time in a queue.
 - The list of containers.
+- That the commands above back up and restore the data, with the losses that they warn of
+  (test/backup.py).

@@ -50,11 +50,11 @@ class Service:
         self.process.kill()
         self.process.wait()
 
-    def send(self, path, token, body):
+    def send(self, path, token, body, method="POST"):
         """Sends a request, and returns its connection with the response unread."""
         connection = http.client.HTTPConnection("127.0.0.1", os.environ["PORT"], timeout=330)
-        headers = {"content-type": "application/json", "authorization": f"Bearer {token}"}
-        connection.request("POST", path, json.dumps(body, separators=(",", ":")), headers)
+        headers = {"content-type": "application/json"} | ({"authorization": f"Bearer {token}"} if token else {})
+        connection.request(method, path, None if body is None else json.dumps(body, separators=(",", ":")), headers)
         return connection
 
     def begin_body(self, path, token, start=b" ", stated_size=None):
