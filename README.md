@@ -224,13 +224,17 @@ The numbers are those of the rules in NOTES.md.
 **Proved of reports:**
 - A report works from the same intervals as the container's history. It skips the time before the
   first snapshot and after the last, and looking up those two is only tested (11).
+- An interval's percent is its own, kept between the lowest and highest percents of just the gaps that
+  give it periods (11).
+- Every episode has periods from a gap that reaches both the threshold and the episode's peak. An
+  interval that has periods, all from gaps that reach the threshold, is held back (17).
 - Every run of held-back intervals that lasts long enough is found, and widened as far as `shoulder`
   allows. Nothing else is an episode. Those that meet are one, and no interval is in two (11).
 - An episode's sums and peak are those of its intervals, and a container's sums are those of all its
   episodes (11).
 - A `shoulder` that equals `threshold` widens nothing (14). No `shoulder` changes whether a container
-  has an episode (15), and no episode has an interval below it (16). That it defaults to `threshold`,
-  and leaves `checked` and `held_back` alone, is only tested.
+  has an episode (15), and no episode has an interval whose percent is below it (16). That it defaults
+  to `threshold`, and leaves `checked` and `held_back` alone, is only tested.
 - A container shows as many episodes as were asked for, or all if it has fewer. They're in order of
   time, and none that's left out ranks above one of them (12).
 - Containers are ranked in order, up to `limit`, and one is left out only if the list is full of others
@@ -244,13 +248,13 @@ The numbers are those of the rules in NOTES.md.
 - Every route but `POST /login` and `GET /healthz` needs a session or a key (7).
 - No route removes an operator.
 - A history or a report waits its turn for memory, and fails if it never gets one. It reads at most
-  8,192 snapshots at a time, plus one on each side. That this keeps the server from running out of
-  memory is only tested (8, 13).
+  8,192 snapshots in each read of the store, plus one on each side. That this keeps the server from
+  running out of memory is only tested (8, 13).
 
 **Where the proofs stop:**
 - They're about requests that succeed, and don't say that a valid one does.
-- They're about the intervals as they're reconstructed, in whole periods. At a resolution finer than
-  the scrapes, that rounding can make or hide an episode (REVIEWS.md has examples).
+- They're about the intervals as they're reconstructed, in whole periods. Where an interval has a few
+  periods from gaps on both sides of the threshold, that rounding can decide whether it's held back.
 - They trust the store and the cache to return what was put in them.
 - They begin after a request has been read, and end before its answer is put together and written as
   JSON.
@@ -266,6 +270,8 @@ The numbers are those of the rules in NOTES.md.
   snapshots arrive. That a failed read gives an error, and never a report that lacks a container.
 - That many of the largest reports at once fit in a small server's memory (13), and that a long one
   doesn't hold up a scraper (the scripts in test/), or run out of CPU time (slow/long_report.py).
+- That histories succeed however long they take (18, slow/long_history.py). That they don't hold up a
+  scraper, and stop at a hang-up (test/endless_history.py).
 - That a report takes about as long with `shoulder` as without it (test/long_shoulder.py).
 - That valid requests are accepted up to each limit, and refused past it. That a `from` or `to` is
   refused for digits past the nanoseconds, since the proof starts from the time as it was parsed.
@@ -281,8 +287,8 @@ The numbers are those of the rules in NOTES.md.
 - That a turn sets aside enough memory, even for a body that's sent in chunks (the scripts in test/).
   That a request gets 503 after five minutes in a queue.
 - That a dashboard that stops reading leaves room for others' smaller requests, with 256 MB of memory
-  (test/many_readers.py). That no kind of stall holds up another key's smallest read, with 128 MB (19,
-  test/smallest_read.py).
+  (test/many_readers.py). That one key's stalled histories, reports and bodies don't hold up another's
+  smallest read, with 128 MB (19, test/smallest_read.py).
 - That a body gets just a minute to arrive, not counting its time in a queue.
 - The list of containers.
 - That the commands above back up and restore the data, with the losses that they warn of
