@@ -9,7 +9,7 @@ import server/store
 import ./grid { day_length, Grid }
 import ./snapshot { Container, Snapshot }
 import ./state { Fingerprint, Seen, State, max_read_at_once }
-import ./usage { Column, Excerpt, Usage, give_the_same, has_gap_at, in_order, rise }
+import ./usage { Column, Excerpt, Usage, give_the_same, in_order, rise }
 
 // Finer days would crowd the cache, and save little, since they have few snapshots to an interval.
 const finest_cached = 300_000_000  // five minutes

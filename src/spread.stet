@@ -129,7 +129,7 @@ fn scale(amount: Count, part: Count, whole: Count) -> Count {
   Int(i128(amount) * i128(part) / i128(whole))
 }
 
-pub proof fn only_rises(span: Span, start: Int, end: Int) {
+proof fn only_rises(span: Span, start: Int, end: Int) {
   require start <= end
   claim span.risen(:periods, start) <= span.risen(:periods, end)
   claim span.risen(:throttled_periods, start) <= span.risen(:throttled_periods, end)

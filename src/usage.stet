@@ -220,6 +220,7 @@ fn usage_in(snapshots: [Snapshot], start: Instant, end: Instant) -> Usage {
           == total_by(snapshots, i, column, end) - total_by(snapshots, i, column, start)
     }
 
+    // The two bounds hold for every gap so far, and each is the percent of some gap.
     invariant every j in 1..min(i, snapshots.size) {
       every percent: Int {
         if is_gap_at(snapshots[j - 1], snapshots[j], percent, start, end) {

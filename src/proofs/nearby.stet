@@ -86,13 +86,4 @@ proof fn a_run_has_the_same_gaps(
   claim every percent: Int {
     has_gap_at(run, percent, from, to) == has_gap_at(all, percent, from, to)
   }
-
-  prove every i in 1..all.size {
-    every percent: Int {
-      if is_gap_at(all[i - 1], all[i], percent, from, to) {
-        1 <= i - skipped < run.size
-          and is_gap_at(run[i - skipped - 1], run[i - skipped], percent, from, to)
-      }
-    }
-  }
 }

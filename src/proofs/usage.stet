@@ -99,25 +99,6 @@ pub proof fn gaps_join_up(snapshots: [Snapshot], start: Int, middle: Int, end: I
       == (has_gap_at(snapshots, percent, start, middle)
         or has_gap_at(snapshots, percent, middle, end))
   }
-
-  prove every i in 1..snapshots.size {
-    pair_adds(snapshots[i - 1], snapshots[i], :counter(:periods), start)
-      <= pair_adds(snapshots[i - 1], snapshots[i], :counter(:periods), middle)
-      <= pair_adds(snapshots[i - 1], snapshots[i], :counter(:periods), end)
-  } by {
-    periods_only_rise(snapshots[i - 1], snapshots[i], start, middle)
-    periods_only_rise(snapshots[i - 1], snapshots[i], middle, end)
-  }
-}
-
-proof fn periods_only_rise(earlier: Snapshot, later: Snapshot, start: Int, end: Int) {
-  require start <= end
-  claim pair_adds(earlier, later, :counter(:periods), start)
-    <= pair_adds(earlier, later, :counter(:periods), end)
-
-  if earlier.at < later.at and spread.span_between(earlier, later) is some(span) {
-    spread.only_rises(span, start, end)
-  }
 }
 
 pub spec fn is_one_series(snapshots: [Snapshot], first: Int, last: Int) -> Bool {
