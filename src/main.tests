@@ -893,6 +893,7 @@ test "any route waits just a minute for a body, however steadily it arrives" (
   margin: Seconds,
   padding: Padding,
 ) with scenarios {
+  set_time_limit(2m)
   with_server(() => {
     (operator, scraper) = (log_in(), with_new_key("scraper"))
     padded = " ".repeat(padding) + `{"unknown":1}`
