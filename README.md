@@ -227,13 +227,13 @@ The numbers are those of the rules in NOTES.md.
 - An interval's percent is its own, kept between the lowest and highest percents of just the gaps that
   give it periods (11).
 - Every episode has periods from a gap that reaches both the threshold and the episode's peak. An
-  interval that has periods, all from gaps that reach the threshold, is held back (17).
+  interval that has periods, all from gaps that reach the threshold, is held back (14).
 - Every run of held-back intervals that lasts long enough is found, and widened as far as `shoulder`
   allows. Nothing else is an episode. Those that meet are one, and no interval is in two (11).
 - An episode's sums and peak are those of its intervals, and a container's sums are those of all its
   episodes (11).
-- A `shoulder` that equals `threshold` widens nothing (14). No `shoulder` changes whether a container
-  has an episode (15), and no episode has an interval whose percent is below it (16). That it defaults
+- A `shoulder` that equals `threshold` widens nothing (13). No `shoulder` changes whether a container
+  has an episode (13), and no episode has an interval whose percent is below it (13). That it defaults
   to `threshold`, and leaves `checked` and `held_back` alone, is only tested.
 - A container shows as many episodes as were asked for, or all if it has fewer. They're in order of
   time, and none that's left out ranks above one of them (12).
@@ -249,7 +249,7 @@ The numbers are those of the rules in NOTES.md.
 - No route removes an operator.
 - A history or a report waits its turn for memory, and fails if it never gets one. It reads at most
   8,192 snapshots in each read of the store, plus one on each side. That this keeps the server from
-  running out of memory is only tested (8, 13).
+  running out of memory is only tested (8).
 
 **Where the proofs stop:**
 - They're about requests that succeed, and don't say that a valid one does.
@@ -268,9 +268,9 @@ The numbers are those of the rules in NOTES.md.
 - Putting a report together from those proved parts: the prefix, the options, the counts, the times of
   its episodes and its JSON. Whole reports are compared with the model too, and are checked while
   snapshots arrive. That a failed read gives an error, and never a report that lacks a container.
-- That many of the largest reports at once fit in a small server's memory (13), and that a long one
+- That many of the largest reports at once fit in a small server's memory (8), and that a long one
   doesn't hold up a scraper (the scripts in test/), or run out of CPU time (slow/long_report.py).
-- That histories succeed however long they take (18, slow/long_history.py). That they don't hold up a
+- That histories succeed however long they take (15, slow/long_history.py). That they don't hold up a
   scraper, and stop at a hang-up (test/endless_history.py).
 - That a report takes about as long with `shoulder` as without it (test/long_shoulder.py).
 - That valid requests are accepted up to each limit, and refused past it. That a `from` or `to` is
@@ -288,7 +288,7 @@ The numbers are those of the rules in NOTES.md.
   That a request gets 503 after five minutes in a queue.
 - That a dashboard that stops reading leaves room for others' smaller requests, with 256 MB of memory
   (test/many_readers.py). That one key's stalled histories, reports and bodies don't hold up another's
-  smallest read, with 128 MB (19, test/smallest_read.py).
+  smallest read, with 128 MB (16, test/smallest_read.py).
 - That a body gets just a minute to arrive, not counting its time in a queue.
 - The list of containers.
 - That the commands above back up and restore the data, with the losses that they warn of
