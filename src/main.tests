@@ -49,8 +49,54 @@ fn post(client: TestClient, readings: [Text]) -> Reply {
 }
 
 const noon = "2027-02-01T12:00:00Z"
+const five_past = "2027-02-01T12:05:00Z"
 
-fn on_january_4(time_of_day: Str) -> Text { "2027-01-04T{time_of_day}Z" }
+type Range = (Text, Text)  // from, to
+data Day { date: Text }
+
+const january_4 = Day { date: "2027-01-04" }
+const january_5 = Day { date: "2027-01-05" }
+
+fn Day.at(self, time_of_day: Str) -> Text { "{@date}T{time_of_day}Z" }
+
+fn Day.between(self, from: Str, to: Str) -> Range { (@at(from), @at(to)) }
+
+// Undoes `at`. A time on another day is left whole.
+fn Day.shorten(self, written: Str) -> Text {
+  rest = written.strip_prefix("{@date}T") else return written
+  rest.trim_suffix("Z")
+}
+
+// Each row has a time on that day, and the three counters.
+fn post_rows(scraper: TestClient, container: Str, day: Day, rows: [(Str, Int, Int, Int)]) {
+  batch = rows.map(((at, periods, throttled, usec)) => {
+    reading(container, day.at(at), periods, throttled, usec)
+  })
+
+  expect post(scraper, batch).status() == 200
+}
+
+// From `second` past noon on that day, each minute has 600 periods, and this many are throttled.
+fn post_minutes(
+  scraper: TestClient,
+  container: Str,
+  day: Day,
+  throttled: [Int],
+  second: Str = "00",
+) {
+  batch = List.filled_by(throttled.size + 1, minute => {
+    so_far = throttled[..minute].sum()
+    at = day.at("{12 + minute / 60}:{(minute % 60).zero_pad(2)}:{second}")
+    reading(container, at, minute * 600, so_far, so_far * 1_000)
+  })
+
+  expect post(scraper, batch).status() == 200
+}
+
+fn report_over(client: TestClient, range: Range, resolution: Str, options: Str = "") -> Reply {
+  (from, to) = range
+  client.get("/episodes?from={from}&to={to}&resolution={resolution}&{options}")
+}
 
 test "a snapshot outlasts a power failure, and is stored once" with scenarios {
   with_server(() => {
@@ -92,8 +138,8 @@ test "of several bad snapshots, the first is named" with scenarios {
     expect post(scraper, [too_throttled, unnamed, unnamed]).text_at("field")
       == "snapshots[0].throttled_periods"
 
-    first = reading("a", on_january_4("12:00:00"), 1, 2)
-    negative = reading("a", on_january_4("12:01:00"), -1, 0)
+    first = reading("a", january_4.at("12:00:00"), 1, 2)
+    negative = reading("a", january_4.at("12:01:00"), -1, 0)
     for (reply, field) in [
       (post(scraper, [first, negative]), "snapshots[0].throttled_periods"),
       (post(scraper, [negative, first]), "snapshots[0].periods"),
@@ -105,7 +151,7 @@ test "of several bad snapshots, the first is named" with scenarios {
 
 test "a conflict is named before later snapshots that can't be read" with scenarios {
   with_server(() => {
-    (scraper, at) = (with_new_key("scraper"), on_january_4("12:00:00"))
+    (scraper, at) = (with_new_key("scraper"), january_4.at("12:00:00"))
     expect post(scraper, [reading("c", at, 1, 1)]).status() == 200
     reply = post(scraper, [
       reading("d", at, 5, 0),
@@ -319,8 +365,6 @@ fn histories_by_url(
   client.get("/histories?{names}&{range}&resolution={resolution}")
 }
 
-const five_past = "2027-02-01T12:05:00Z"
-
 test "a history spreads a missed scrape, skips a restart and covers just its range" with scenarios {
   with_server(() => {
     (scraper, dashboard) = (with_new_key("scraper"), with_new_key("dashboard"))
@@ -420,14 +464,14 @@ test "a range that's finer than a microsecond is refused, even past the ninth di
       ("12:00:00.0000000001", "12:01:00", "from"),
       ("12:00:00", "12:01:00.000000000000001", "to"),
     ] {
-      for reply in by_post_and_get(dashboard, on_january_4(from), on_january_4(to)) {
+      for reply in by_post_and_get(dashboard, january_4.at(from), january_4.at(to)) {
         expect reply.status() == 400 and reply.text_at("field") == field
       }
     }
 
-    (from, to) = (on_january_4("12:00:00.0000010000"), on_january_4("12:01:00"))
+    (from, to) = (january_4.at("12:00:00.0000010000"), january_4.at("12:01:00"))
     for reply in by_post_and_get(dashboard, from, to) {
-      expect reply.status() == 200 and reply.text_at("edges.0") == on_january_4("12:00:00.000001")
+      expect reply.status() == 200 and reply.text_at("edges.0") == january_4.at("12:00:00.000001")
     }
   })
 }
@@ -572,7 +616,7 @@ fn read_statuses(client: TestClient) -> List<Int> {
     client.get("/containers").status(),
     histories(client, ["web"], noon, five_past, "1m").status(),
     histories_by_url(client, ["web"], noon, five_past, "1m").status(),
-    report_between(client, noon, five_past, "1m").status(),
+    report_over(client, (noon, five_past), "1m").status(),
   ]
 }
 
@@ -643,7 +687,7 @@ test "a removed operator is locked out, and their keys work until they're revoke
   with_server(() => {
     olga = log_in()
     (key, dashboard) = (create_key(olga, "scraper"), with_new_key("dashboard"))
-    (from, to) = (on_january_4("12:00:00"), on_january_4("12:02:00"))
+    (from, to) = (january_4.at("12:00:00"), january_4.at("12:02:00"))
     expect post(holder_of(key), [reading("web", from, 1000, 100, 5000)]).status() == 200
 
     start_with(admin: "pavel", removed: "Olga")
@@ -1017,6 +1061,12 @@ type Scrapes = List<Scrape> where 1 <= it.size <= 4
 data Round { batch: Scrapes, loses_power: Bool }
 type Rounds = List<Round> where 2 <= it.size <= 4
 
+fn post_readings(scraper: TestClient, container: Str, readings: [Reading]) -> Reply {
+  batch =
+    readings.map(it => reading(container, time_text(it.at), it.periods, it.throttled, it.usec))
+  post(scraper, batch)
+}
+
 // Returns the readings that the server should have after a batch, or none if it's to be refused.
 fn after_batch(known: [Reading], batch: [Reading]) -> List<Reading>? {
   var all = copy known
@@ -1041,10 +1091,7 @@ test "the server agrees with the model, through late snapshots, conflicts and po
     var known = List<Reading>()
     for round in rounds {
       batch = round.batch.map(scrape => scrape.reading(spacing))
-      reply = post(
-        scraper,
-        batch.map(it => reading("web", time_text(it.at), it.periods, it.throttled, it.usec)),
-      )
+      reply = post_readings(scraper, "web", batch)
       if after_batch(known, batch) is some(all) {
         stored = all.size - known.size
         expect reply.int_at("stored") == stored
@@ -1068,44 +1115,14 @@ test "the server agrees with the model, through late snapshots, conflicts and po
   })
 }
 
-fn report_between(
-  client: TestClient,
-  from: Str,
-  to: Str,
-  resolution: Str,
-  options: Str = "",
-) -> Reply {
-  client.get("/episodes?from={from}&to={to}&resolution={resolution}&{options}")
-}
-
-fn six_minute_report(client: TestClient, options: Str = "") -> Reply {
-  report_between(client, on_january_4("12:00:00"), on_january_4("12:06:00"), "1m", options)
-}
-
-// Each row has a time on January 4, and the three counters.
-fn post_rows(scraper: TestClient, container: Str, rows: [(Str, Int, Int, Int)]) {
-  batch = rows.map(((at, periods, throttled, usec)) => {
-    reading(container, on_january_4(at), periods, throttled, usec)
-  })
-
-  expect post(scraper, batch).status() == 200
-}
-
-fn post_prod_web(scraper: TestClient) {
-  var throttled = 0
-  for minute, more in [0, 149, 150, 450, 0, 600, 30] {
-    throttled += more
-    post_rows(scraper, "prod/web", [
-      ("12:0{minute}:00", minute * 600, throttled, throttled * 1_000),
-    ])
-  }
-}
+const six_minutes = january_4.between("12:00:00", "12:06:00")
+const two_bursts = [149, 150, 450, 0, 600, 30]
 
 test "a report shows when a container was held back" with scenarios {
   with_server(() => {
-    post_prod_web(with_new_key("scraper"))
+    post_minutes(with_new_key("scraper"), "prod/web", january_4, two_bursts)
     dashboard = with_new_key("dashboard")
-    reply = six_minute_report(dashboard)
+    reply = report_over(dashboard, six_minutes, "1m")
     expect reply.header("content-type").starts_with("application/json")
     expect reply.body
       == `{"checked":1,"held_back":1,"containers":[{"container":"prod/web","episode_count":2,`
@@ -1120,7 +1137,7 @@ test "a report shows when a container was held back" with scenarios {
         + `"covered_usec":60000000,"scrapes":1,"restarts":0,`
         + `"peak_percent":100,"peak_at":"2027-01-04T12:04:00Z"}]}]}`
 
-    packed = six_minute_report(dashboard.with_header("accept-encoding", "gzip"))
+    packed = report_over(dashboard.with_header("accept-encoding", "gzip"), six_minutes, "1m")
     expect packed.header("content-encoding") == "gzip"
     expect gzip.decompress(packed.bytes(), 1 << 20) == reply.bytes()
   })
@@ -1133,14 +1150,12 @@ fn sums_at(reply: Reply, path: Str) -> Text {
   columns.map(column => reply.json_at("{path}.{column}")).join(" ")
 }
 
-// The first container's episodes, each as its edges, its six sums and its peak.
-fn episodes_of(reply: Reply) -> List<Text> {
+// The first container's episodes, each as its edges, its six sums and its peak. Times on `day` are
+// shown without their date.
+fn episodes_on(day: Day, reply: Reply) -> List<Text> {
   List.filled_by(reply.int_at("containers.0.episodes.size"), i => {
     path = "containers.0.episodes.{i}"
-    times = ["from", "to", "peak_at"].map(name => {
-      copy reply.text_at("{path}.{name}").trim_prefix("2027-01-04T").trim_suffix("Z")
-    })
-
+    times = ["from", "to", "peak_at"].map(name => day.shorten(reply.text_at("{path}.{name}")))
     peak = reply.int_at("{path}.peak_percent")
     "{times[0]} to {times[1]}: {sums_at(reply, path)}, {peak}% at {times[2]}"
   })
@@ -1149,7 +1164,7 @@ fn episodes_of(reply: Reply) -> List<Text> {
 test "a report's options choose its episodes, and only per_container leaves the sums alone"
     with scenarios {
   with_server(() => {
-    post_prod_web(with_new_key("scraper"))
+    post_minutes(with_new_key("scraper"), "prod/web", january_4, two_bursts)
     dashboard = with_new_key("dashboard")
     first = "12:01:00 to 12:03:00: 1200 600 600000 120000000 2 0, 75% at 12:02:00"
     second = "12:04:00 to 12:05:00: 600 600 600000 60000000 1 0, 100% at 12:04:00"
@@ -1158,22 +1173,22 @@ test "a report's options choose its episodes, and only per_container leaves the 
       ("min_duration=2m", first, 1, "1200 600 600000 120000000 2 0"),
       ("threshold=76", second, 1, "600 600 600000 60000000 1 0"),
     ] {
-      reply = six_minute_report(dashboard, option)
-      expect episodes_of(reply) == [shown]
+      reply = report_over(dashboard, six_minutes, "1m", option)
+      expect episodes_on(january_4, reply) == [shown]
       expect reply.int_at("containers.0.episode_count") == count
       expect sums_at(reply, "containers.0") == sums
     }
 
-    to = on_january_4("12:06:00")
-    expect episodes_of(report_between(dashboard, on_january_4("12:00:00"), to, "2m"))
+    to = january_4.at("12:06:00")
+    expect episodes_on(january_4, report_over(dashboard, (january_4.at("12:00:00"), to), "2m"))
       == ["12:02:00 to 12:06:00: 2400 1080 1080000 240000000 4 0, 52% at 12:04:00"]
-    expect episodes_of(report_between(dashboard, on_january_4("12:02:30"), to, "1m"))
+    expect episodes_on(january_4, report_over(dashboard, (january_4.at("12:02:30"), to), "1m"))
       == ["12:02:30 to 12:03:00: 300 225 225000 30000000 0 0, 75% at 12:02:30", second]
   })
 }
 
 fn post_prod_job(scraper: TestClient) {
-  post_rows(scraper, "prod/job", [
+  post_rows(scraper, "prod/job", january_4, [
     ("12:00:00", 0, 0, 0),
     ("12:01:30", 900, 450, 9_000),
     ("12:01:45", 10, 0, 0),
@@ -1186,13 +1201,13 @@ fn post_prod_job(scraper: TestClient) {
 test "a restart ends an episode only if it leaves an interval with nothing covered" with scenarios {
   with_server(() => {
     (scraper, dashboard) = (with_new_key("scraper"), with_new_key("dashboard"))
-    post_prod_web(scraper)
+    post_minutes(scraper, "prod/web", january_4, two_bursts)
     post_prod_job(scraper)
-    expect episodes_of(six_minute_report(dashboard, "prefix=prod/job")) == [
+    expect episodes_on(january_4, report_over(dashboard, six_minutes, "1m", "prefix=prod/job")) == [
       "12:00:00 to 12:03:00: 1650 825 16500 165000000 3 1, 50% at 12:00:00",
       "12:04:00 to 12:05:00: 600 300 6000 60000000 1 1, 50% at 12:04:00",
     ]
-    expect six_minute_report(dashboard, "prefix=prod/job&min_duration=3m").body
+    expect report_over(dashboard, six_minutes, "1m", "prefix=prod/job&min_duration=3m").body
       == `{"checked":1,"held_back":0,"containers":[]}`
   })
 }
@@ -1210,19 +1225,22 @@ test "a report counts the containers that match, and lists the most throttled fi
     with scenarios {
   with_server(() => {
     (scraper, dashboard) = (with_new_key("scraper"), with_new_key("dashboard"))
-    post_prod_web(scraper)
+    post_minutes(scraper, "prod/web", january_4, two_bursts)
     post_prod_job(scraper)
-    post_rows(scraper, "prod/api", [("12:00:00", 0, 0, 0), ("12:02:00", 1_200, 1_200, 0)])
-    post_rows(scraper, "prod/idle", [("12:00:00", 0, 0, 0), ("12:06:00", 0, 0, 0)])
-    post_rows(scraper, "test/x", [("12:00:00", 0, 0, 0), ("12:06:00", 3_600, 3_600, 0)])
-    post_rows(scraper, "prod/new", [("12:00:00", 9, 9, 9)])
+    post_rows(scraper, "prod/api", january_4, [
+      ("12:00:00", 0, 0, 0),
+      ("12:02:00", 1_200, 1_200, 0),
+    ])
+    post_rows(scraper, "prod/idle", january_4, [("12:00:00", 0, 0, 0), ("12:06:00", 0, 0, 0)])
+    post_rows(scraper, "test/x", january_4, [("12:00:00", 0, 0, 0), ("12:06:00", 3_600, 3_600, 0)])
+    post_rows(scraper, "prod/new", january_4, [("12:00:00", 9, 9, 9)])
 
-    expect ranks_in(six_minute_report(dashboard, "prefix=prod/"))
+    expect ranks_in(report_over(dashboard, six_minutes, "1m", "prefix=prod/"))
       == "3 of 4: prod/api 1200, prod/web 1200, prod/job 1125"
-    expect ranks_in(six_minute_report(dashboard, "limit=1")) == "4 of 5: test/x 3600"
-    expect ranks_in(six_minute_report(dashboard, "limit=2&prefix="))
+    expect ranks_in(report_over(dashboard, six_minutes, "1m", "limit=1")) == "4 of 5: test/x 3600"
+    expect ranks_in(report_over(dashboard, six_minutes, "1m", "limit=2&prefix="))
       == "4 of 5: test/x 3600, prod/api 1200"
-    nobody = six_minute_report(dashboard, "prefix=dev/")
+    nobody = report_over(dashboard, six_minutes, "1m", "prefix=dev/")
     expect nobody.status() == 200 and nobody.body == `{"checked":0,"held_back":0,"containers":[]}`
   })
 }
@@ -1233,13 +1251,14 @@ test "unless it's told otherwise, a report lists 50 containers and 10 episodes o
     scraper = with_new_key("scraper")
     for i in 0..51 {
       rows =
-        List.filled_by(22, n => reading("web{i}", on_january_4("12:00:{n + 10}"), n, (n + 1) / 2))
+        List.filled_by(22, n => reading("web{i}", january_4.at("12:00:{n + 10}"), n, (n + 1) / 2))
       expect post(scraper, rows).status() == 200
     }
 
-    reply = report_between(log_in(), on_january_4("12:00:00"), on_january_4("12:01:00"), "1s")
+    reply = report_over(log_in(), january_4.between("12:00:00", "12:01:00"), "1s")
     expect reply.int_at("held_back") == 51 and reply.int_at("containers.size") == 50
-    expect reply.int_at("containers.0.episode_count") == 11 and episodes_of(reply).size == 10
+    expect reply.int_at("containers.0.episode_count") == 11
+      and episodes_on(january_4, reply).size == 10
   })
 }
 
@@ -1249,16 +1268,14 @@ test "a late snapshot shows in a report at once, in an episode that crosses midn
     (scraper, dashboard) = (with_new_key("scraper"), with_new_key("dashboard"))
     (from, to) = ("2027-01-01T00:00:00Z", "2027-01-04T00:00:00Z")
     _ = post(scraper, [reading("late", from, 0, 0), reading("late", to, 2_592_000, 36_000)])
-    expect ranks_in(report_between(dashboard, from, to, "1h")) == "0 of 1: "
+    expect ranks_in(report_over(dashboard, (from, to), "1h")) == "0 of 1: "
 
     _ = post(scraper, [
       reading("late", "2027-01-02T23:00:00Z", 1_692_000, 0),
       reading("late", "2027-01-03T01:00:00Z", 1_764_000, 36_000),
     ])
-    expect episodes_of(report_between(dashboard, from, to, "1h")) == [
-      "2027-01-02T23:00:00 to 2027-01-03T01:00:00: 72000 36000 0 7200000000 1 0, "
-        + "50% at 2027-01-02T23:00:00",
-    ]
+    expect episodes_on(Day { date: "2027-01-02" }, report_over(dashboard, (from, to), "1h"))
+      == ["23:00:00 to 2027-01-03T01:00:00Z: 72000 36000 0 7200000000 1 0, 50% at 23:00:00"]
   })
 }
 
@@ -1266,28 +1283,28 @@ test "a report is exact for the largest counters, and for sums that an Int can't
     with scenarios {
   with_server(() => {
     (scraper, dashboard) = (with_new_key("scraper"), with_new_key("dashboard"))
-    post_rows(scraper, "big", [
+    post_rows(scraper, "big", january_4, [
       ("12:00:00", 0, 0, 0),
       ("12:01:00", 4_000_000_000_000_000_000, 999_999_999_999_999_999, 0),
       ("12:02:00", 8_000_000_000_000_000_000, 1_999_999_999_999_999_999, 0),
     ])
-    expect episodes_of(six_minute_report(dashboard, "prefix=big")) == [
+    expect episodes_on(january_4, report_over(dashboard, six_minutes, "1m", "prefix=big")) == [
       "12:01:00 to 12:02:00: 4000000000000000000 1000000000000000000 0 60000000 1 0, "
         + "25% at 12:01:00",
     ]
 
     (most, twice) = (Int.max_value(), "18446744073709551614")
-    post_rows(scraper, "huge", [
+    post_rows(scraper, "huge", january_4, [
       ("12:00:00", 0, 0, 0),
       ("12:00:10", most, most, most),
       ("12:00:20", 0, 0, 0),
       ("12:00:30", most, most, most),
     ])
-    reply = six_minute_report(dashboard)
+    reply = report_over(dashboard, six_minutes, "1m")
     sums = "{twice} {twice} {twice} 20000000 4 1"
     expect reply.text_at("containers.0.container") == "huge"
       and sums_at(reply, "containers.0") == sums
-    expect episodes_of(reply) == ["12:00:00 to 12:01:00: {sums}, 100% at 12:00:00"]
+    expect episodes_on(january_4, reply) == ["12:00:00 to 12:01:00: {sums}, 100% at 12:00:00"]
   })
 }
 
@@ -1303,12 +1320,12 @@ test "a report's bad value is refused and named, and each limit is accepted" wit
       ("prefix", "x".repeat(513), "x".repeat(512) + ","),
     ] {
       for value in refused.split(',') {
-        reply = six_minute_report(dashboard, "{field}={value}")
+        reply = report_over(dashboard, six_minutes, "1m", "{field}={value}")
         expect reply.status() == 400 and reply.text_at("field") == field
       }
 
       for value in accepted.split(',') {
-        expect six_minute_report(dashboard, "{field}={value}").status() == 200
+        expect report_over(dashboard, six_minutes, "1m", "{field}={value}").status() == 200
       }
     }
 
@@ -1321,41 +1338,19 @@ test "a report's bad value is refused and named, and each limit is accepted" wit
       ("2027-02-01T12:00:00.0000000001Z", five_past, "1m", "from"),
       ("noon", five_past, "1m", "from"),
     ] {
-      reply = report_between(dashboard, from, to, resolution)
+      reply = report_over(dashboard, (from, to), resolution)
       expect reply.status() == 400 and reply.text_at("field") == field
       expect reply.body == histories_by_url(dashboard, ["web"], from, to, resolution).body
     }
   })
 }
 
-fn on_january_5(time_of_day: Str) -> Text { "2027-01-05T{time_of_day}Z" }
-
-fn eight_minute_report(client: TestClient, options: Str) -> Reply {
-  report_between(client, on_january_5("12:00:00"), on_january_5("12:08:00"), "1m", options)
-}
-
-// From `second` past noon on January 5, each minute has 600 periods, and this many are throttled.
-fn post_minutes(scraper: TestClient, container: Str, throttled: [Int], second: Str = "00") {
-  batch = List.filled_by(throttled.size + 1, minute => {
-    so_far = throttled[..minute].sum()
-    at = on_january_5("{12 + minute / 60}:{(minute % 60).zero_pad(2)}:{second}")
-    reading(container, at, minute * 600, so_far, so_far * 1_000)
-  })
-
-  expect post(scraper, batch).status() == 200
-}
-
-fn post_ramp_web(scraper: TestClient) {
-  post_minutes(scraper, "ramp/web", [59, 60, 120, 240, 108, 66, 0, 90])
-}
-
-fn january_5_episodes_of(reply: Reply) -> List<Text> {
-  episodes_of(reply).map(it => it.replace("2027-01-05T", ""))
-}
+const eight_minutes = january_5.between("12:00:00", "12:08:00")
+const ramp = [59, 60, 120, 240, 108, 66, 0, 90]
 
 test "a shoulder shows where an episode builds up and tails off" with scenarios {
   with_server(() => {
-    post_ramp_web(with_new_key("scraper"))
+    post_minutes(with_new_key("scraper"), "ramp/web", january_5, ramp)
     dashboard = with_new_key("dashboard")
     for (options, span, sums) in [
       ("", "12:03:00 to 12:04:00", "600 240 240000 60000000 1 0"),
@@ -1364,17 +1359,18 @@ test "a shoulder shows where an episode builds up and tails off" with scenarios 
       ("shoulder=10", "12:01:00 to 12:06:00", "3000 594 594000 300000000 5 0"),
       ("shoulder=26&threshold=40", "12:03:00 to 12:04:00", "600 240 240000 60000000 1 0"),
     ] {
-      reply = eight_minute_report(dashboard, "prefix=ramp/web&{options}")
-      expect january_5_episodes_of(reply) == ["{span}: {sums}, 40% at 12:03:00"]
+      reply = report_over(dashboard, eight_minutes, "1m", "prefix=ramp/web&{options}")
+      expect episodes_on(january_5, reply) == ["{span}: {sums}, 40% at 12:03:00"]
       expect sums_at(reply, "containers.0") == sums
     }
 
-    (from, to) = (on_january_5("12:02:30"), on_january_5("12:05:00"))
-    expect january_5_episodes_of(report_between(dashboard, from, to, "1m", "shoulder=10"))
+    (from, to) = (january_5.at("12:02:30"), january_5.at("12:05:00"))
+    expect episodes_on(january_5, report_over(dashboard, (from, to), "1m", "shoulder=10"))
       == ["12:02:30 to 12:05:00: 1500 408 408000 150000000 2 0, 40% at 12:03:00"]
-    expect ranks_in(eight_minute_report(dashboard, "shoulder=10&min_duration=2m")) == "0 of 1: "
+    expect ranks_in(report_over(dashboard, eight_minutes, "1m", "shoulder=10&min_duration=2m"))
+      == "0 of 1: "
 
-    refused = eight_minute_report(dashboard, "shoulder=11&threshold=10")
+    refused = report_over(dashboard, eight_minutes, "1m", "shoulder=11&threshold=10")
     expect refused.status() == 400 and refused.text_at("field") == "shoulder"
   })
 }
@@ -1382,18 +1378,20 @@ test "a shoulder shows where an episode builds up and tails off" with scenarios 
 test "containers are ranked, and their episodes chosen, once they're widened" with scenarios {
   with_server(() => {
     (scraper, dashboard) = (with_new_key("scraper"), with_new_key("dashboard"))
-    post_ramp_web(scraper)
-    post_minutes(scraper, "ramp/job", [300])
-    expect ranks_in(eight_minute_report(dashboard, "prefix=ramp/&limit=1"))
+    post_minutes(scraper, "ramp/web", january_5, ramp)
+    post_minutes(scraper, "ramp/job", january_5, [300])
+    expect ranks_in(report_over(dashboard, eight_minutes, "1m", "prefix=ramp/&limit=1"))
       == "2 of 2: ramp/job 300"
-    expect ranks_in(eight_minute_report(dashboard, "prefix=ramp/&limit=1&shoulder=10"))
+    expect ranks_in(report_over(dashboard, eight_minutes, "1m", "prefix=ramp/&limit=1&shoulder=10"))
       == "2 of 2: ramp/web 594"
 
-    post_minutes(scraper, "two", [300, 0, 120, 180, 120])
-    expect january_5_episodes_of(eight_minute_report(dashboard, "prefix=two&per_container=1"))
-      == ["12:00:00 to 12:01:00: 600 300 300000 60000000 1 0, 50% at 12:00:00"]
-    reply = eight_minute_report(dashboard, "prefix=two&per_container=1&shoulder=20")
-    expect january_5_episodes_of(reply)
+    post_minutes(scraper, "two", january_5, [300, 0, 120, 180, 120])
+    expect episodes_on(
+      january_5,
+      report_over(dashboard, eight_minutes, "1m", "prefix=two&per_container=1"),
+    ) == ["12:00:00 to 12:01:00: 600 300 300000 60000000 1 0, 50% at 12:00:00"]
+    reply = report_over(dashboard, eight_minutes, "1m", "prefix=two&per_container=1&shoulder=20")
+    expect episodes_on(january_5, reply)
       == ["12:02:00 to 12:05:00: 1800 420 420000 180000000 3 0, 30% at 12:03:00"]
     expect reply.int_at("containers.0.episode_count") == 2
     expect sums_at(reply, "containers.0") == "2400 720 720000 240000000 4 0"
@@ -1404,58 +1402,57 @@ test "a shoulder crosses a midnight and a restart, but not an interval with noth
     with scenarios {
   with_server(() => {
     (scraper, dashboard) = (with_new_key("scraper"), with_new_key("dashboard"))
-    post_rows(scraper, "night", [
+    post_rows(scraper, "night", january_4, [
       ("23:57:00", 0, 0, 0),
       ("23:58:00", 600, 90, 0),
       ("23:59:00", 0, 0, 0),
     ])
     _ = post(scraper, [
-      reading("night", on_january_5("00:00:00"), 600, 90),
-      reading("night", on_january_5("00:01:00"), 1_200, 390),
-      reading("night", on_january_5("00:01:30"), 1_500, 435),
-      reading("night", on_january_5("00:01:45"), 0, 0),
-      reading("night", on_january_5("00:03:00"), 750, 90),
+      reading("night", january_5.at("00:00:00"), 600, 90),
+      reading("night", january_5.at("00:01:00"), 1_200, 390),
+      reading("night", january_5.at("00:01:30"), 1_500, 435),
+      reading("night", january_5.at("00:01:45"), 0, 0),
+      reading("night", january_5.at("00:03:00"), 750, 90),
     ])
-    (from, to) = (on_january_4("23:55:00"), on_january_5("00:05:00"))
-    expect january_5_episodes_of(report_between(dashboard, from, to, "1m", "shoulder=10"))
-      == ["23:59:00 to 00:03:00: 2250 525 0 225000000 5 2, 50% at 00:00:00"]
+    (from, to) = (january_4.at("23:55:00"), january_5.at("00:05:00"))
+    expect episodes_on(january_5, report_over(dashboard, (from, to), "1m", "shoulder=10"))
+      == ["2027-01-04T23:59:00Z to 00:03:00: 2250 525 0 225000000 5 2, 50% at 00:00:00"]
   })
 }
 
 test "a report counts once the episodes that widen into each other" with scenarios {
   with_server(() => {
-    post_minutes(with_new_key("scraper"), "dip", [240, 90, 240])
+    post_minutes(with_new_key("scraper"), "dip", january_5, [240, 90, 240])
     dashboard = with_new_key("dashboard")
-    expect eight_minute_report(dashboard, "").int_at("containers.0.episode_count") == 2
+    expect report_over(dashboard, eight_minutes, "1m").int_at("containers.0.episode_count") == 2
 
-    (reply, sums) = (eight_minute_report(dashboard, "shoulder=10"), "1800 570 570000 180000000 3 0")
-    expect january_5_episodes_of(reply) == ["12:00:00 to 12:03:00: {sums}, 40% at 12:00:00"]
+    (reply, sums) =
+      (report_over(dashboard, eight_minutes, "1m", "shoulder=10"), "1800 570 570000 180000000 3 0")
+    expect episodes_on(january_5, reply) == ["12:00:00 to 12:03:00: {sums}, 40% at 12:00:00"]
     expect reply.int_at("containers.0.episode_count") == 1
     expect sums_at(reply, "containers.0") == sums
   })
 }
 
-fn two_hour_report(client: TestClient, resolution: Str, options: Str = "") -> Reply {
-  report_between(client, on_january_5("12:00:00"), on_january_5("14:00:00"), resolution, options)
-}
+const two_hours = january_5.between("12:00:00", "14:00:00")
 
 test "a throttled period that rounding leaves alone in an interval is no episode" with scenarios {
   with_server(() => {
     (scraper, dashboard) = (with_new_key("scraper"), with_new_key("dashboard"))
-    post_minutes(scraper, "calm", [1], second: "00.05")
+    post_minutes(scraper, "calm", january_5, [1], second: "00.05")
     for options in ["", "threshold=1"] {
-      expect ranks_in(two_hour_report(dashboard, "1m", options)) == "0 of 1: "
+      expect ranks_in(report_over(dashboard, two_hours, "1m", options)) == "0 of 1: "
     }
 
-    calm = histories(dashboard, ["calm"], on_january_5("12:00:00"), on_january_5("12:02:00"), "1m")
+    calm = histories(dashboard, ["calm"], january_5.at("12:00:00"), january_5.at("12:02:00"), "1m")
     expect calm.json_at("histories.0.periods") == "[599,1]"
     expect calm.json_at("histories.0.throttled_periods") == "[0,1]"
 
-    post_minutes(scraper, "job", List.filled(60, 1), second: "00.05")
-    _ = post(scraper, [reading("job", on_january_5("15:00:00"), 36_000, 60, 60_000)])
-    (from, to) = (on_january_5("00:00:00"), "2027-01-06T00:00:00Z")
+    post_minutes(scraper, "job", january_5, List.filled(60, 1), second: "00.05")
+    _ = post(scraper, [reading("job", january_5.at("15:00:00"), 36_000, 60, 60_000)])
+    (from, to) = (january_5.at("00:00:00"), "2027-01-06T00:00:00Z")
     for _ in 0..2 {
-      reply = report_between(dashboard, from, to, "1h", "prefix=job&min_duration=1h&threshold=100")
+      reply = report_over(dashboard, (from, to), "1h", "prefix=job&min_duration=1h&threshold=100")
       expect ranks_in(reply) == "0 of 1: "
     }
   })
@@ -1464,15 +1461,15 @@ test "a throttled period that rounding leaves alone in an interval is no episode
 test "rounding makes up no peak, and changes no rank" with scenarios {
   with_server(() => {
     (scraper, dashboard) = (with_new_key("scraper"), with_new_key("dashboard"))
-    post_minutes(scraper, "thirty", List.filled(60, 180), second: "00.05")
-    expect january_5_episodes_of(two_hour_report(dashboard, "1m"))
+    post_minutes(scraper, "thirty", january_5, List.filled(60, 180), second: "00.05")
+    expect episodes_on(january_5, report_over(dashboard, two_hours, "1m"))
       == ["12:00:00 to 13:01:00: 36000 10800 10800000 3600000000 61 0, 30% at 12:00:00"]
 
-    post_minutes(scraper, "rank/mild", List.filled(60, 60), second: "00.05")
-    post_minutes(scraper, "rank/hard", List.filled(5, 600), second: "00.05")
-    reply = two_hour_report(dashboard, "1m", "prefix=rank/&shoulder=10")
+    post_minutes(scraper, "rank/mild", january_5, List.filled(60, 60), second: "00.05")
+    post_minutes(scraper, "rank/hard", january_5, List.filled(5, 600), second: "00.05")
+    reply = report_over(dashboard, two_hours, "1m", "prefix=rank/&shoulder=10")
     expect ranks_in(reply) == "1 of 2: rank/hard 3000"
-    expect january_5_episodes_of(reply)
+    expect episodes_on(january_5, reply)
       == ["12:00:00 to 12:06:00: 3000 3000 3000000 300000000 6 0, 100% at 12:00:00"]
   })
 }
@@ -1480,27 +1477,29 @@ test "rounding makes up no peak, and changes no rank" with scenarios {
 test "rounding neither hides nor makes an episode at a fine resolution" with scenarios {
   with_server(() => {
     (scraper, dashboard) = (with_new_key("scraper"), with_new_key("dashboard"))
-    post_minutes(scraper, "quarter", List.filled(60, 150))
-    expect january_5_episodes_of(two_hour_report(dashboard, "15s", "min_duration=5m"))
+    post_minutes(scraper, "quarter", january_5, List.filled(60, 150))
+    expect episodes_on(january_5, report_over(dashboard, two_hours, "15s", "min_duration=5m"))
       == ["12:00:00 to 13:00:00: 36000 9000 9000000 3600000000 60 0, 25% at 12:00:00"]
 
-    post_minutes(scraper, "under", List.filled(10, 126))
+    post_minutes(scraper, "under", january_5, List.filled(10, 126))
     for resolution in ["1s", "100ms"] {
-      expect ranks_in(two_hour_report(dashboard, resolution, "prefix=under")) == "0 of 1: "
+      expect ranks_in(report_over(dashboard, two_hours, resolution, "prefix=under")) == "0 of 1: "
     }
 
-    expect january_5_episodes_of(two_hour_report(dashboard, "100ms", "prefix=under&threshold=21"))
-      == ["12:00:00 to 12:10:00: 6000 1260 1260000 600000000 10 0, 21% at 12:00:00"]
+    expect episodes_on(
+      january_5,
+      report_over(dashboard, two_hours, "100ms", "prefix=under&threshold=21"),
+    ) == ["12:00:00 to 12:10:00: 6000 1260 1260000 600000000 10 0, 21% at 12:00:00"]
   })
 }
 
 test "an interval that two gaps share has a percent between theirs" with scenarios {
   with_server(() => {
-    post_minutes(with_new_key("scraper"), "mixed", [60, 360, 30], second: "30")
+    post_minutes(with_new_key("scraper"), "mixed", january_5, [60, 360, 30], second: "30")
     dashboard = with_new_key("dashboard")
-    expect january_5_episodes_of(two_hour_report(dashboard, "1m"))
+    expect episodes_on(january_5, report_over(dashboard, two_hours, "1m"))
       == ["12:01:00 to 12:03:00: 1200 405 405000 120000000 2 0, 35% at 12:01:00"]
-    expect january_5_episodes_of(two_hour_report(dashboard, "1s", "shoulder=5"))
+    expect episodes_on(january_5, report_over(dashboard, two_hours, "1s", "shoulder=5"))
       == ["12:00:30 to 12:03:30: 1800 450 450000 180000000 3 0, 60% at 12:01:30"]
   })
 }
@@ -1516,10 +1515,9 @@ fn report_on_pods(
   options: Options,
 ) -> Reply {
   (from, to) = question.range(spacing)
-  report_between(
+  report_over(
     client,
-    time_text(from),
-    time_text(to),
+    (time_text(from), time_text(to)),
     "{spacing.micros}us",
     "prefix=pod/&threshold={options.threshold}&min_duration={options.min_usec(spacing)}us"
       + "&limit={options.limit}&per_container={options.per_container}"
@@ -1541,10 +1539,7 @@ test "reports agree with the model" (scraped: Spacing, fleet: Fleet, reports: Re
     for (pod, scrapes) in fleet {
       (name, batch) = ("pod/{pod}", scrapes.map(scrape => scrape.reading(scraped)))
       known[name] = after_batch(known.get_or_insert(name, []), batch) else continue
-      _ = post(
-        scraper,
-        batch.map(it => reading(name, time_text(it.at), it.periods, it.throttled, it.usec)),
-      )
+      _ = post_readings(scraper, name, batch)
       for (spacing, question, options) in reports {
         reply = report_on_pods(dashboard, question, spacing, options)
         expect reply.body == model.report(known, question, spacing, options)
@@ -1582,10 +1577,7 @@ test "reports agree with the model when the throttling changes in every interval
     var known = Map<Text, List<Reading>>()
     for pod, rises in fleet {
       (name, batch) = ("pod/{pod}", readings_around(midnight, rises))
-      _ = post(
-        scraper,
-        batch.map(it => reading(name, time_text(it.at), it.periods, it.throttled, it.usec)),
-      )
+      _ = post_readings(scraper, name, batch)
       known[name] = batch
     }
 
@@ -1607,16 +1599,19 @@ test "a report agrees with itself while snapshots arrive, and has those that wer
     with scenarios {
   with_server(() => {
     (scraper, dashboard) = (with_new_key("scraper"), with_new_key("dashboard"))
-    post_rows(scraper, "a", [("12:02:00", 100, 100, 0), ("12:03:00", 110, 110, 0)])
-    post_rows(scraper, "b", [("12:02:00", 0, 0, 0), ("12:03:00", 20, 20, 0)])
+    post_rows(scraper, "a", january_4, [("12:02:00", 100, 100, 0), ("12:03:00", 110, 110, 0)])
+    post_rows(scraper, "b", january_4, [("12:02:00", 0, 0, 0), ("12:03:00", 20, 20, 0)])
     replies = simulate(only: [], () => {
       tasks.map_index(3, i => {
         if i == 1 {
-          post_rows(scraper, "a", [("12:00:00", 0, 0, 0), ("12:04:00", 111, 111, 0)])
+          post_rows(scraper, "a", january_4, [("12:00:00", 0, 0, 0), ("12:04:00", 111, 111, 0)])
         }
 
-        if i == 2 { post_rows(scraper, "b", [("12:05:00", 220, 220, 0)]) }
-        six_minute_report(dashboard)
+        if i == 2 {
+          post_rows(scraper, "b", january_4, [("12:05:00", 220, 220, 0)])
+        }
+
+        report_over(dashboard, six_minutes, "1m")
       })
     })
 
@@ -1683,11 +1678,11 @@ test "a failed read is never shown as a report that lacks a container" with scen
 
     start(["UNREADABLE={each("cron", "mail", "web")}"])
     for resolution in ["1h", "4m"] {
-      expect report_between(dashboard, from, to, resolution).status() == 503
+      expect report_over(dashboard, (from, to), resolution).status() == 503
     }
 
     start(["UNREADABLE=none of them"])
-    expect ranks_in(report_between(dashboard, from, to, "1h"))
+    expect ranks_in(report_over(dashboard, (from, to), "1h"))
       == "3 of 3: cron 900, mail 900, web 900"
   })
 }
@@ -1710,10 +1705,9 @@ fn set_up_site(name: Str) -> Customer {
   _ = post(scraper, [reading(name, noon, 9, 3, 70), reading(name, five_past, 20, 5, 90)])
   _ = histories(dashboard, [name], noon, five_past, "1m")
   _ = dashboard.get("/histories?container={name}&from={noon}&to={five_past}&resolution=1m")
-  _ = report_between(
+  _ = report_over(
     dashboard,
-    noon,
-    five_past,
+    (noon, five_past),
     "1m",
     "threshold=10&shoulder=5&min_duration=1m&limit=5",
   )
