@@ -8,295 +8,20 @@ import server/access_test { Customer }
 import server/request_search
 import server/scenarios {
   Reply, TestClient, anonymous, as_user, checkpoint, close, count_writes_containing, move_clock,
-  power_loss, run_command, send_sigterm, start, wait, write, write_bytes,
+  power_loss, run_command, send_sigterm, start, write, write_bytes,
 }
 import server/two_worlds
 import ./model { Options, Point, Question, Reading, Scrape, Spacing, time_text }
+import ./scenes/helpers {
+  Day, create_key, episodes_on, five_past, histories, histories_by_url, holder_of, january_4,
+  january_5, log_in, noon, post, post_minutes, post_rows, ranks_in, read_statuses, reading,
+  report_over, sums_at, try_login, with_new_key,
+}
 
-const password = "a long password"
+pub const password = "a long password"
 const admin_settings: [Str] = ["ADMIN_NAME=olga", "ADMIN_PASSWORD={password}"]
 
-fn with_server(scene: fn()) { scenarios.run(main, settings: admin_settings, scene) }
-
-fn try_login(name: Str, given: Str = password) -> Reply {
-  anonymous().post("/login", json.object().put("name", name).put("password", given).finish())
-}
-
-fn log_in(name: Str = "olga") -> TestClient { as_user(name).with_login(try_login(name)) }
-
-fn create_key(operator: TestClient, purpose: Str) -> Reply {
-  operator.post("/keys", json.object().put("purpose", purpose).put("label", "test").finish())
-}
-
-fn holder_of(key: Reply) -> TestClient {
-  as_user(key.text_at("id")).with_login(key, token_at: "key")
-}
-
-fn with_new_key(purpose: Str) -> TestClient { holder_of(create_key(log_in(), purpose)) }
-
-fn reading(container: Str, at: Str, periods: Int, throttled: Int, usec: Int = 0) -> Text {
-  json.object()
-    .put("container", container)
-    .put("at", at)
-    .put("periods", periods)
-    .put("throttled_periods", throttled)
-    .put("throttled_usec", usec)
-    .finish()
-}
-
-fn post(client: TestClient, readings: [Text]) -> Reply {
-  client.post("/snapshots", "\{\"snapshots\":[{readings.join(",")}]}")
-}
-
-const noon = "2027-02-01T12:00:00Z"
-const five_past = "2027-02-01T12:05:00Z"
-
-type Range = (Text, Text)  // from, to
-data Day { date: Text }
-
-const january_4 = Day { date: "2027-01-04" }
-const january_5 = Day { date: "2027-01-05" }
-
-fn Day.at(self, time_of_day: Str) -> Text { "{@date}T{time_of_day}Z" }
-
-fn Day.between(self, from: Str, to: Str) -> Range { (@at(from), @at(to)) }
-
-// Undoes `at`. A time on another day is left whole.
-fn Day.shorten(self, written: Str) -> Text {
-  rest = written.strip_prefix("{@date}T") else return written
-  rest.trim_suffix("Z")
-}
-
-// Each row has a time on that day, and the three counters.
-fn post_rows(scraper: TestClient, container: Str, day: Day, rows: [(Str, Int, Int, Int)]) {
-  batch = rows.map(((at, periods, throttled, usec)) => {
-    reading(container, day.at(at), periods, throttled, usec)
-  })
-
-  expect post(scraper, batch).status() == 200
-}
-
-// From `second` past noon on that day, each minute has 600 periods, and this many are throttled.
-fn post_minutes(
-  scraper: TestClient,
-  container: Str,
-  day: Day,
-  throttled: [Int],
-  second: Str = "00",
-) {
-  batch = List.filled_by(throttled.size + 1, minute => {
-    so_far = throttled[..minute].sum()
-    at = day.at("{12 + minute / 60}:{(minute % 60).zero_pad(2)}:{second}")
-    reading(container, at, minute * 600, so_far, so_far * 1_000)
-  })
-
-  expect post(scraper, batch).status() == 200
-}
-
-fn report_over(client: TestClient, range: Range, resolution: Str, options: Str = "") -> Reply {
-  (from, to) = range
-  client.get("/episodes?from={from}&to={to}&resolution={resolution}&{options}")
-}
-
-test "a snapshot outlasts a power failure, and is stored once" with scenarios {
-  with_server(() => {
-    scraper = with_new_key("scraper")
-    expect post(scraper, [reading("web", noon, 9, 3)]).body == `{"stored":1,"duplicates":0}`
-    power_loss()
-    start([])
-    again = post(scraper, [reading("web", noon, 9, 3), reading("db", noon, 9, 3)])
-    expect again.body == `{"stored":1,"duplicates":1}`
-  })
-}
-
-test "one bad snapshot refuses its whole batch, and is named" with scenarios {
-  with_server(() => {
-    scraper = with_new_key("scraper")
-    good = reading("web", noon, 9, 3)
-    for (bad, status, field) in [
-      (reading("web", noon, 9, 4), 409, "snapshots[1]"),
-      (reading("db", noon, 9, 10), 400, "snapshots[1].throttled_periods"),
-      (reading("db", noon, 9, 3, -1), 400, "snapshots[1].throttled_usec"),
-      (reading("", noon, 9, 3), 400, "snapshots[1].container"),
-      (reading("db", "1969-12-31T23:59:59Z", 9, 3), 400, "snapshots[1].at"),
-      (reading("db", "2027-03-01T09:15:00Z", 9, 3), 400, "snapshots[1].at"),
-    ] {
-      reply = post(scraper, [good, bad])
-      expect reply.status() == status and reply.text_at("field") == field
-    }
-
-    expect post(scraper, [good, reading("db", "2027-03-01T09:09:00Z", 9, 3)]).int_at("stored") == 2
-  })
-}
-
-test "of several bad snapshots, the first is named" with scenarios {
-  with_server(() => {
-    scraper = with_new_key("scraper")
-    (too_throttled, unnamed) = (reading("web", noon, 9, 10), reading("", noon, 9, 3))
-    expect post(scraper, [too_throttled, too_throttled]).text_at("field")
-      == "snapshots[0].throttled_periods"
-    expect post(scraper, [too_throttled, unnamed, unnamed]).text_at("field")
-      == "snapshots[0].throttled_periods"
-
-    first = reading("a", january_4.at("12:00:00"), 1, 2)
-    negative = reading("a", january_4.at("12:01:00"), -1, 0)
-    for (reply, field) in [
-      (post(scraper, [first, negative]), "snapshots[0].throttled_periods"),
-      (post(scraper, [negative, first]), "snapshots[0].periods"),
-    ] {
-      expect reply.status() == 400 and reply.text_at("field") == field
-    }
-  })
-}
-
-test "a conflict is named before later snapshots that can't be read" with scenarios {
-  with_server(() => {
-    (scraper, at) = (with_new_key("scraper"), january_4.at("12:00:00"))
-    expect post(scraper, [reading("c", at, 1, 1)]).status() == 200
-    reply = post(scraper, [
-      reading("d", at, 5, 0),
-      reading("c", at, 2, 1),
-      reading("", at, 1, 1),
-      `{"container":"e","periods":1,"throttled_periods":1,"throttled_usec":0}`,
-    ])
-    expect reply.status() == 409 and reply.text_at("field") == "snapshots[1]"
-    listed = log_in().get("/containers")
-    expect listed.int_at("containers.size") == 1 and listed.text_at("containers.0.container") == "c"
-  })
-}
-
-// Each way in which a snapshot can be at fault, and the field that's named after its index.
-table Fault        | status: Int | field: Str {
-  conflict         | 409         | ""
-  too_throttled    | 400         | ".throttled_periods"
-  in_the_future    | 400         | ".at"
-  before_1970      | 400         | ".at"
-  not_a_time       | 400         | ".at"
-  no_time          | 400         | ".at"
-  empty_name       | 400         | ".container"
-  long_name        | 400         | ".container"
-  half_a_character | 400         | ".container"
-  negative         | 400         | ".periods"
-  fraction         | 400         | ".periods"
-  too_large        | 400         | ".periods"
-  quoted           | 400         | ".periods"
-  null_counter     | 400         | ".periods"
-  deeply_nested    | 400         | ".periods"
-  repeated_field   | 400         | ".periods"
-  unknown_field    | 400         | ".extra"
-  not_an_object    | 400         | ""
-}
-
-// The conflict is with `reading("known", noon, 9, 3)`.
-fn Fault.snapshot(self) -> Text {
-  with_periods = reading("web", noon, 777, 0)
-  match self {
-    :conflict => reading("known", noon, 9, 4)
-    :too_throttled => reading("web", noon, 9, 10)
-    :in_the_future => reading("web", "2028-01-01T00:00:00Z", 9, 3)
-    :before_1970 => reading("web", "1969-01-01T00:00:00Z", 9, 3)
-    :not_a_time => reading("web", "noon", 9, 3)
-    :no_time => `{"container":"web","periods":9,"throttled_periods":3,"throttled_usec":0}`
-    :empty_name => reading("", noon, 9, 3)
-    :long_name => reading("x".repeat(513), noon, 9, 3)
-    :half_a_character => reading("web", noon, 9, 3).replace("web", `\ud800`)
-    :negative => with_periods.replace("777", "-1")
-    :fraction => with_periods.replace("777", "1.5")
-    :too_large => with_periods.replace("777", "9".repeat(20))
-    :quoted => with_periods.replace("777", `"9"`)
-    :null_counter => with_periods.replace("777", "null")
-    :deeply_nested => with_periods.replace("777", "[".repeat(200) + "]".repeat(200))
-    :repeated_field => with_periods.replace("777", `9,"periods":9`)
-    :unknown_field => with_periods.replace("777", `9,"extra":1`)
-    :not_an_object => "null"
-  }
-}
-
-test "whatever two faults a batch has, it's refused just as if it ended at the first"
-    with scenarios {
-  with_server(() => {
-    scraper = with_new_key("scraper")
-    known = reading("known", noon, 9, 3)
-    _ = post(scraper, [known])
-
-    // These are all fine, however they're written.
-    fine = [reading(`new"],\{`, noon, 9, 3), " {known}\n", known.replace(":9,", ":9.0,")]
-    for i, first in Fault.all {
-      earlier = fine[..i % 4]
-      alone = post(scraper, earlier + [first.snapshot()])
-      expect alone.status() == first.status
-      expect alone.text_at("field") == "snapshots[{earlier.size}]{first.field}"
-      for second in Fault.all {
-        reply = post(scraper, earlier + [first.snapshot(), fine[0], second.snapshot()])
-        expect reply.status() == alone.status() and reply.body == alone.body
-      }
-    }
-
-    expect log_in().get("/containers").int_at("containers.size") == 1
-  })
-}
-
-test "a body that isn't JSON or is over a limit is refused whole, whatever is in it"
-    with scenarios {
-  with_server(() => {
-    scraper = with_new_key("scraper")
-    known = reading("known", noon, 9, 3)
-    _ = post(scraper, [known])
-    for fault in Fault.all {
-      for rest in ["]", ",]}", ",\{]}", "]}}"] {
-        reply = scraper.post("/snapshots", "\{\"snapshots\":[{fault.snapshot()}{rest}")
-        expect reply.status() == 400 and reply.text_at("message").starts_with("must be JSON")
-      }
-    }
-
-    bad = each(Fault.conflict, Fault.too_throttled, Fault.negative).snapshot()
-    expect post(scraper, [bad, " ".repeat(4 << 20) + known]).status() == 413
-    expect post(scraper, [bad] + List.filled(4_999, "null"))
-      .text_at("field")
-      .starts_with("snapshots[0]")
-    for filler in [known, "null"] {
-      reply = post(scraper, [bad] + List.filled(5_000, filler))
-      expect reply.status() == 400
-      expect reply.text_at("message") == "snapshots: can't have more than 5000 snapshots"
-    }
-  })
-}
-
-test "a field beside the snapshots is refused, even if it's named like one" with scenarios {
-  with_server(() => {
-    (scraper, name) = (with_new_key("scraper"), each("extra", "snapshots[0]"))
-    (extra, good) = ("\"{name}\":5", "\"snapshots\":[{reading("web", noon, 9, 3)}]")
-    for fields in [extra, "{extra},{good}", "{good},{extra}"] {
-      reply = scraper.post("/snapshots", "\{{fields}}")
-      expect reply.status() == 400 and reply.text_at("field") == name
-    }
-
-    expect log_in().get("/containers").int_at("containers.size") == 0
-  })
-}
-
-test "when two scrapers disagree about the same moment, only one is stored" with scenarios {
-  with_server(() => {
-    scraper = with_new_key("scraper")
-    statuses = simulate(only: [], () => {
-      tasks.map_index(2, i => post(scraper, [reading("web", noon, 9, i)]).status())
-    })
-
-    expect statuses.has(200) and statuses.has(409)
-  })
-}
-
-test "whatever fails, an acknowledged batch is kept, and no batch is kept in part" with scenarios {
-  with_server(() => {
-    scraper = with_new_key("scraper")
-    batches = [0, 1].map(i => [reading("web{i}", noon, 9, 3), reading("db{i}", noon, 9, 3)])
-    replies = simulate(() => tasks.map_index(2, i => post(scraper, batches[i])))
-    for i, reply in replies {
-      kept = post(scraper, batches[i]).int_at("duplicates")
-      expect kept == 2 or (kept == 0 and reply.end is not :status(200))
-    }
-  })
-}
+pub fn with_server(scene: fn()) { scenarios.run(main, settings: admin_settings, scene) }
 
 test "only a scraper's key can post, and only until it's revoked" with scenarios {
   with_server(() => {
@@ -342,27 +67,6 @@ test "a new password ends the operator's sessions, but not the scrapers' keys" w
     expect as_user("olga").with_login(changed).get("/keys").status() == 200
     expect post(scraper, [reading("web", noon, 9, 3)]).status() == 200
   })
-}
-
-fn histories(client: TestClient, containers: [Text], from: Str, to: Str, resolution: Str) -> Reply {
-  wanted = json.object()
-    .put("containers", containers)
-    .put("from", from)
-    .put("to", to)
-    .put("resolution", resolution)
-  client.post("/histories", wanted.finish())
-}
-
-fn histories_by_url(
-  client: TestClient,
-  containers: [Text],
-  from: Str,
-  to: Str,
-  resolution: Str,
-) -> Reply {
-  names = containers.map(name => "container={name.percent_encode()}").join("&")
-  range = "from={from.percent_encode()}&to={to.percent_encode()}"
-  client.get("/histories?{names}&{range}&resolution={resolution}")
 }
 
 test "a history spreads a missed scrape, skips a restart and covers just its range" with scenarios {
@@ -525,17 +229,6 @@ test "however a time is written, a range is exact or refused, and a snapshot's i
   })
 }
 
-test "a batch can have 5,000 snapshots, and one with more stores none" with scenarios {
-  with_server(() => {
-    scraper = with_new_key("scraper")
-    batch = List.filled_by(5_001, i => reading("web{i}", noon, 9, 3))
-    refused = post(scraper, batch)
-    expect refused.status() == 400 and refused.text_at("field") == "snapshots"
-    expect post(scraper, batch[1..]).body == `{"stored":5000,"duplicates":0}`
-    expect post(scraper, batch[..1]).body == `{"stored":1,"duplicates":0}`
-  })
-}
-
 test "a request can name 1,000 containers, and no more" with scenarios {
   with_server(() => {
     dashboard = with_new_key("dashboard")
@@ -608,16 +301,6 @@ test "containers whose names are nearly the same are kept apart" with scenarios 
       expect listed.text_at("containers.{i}.container") == name
     }
   })
-}
-
-// What each route that reads snapshots says to a client.
-fn read_statuses(client: TestClient) -> List<Int> {
-  [
-    client.get("/containers").status(),
-    histories(client, ["web"], noon, five_past, "1m").status(),
-    histories_by_url(client, ["web"], noon, five_past, "1m").status(),
-    report_over(client, (noon, five_past), "1m").status(),
-  ]
 }
 
 test "only a dashboard or an operator can read" with scenarios {
@@ -1143,24 +826,6 @@ test "a report shows when a container was held back" with scenarios {
   })
 }
 
-fn sums_at(reply: Reply, path: Str) -> Text {
-  columns = [
-    "periods", "throttled_periods", "throttled_usec", "covered_usec", "scrapes", "restarts",
-  ]
-  columns.map(column => reply.json_at("{path}.{column}")).join(" ")
-}
-
-// The first container's episodes, each as its edges, its six sums and its peak. Times on `day` are
-// shown without their date.
-fn episodes_on(day: Day, reply: Reply) -> List<Text> {
-  List.filled_by(reply.int_at("containers.0.episodes.size"), i => {
-    path = "containers.0.episodes.{i}"
-    times = ["from", "to", "peak_at"].map(name => day.shorten(reply.text_at("{path}.{name}")))
-    peak = reply.int_at("{path}.peak_percent")
-    "{times[0]} to {times[1]}: {sums_at(reply, path)}, {peak}% at {times[2]}"
-  })
-}
-
 test "a report's options choose its episodes, and only per_container leaves the sums alone"
     with scenarios {
   with_server(() => {
@@ -1210,15 +875,6 @@ test "a restart ends an episode only if it leaves an interval with nothing cover
     expect report_over(dashboard, six_minutes, "1m", "prefix=prod/job&min_duration=3m").body
       == `{"checked":1,"held_back":0,"containers":[]}`
   })
-}
-
-// A report's two counts, and the throttled periods of each container that it lists.
-fn ranks_in(reply: Reply) -> Text {
-  listed = List.filled_by(reply.int_at("containers.size"), i => {
-    "{reply.text_at("containers.{i}.container")} {reply.int_at("containers.{i}.throttled_periods")}"
-  })
-
-  "{reply.int_at("held_back")} of {reply.int_at("checked")}: {listed.join(", ")}"
 }
 
 test "a report counts the containers that match, and lists the most throttled first"
