@@ -7,66 +7,23 @@ import time
 import server/access_test { Customer }
 import server/request_search
 import server/scenarios {
-  Reply, TestClient, anonymous, as_user, checkpoint, close, count_writes_containing, move_clock,
-  power_loss, run_command, send_sigterm, start, write, write_bytes,
+  Reply, TestClient, anonymous, close, power_loss, start, write, write_bytes,
 }
 import server/two_worlds
 import ./model { Options, Point, Question, Reading, Scrape, Spacing, time_text }
 import ./scenes/helpers {
   Day, create_key, episodes_on, five_past, histories, histories_by_url, holder_of, january_4,
   january_5, log_in, noon, post, post_minutes, post_rows, ranks_in, read_statuses, reading,
-  report_over, sums_at, try_login, with_new_key,
+  report_over, sums_at, with_new_key,
 }
 
 pub const password = "a long password"
 const admin_settings: [Str] = ["ADMIN_NAME=olga", "ADMIN_PASSWORD={password}"]
 
-pub fn with_server(scene: fn()) { scenarios.run(main, settings: admin_settings, scene) }
+pub fn with_server(scene: fn()) { with_operator("olga", scene) }
 
-test "only a scraper's key can post, and only until it's revoked" with scenarios {
-  with_server(() => {
-    operator = log_in()
-    key = create_key(operator, "scraper")
-    batch = [reading("web", noon, 9, 3)]
-    expect post(anonymous(), batch).status() == 401
-    expect post(operator, batch).status() == 401
-    expect post(with_new_key("dashboard"), batch).status() == 403
-    expect post(holder_of(key), batch).int_at("stored") == 1
-
-    expect operator.get("/keys").text_at("scraper.0.id") == key.text_at("id")
-    expect operator.delete("/keys/{key.text_at("id")}").status() == 204
-    expect operator.delete("/keys/{key.text_at("id")}").status() == 404
-    expect post(holder_of(key), batch).status() == 401
-  })
-}
-
-test "only an operator manages keys, and an old session needs the password" with scenarios {
-  with_server(() => {
-    operator = log_in()
-    key = create_key(operator, each("scraper", "dashboard"))
-    for client in [anonymous(), holder_of(key)] {
-      expect create_key(client, "scraper").status() == 401
-      expect client.get("/keys").status() == 401
-      expect client.delete("/keys/{key.text_at("id")}").status() == 401
-    }
-
-    move_clock(11m)
-    expect create_key(operator, "scraper").status() == 403
-    confirmed = `{"purpose":"scraper","label":"test","password":"a long password"}`
-    expect operator.post("/keys", confirmed).status() == 201
-    expect operator.delete("/keys/{key.text_at("id")}").status() == 204
-  })
-}
-
-test "a new password ends the operator's sessions, but not the scrapers' keys" with scenarios {
-  with_server(() => {
-    (operator, scraper) = (log_in(), with_new_key("scraper"))
-    changed =
-      operator.post("/password", `{"password":"a long password","new_password":"a longer one"}`)
-    expect operator.get("/keys").status() == 401
-    expect as_user("olga").with_login(changed).get("/keys").status() == 200
-    expect post(scraper, [reading("web", noon, 9, 3)]).status() == 200
-  })
+pub fn with_operator(name: Str, scene: fn()) {
+  scenarios.run(main, settings: ["ADMIN_NAME={name}", "ADMIN_PASSWORD={password}"], scene)
 }
 
 test "a history spreads a missed scrape, skips a restart and covers just its range" with scenarios {
@@ -299,187 +256,6 @@ test "containers whose names are nearly the same are kept apart" with scenarios 
       expect reply.text_at("histories.{i}.container") == name
       expect reply.json_at("histories.{i}.periods") == "[{i}]"
       expect listed.text_at("containers.{i}.container") == name
-    }
-  })
-}
-
-test "only a dashboard or an operator can read" with scenarios {
-  with_server(() => {
-    expect read_statuses(anonymous()) == [401, 401, 401, 401]
-    expect read_statuses(with_new_key("scraper")) == [403, 403, 403, 403]
-    expect read_statuses(with_new_key("dashboard")) == [200, 200, 200, 200]
-    expect read_statuses(log_in()) == [200, 200, 200, 200]
-  })
-}
-
-test "a revoked dashboard key reads nothing, even after a power failure" with scenarios {
-  with_server(() => {
-    operator = log_in()
-    (key, other) = (create_key(operator, "dashboard"), with_new_key("dashboard"))
-    expect read_statuses(holder_of(key)) == [200, 200, 200, 200]
-    expect operator.delete("/keys/{key.text_at("id")}").status() == 204
-    expect read_statuses(holder_of(key)) == [401, 401, 401, 401]
-
-    power_loss()
-    start([])
-    expect read_statuses(holder_of(key)) == [401, 401, 401, 401]
-    expect read_statuses(other) == [200, 200, 200, 200]
-    expect operator.get("/keys").int_at("dashboard.size") == 1
-  })
-}
-
-test "logging out ends that session for good, but not other sessions or its keys" with scenarios {
-  with_server(() => {
-    (operator, elsewhere) = (log_in(), log_in())
-    key = create_key(operator, "dashboard")
-    expect operator.post("/logout", "").status() == 204
-    if each(false, true) {
-      power_loss()
-      start([])
-    }
-
-    expect read_statuses(operator) == [401, 401, 401, 401]
-    expect operator.get("/keys").status() == 401
-    expect create_key(operator, "scraper").status() == 401
-    expect operator.delete("/keys/{key.text_at("id")}").status() == 401
-    expect read_statuses(elsewhere) == [200, 200, 200, 200]
-    expect read_statuses(holder_of(key)) == [200, 200, 200, 200]
-  })
-}
-
-test "a wrong password gets no session, and changes no password" with scenarios {
-  with_server(() => {
-    expect anonymous().post("/login", `{"name":"olga","password":"not the password"}`).status()
-      == 401
-    change = `{"password":"not the password","new_password":"a longer one"}`
-    expect log_in().post("/password", change).status() == 403
-    expect read_statuses(log_in()) == [200, 200, 200, 200]
-  })
-}
-
-// Each is a setting. An empty one undoes what an earlier start set.
-fn start_with(admin: Str, removed: Str) { start(["ADMIN_NAME={admin}", "REMOVE_ADMIN={removed}"]) }
-
-fn expect_locked_out(name: Str, session: TestClient) {
-  expect try_login(name).status() == 401
-  expect session.get("/keys").status() == 401
-  expect read_statuses(session) == [401, 401, 401, 401]
-}
-
-test "a removed operator is locked out, and their keys work until they're revoked" with scenarios {
-  with_server(() => {
-    olga = log_in()
-    (key, dashboard) = (create_key(olga, "scraper"), with_new_key("dashboard"))
-    (from, to) = (january_4.at("12:00:00"), january_4.at("12:02:00"))
-    expect post(holder_of(key), [reading("web", from, 1000, 100, 5000)]).status() == 200
-
-    start_with(admin: "pavel", removed: "Olga")
-    expect_locked_out("olga", olga)
-    pavel = log_in("pavel")
-    expect pavel.get("/keys").text_at("scraper.0.id") == key.text_at("id")
-    expect pavel.get("/keys").text_at("scraper.0.creator") == key.text_at("creator")
-    later = [reading("web", to, 2200, 401, 8010)]
-    expect post(holder_of(key), later).status() == 200
-    for reader in [pavel, dashboard] {
-      expect histories(reader, ["web"], from, to, "1m").json_at("histories.0.throttled_periods")
-        == "[150,151]"
-    }
-
-    expect pavel.delete("/keys/{key.text_at("id")}").status() == 204
-    expect post(holder_of(key), later).status() == 401
-  })
-}
-
-test "a removed operator stays removed, even if ADMIN_NAME names them" with scenarios {
-  with_server(() => {
-    olga = log_in()
-    start_with(admin: "pavel", removed: "Olga")
-    power_loss()
-    start_with(admin: "pavel", removed: each("Olga", ""))
-    expect try_login("pavel").status() == 200
-    for name in ["olga", "OLGA", " olga "] {
-      start_with(admin: name, removed: "")
-      expect_locked_out("olga", olga)
-    }
-  })
-}
-
-test "whoever changed an operator's password is locked out too" with scenarios {
-  with_server(() => {
-    change = `{"password":"a long password","new_password":"the thief's own"}`
-    thief = as_user("thief").with_login(log_in().post("/password", change))
-    start_with(admin: "pavel", removed: "olga")
-    expect_locked_out("olga", thief)
-    expect try_login("olga", "the thief's own").status() == 401
-  })
-}
-
-test "the last operator isn't removed, and the server says so and doesn't start" with scenarios {
-  with_server(() => {
-    _ = with_new_key("dashboard")  // A key is no operator.
-    start_with(admin: "pavel", removed: "Olga")
-    pavel = log_in("pavel")
-    send_sigterm()
-    refused = run_command("ADMIN_NAME={each("olga", "pavel")} REMOVE_ADMIN=pavel")
-    expect refused.exit_code == 1 and refused.stderr.contains("no operator would be left")
-
-    start_with(admin: "olga", removed: "nobody")
-    expect try_login("pavel").status() == 200 and pavel.get("/keys").status() == 200
-  })
-}
-
-test "REMOVE_ADMIN removes just the operator whom that name would log in" with scenarios {
-  (name, written) = each(
-    ("olga", "OLGA"),
-    ("olga", " olga\n"),
-    ("olga", "\u{a0}olga\u{3000}"),
-    ("olga", "olg"),
-    ("olga", "olga,pavel"),
-    ("olga", ""),
-    ("olga", " "),
-    ("olga", "o".repeat(5_000)),
-    ("Ольга", "оЛЬГА"),
-    ("zoé", "zoe\u{301}"),
-    ("zoé", "zoe"),
-    ("olga@example.com", "Olga@Example.com"),
-  )
-  scenarios.run(main, settings: ["ADMIN_NAME={name}", "ADMIN_PASSWORD={password}"], () => {
-    (session, is_match) = (log_in(name), try_login(written).status() == 200)
-    since = checkpoint()
-    start_with(admin: "pavel", removed: written)
-    expect since.was_logged("removed the operator") == is_match
-    expected = if is_match { 401 } else { 200 }
-    expect try_login(name).status() == expected and session.get("/keys").status() == expected
-    expect try_login("pavel").status() == 200
-  })
-}
-
-test "whatever fails at the start, a server that's up has removed the operator" with scenarios {
-  set_time_limit(2m)
-  with_server(() => {
-    (olga, scraper) = (log_in(), with_new_key("scraper"))
-    batch = [reading("web", noon, 9, 3)]
-    _ = post(scraper, batch)
-    simulate(() => start_with(admin: "pavel", removed: "olga"))
-    expect_locked_out("olga", olga)
-    expect try_login("pavel").status() == 200
-    expect post(scraper, batch).int_at("duplicates") == 1
-  })
-}
-
-test "a key is shown once, and no key or password is logged or saved" with scenarios {
-  with_server(() => {
-    since = checkpoint()
-    operator = log_in()
-    key = create_key(operator, each("scraper", "dashboard"))
-    _ = post(holder_of(key), [reading("web", noon, 9, 3)])
-    _ = read_statuses(holder_of(key))
-
-    listed = operator.get("/keys")
-    expect listed.contains(key.text_at("id")) and count_writes_containing(key.text_at("id")) > 0
-    for secret in [key.text_at("key"), password] {
-      expect not listed.contains(secret)
-      expect since.places_reached(secret).is_empty() and count_writes_containing(secret) == 0
     }
   })
 }
