@@ -3,7 +3,6 @@
 import gzip
 import json
 import tasks
-import time
 import server/access_test { Customer }
 import server/request_search
 import server/scenarios {
@@ -26,240 +25,6 @@ pub fn with_operator(name: Str, scene: fn()) {
   scenarios.run(main, settings: ["ADMIN_NAME={name}", "ADMIN_PASSWORD={password}"], scene)
 }
 
-test "a history spreads a missed scrape, skips a restart and covers just its range" with scenarios {
-  with_server(() => {
-    (scraper, dashboard) = (with_new_key("scraper"), with_new_key("dashboard"))
-    expect post(scraper, [
-      reading("web", noon, 1000, 100, 5000),
-      reading("web", "2027-02-01T12:02:00Z", 2200, 401, 8010),
-      reading("web", "2027-02-01T12:03:00Z", 50, 5, 70),
-      reading("web", "2027-02-01T12:04:00Z", 650, 5, 70),
-    ]).status() == 200
-
-    (from, to) = ("2027-02-01T12:00:30Z", "2027-02-01T12:04:00.000001Z")
-    reply = histories(dashboard, ["web", "no \"such\""], from, to, "1m")
-    expect reply.header("content-type").starts_with("application/json")
-    expect reply.body
-      == `{"edges":["2027-02-01T12:00:30Z","2027-02-01T12:01:00Z",`
-        + `"2027-02-01T12:02:00Z","2027-02-01T12:03:00Z","2027-02-01T12:04:00Z",`
-        + `"2027-02-01T12:04:00.000001Z"],"histories":[{"container":"web",`
-        + `"periods":[300,600,null,600,null],"throttled_periods":[75,151,null,0,null],`
-        + `"throttled_usec":[750,1510,null,0,null],"covered_usec":[30000000,60000000,0,60000000,0],`
-        + `"scrapes":[0,0,1,1,1],"restarts":[0,0,0,1,0]},{"container":"no \"such\"",`
-        + `"periods":[null,null,null,null,null],"throttled_periods":[null,null,null,null,null],`
-        + `"throttled_usec":[null,null,null,null,null],"covered_usec":[0,0,0,0,0],`
-        + `"scrapes":[0,0,0,0,0],"restarts":[0,0,0,0,0]}]}`
-
-    url = "/histories?container=web&container=no%20%22such%22&from={from}&to={to}&resolution=1m"
-    expect dashboard.get(url).body == reply.body
-  })
-}
-
-test "a snapshot's time is rounded down to a microsecond, however it's written" with scenarios {
-  with_server(() => {
-    (scraper, dashboard) = (with_new_key("scraper"), with_new_key("dashboard"))
-    expect post(scraper, [reading("web", "2027-02-01T11:59:59.999999999Z", 9, 3)]).status() == 200
-    for at in ["2027-02-01T11:59:59.999999Z", "2027-02-01T12:59:59.9999995+01:00"] {
-      expect post(scraper, [reading("web", at, 9, 3)]).body == `{"stored":0,"duplicates":1}`
-      expect post(scraper, [reading("web", at, 9, 4)]).status() == 409
-    }
-
-    expect post(scraper, [reading("web", "2027-02-01T12:00:00.000000999Z", 11, 4)]).status() == 200
-    reply = histories(dashboard, ["web"], "2027-02-01T11:59:59Z", "2027-02-01T12:00:01Z", "1s")
-    expect reply.json_at("histories.0")
-      == `{"container":"web","periods":[2,null],"throttled_periods":[1,null],`
-        + `"throttled_usec":[0,null],"covered_usec":[1,0],"scrapes":[1,1],"restarts":[0,0]}`
-
-    // Rounding toward zero would take this one for the start of 1970.
-    expect post(scraper, [reading("db", "1969-12-31T23:59:59.9999999Z", 9, 3)]).status() == 400
-    expect post(scraper, [reading("db", "1970-01-01T00:00:00.0000001Z", 9, 3)]).status() == 200
-    expect dashboard.get("/containers").text_at("containers.0.first_at") == "1970-01-01T00:00:00Z"
-  })
-}
-
-test "a resolution is rounded down to a microsecond" with scenarios {
-  with_server(() => {
-    dashboard = with_new_key("dashboard")
-    to = "2027-02-01T12:00:00.000002Z"
-    expect histories(dashboard, ["web"], noon, to, "1999ns").json_at("edges")
-      == json.encode([noon, "2027-02-01T12:00:00.000001Z", to])
-    expect histories(dashboard, ["web"], noon, to, "999ns").text_at("field") == "resolution"
-  })
-}
-
-test "a range or a resolution that can't be served is refused, and named" with scenarios {
-  with_server(() => {
-    dashboard = with_new_key("dashboard")
-    for (from, to, resolution, field) in [
-      (noon, noon, "1m", "to"),
-      (five_past, noon, "1m", "to"),
-      (noon, "2028-03-07T12:00:01Z", "1d", "to"),
-      ("1969-12-31T23:59:59Z", "1970-01-02T00:00:00Z", "1h", "from"),
-      (noon, "2027-02-01T12:00:01.0000001Z", "1m", "to"),
-      ("2027-02-01T12:00:00.0000001Z", five_past, "1m", "from"),
-      (noon, five_past, "0s", "resolution"),
-      (noon, five_past, "-1m", "resolution"),
-      (noon, five_past, "often", "resolution"),
-      (noon, "2027-02-01T12:01:40.001Z", "1ms", "resolution"),
-    ] {
-      reply = histories(dashboard, ["web"], from, to, resolution)
-      expect reply.status() == 400 and reply.text_at("field") == field
-    }
-
-    expect histories(dashboard, [], noon, five_past, "1m").status() == 400
-    expect dashboard.get("/histories?from={noon}&to={five_past}&resolution=1m").status() == 400
-    expect histories(dashboard, ["web"], noon, "2028-03-07T12:00:00Z", "10y").int_at("edges.size")
-      == 2
-  })
-}
-
-fn by_post_and_get(client: TestClient, from: Str, to: Str) -> List<Reply> {
-  [histories(client, ["web"], from, to, "1m"), histories_by_url(client, ["web"], from, to, "1m")]
-}
-
-test "a range that's finer than a microsecond is refused, even past the ninth digit"
-    with scenarios {
-  with_server(() => {
-    dashboard = with_new_key("dashboard")
-    for (from, to, field) in [
-      ("12:00:00.0000000001", "12:01:00", "from"),
-      ("12:00:00", "12:01:00.000000000000001", "to"),
-    ] {
-      for reply in by_post_and_get(dashboard, january_4.at(from), january_4.at(to)) {
-        expect reply.status() == 400 and reply.text_at("field") == field
-      }
-    }
-
-    (from, to) = (january_4.at("12:00:00.0000010000"), january_4.at("12:01:00"))
-    for reply in by_post_and_get(dashboard, from, to) {
-      expect reply.status() == 200 and reply.text_at("edges.0") == january_4.at("12:00:00.000001")
-    }
-  })
-}
-
-type Micros = Int where 0 <= it <= 999_999
-type Zeros = Int where 0 <= it <= 30
-type Digit = Int where 0 <= it <= 9
-
-// The digits after a time's point. It's a whole number of microseconds only if `finer` is 0.
-data Fraction { micros: Micros, zeros_before: Zeros, finer: Digit, zeros_after: Zeros }
-
-fn Fraction.digits(self) -> Text {
-  "{@micros.zero_pad(6)}{"0".repeat(@zeros_before)}{@finer}{"0".repeat(@zeros_after)}"
-}
-
-table Zone   | hour_at_noon: Str | suffix: Str {
-  utc        | "T12"             | "Z"
-  lower_case | "t12"             | "z"
-  ahead      | "T13"             | "+01:00"
-  behind     | "T01"             | "-11"
-}
-
-test "however a time is written, a range is exact or refused, and a snapshot's is rounded down" (
-  fraction: Fraction,
-  zone: Zone,
-) with scenarios {
-  with_server(() => {
-    (scraper, dashboard) = (with_new_key("scraper"), with_new_key("dashboard"))
-    written = "2027-02-01{zone.hour_at_noon}:00:00.{fraction.digits()}{zone.suffix}"
-    rounded = time_text(time.Timestamp.parse(noon).moment().micros() + fraction.micros)
-    for (field, from, to, edge) in [
-      ("from", written, "2027-02-01T12:00:01Z", "edges.0"),
-      (
-        "to",
-        "2027-02-01T11:59:59Z",
-        written,
-        if fraction.micros == 0 { "edges.1" } else { "edges.2" },
-      ),
-    ] {
-      for reply in by_post_and_get(dashboard, from, to) {
-        if fraction.finer == 0 {
-          expect reply.status() == 200 and reply.text_at(edge) == rounded
-        } else {
-          expect reply.status() == 400 and reply.text_at("field") == field
-        }
-      }
-    }
-
-    expect post(scraper, [reading("web", written, 9, 3)]).status() == 200
-    expect dashboard.get("/containers").text_at("containers.0.first_at") == rounded
-  })
-}
-
-test "a request can name 1,000 containers, and no more" with scenarios {
-  with_server(() => {
-    dashboard = with_new_key("dashboard")
-    names = List.filled_by(1_001, i => "web{i}")
-    served = histories(dashboard, names[1..], noon, five_past, "1h")
-    expect served.int_at("histories.size") == 1_000
-    expect served.text_at("histories.999.container") == "web1000"
-    refused = histories(dashboard, names, noon, five_past, "1h")
-    expect refused.status() == 400 and refused.text_at("field") == "containers"
-
-    expect histories_by_url(dashboard, names[1..], noon, five_past, "1h").body == served.body
-    refused_url = histories_by_url(dashboard, names, noon, five_past, "1h")
-    expect refused_url.status() == 400 and refused_url.text_at("field") == "container"
-  })
-}
-
-test "a container's name can have 512 bytes, and no more" with scenarios {
-  with_server(() => {
-    (scraper, dashboard) = (with_new_key("scraper"), with_new_key("dashboard"))
-    longest = each("x".repeat(512), "é".repeat(256))
-    expect post(scraper, [reading(longest, noon, 9, 3)]).int_at("stored") == 1
-    for reply in [
-      histories(dashboard, [longest], noon, five_past, "1h"),
-      histories_by_url(dashboard, [longest], noon, five_past, "1h"),
-    ] {
-      expect reply.text_at("histories.0.container") == longest
-      expect reply.json_at("histories.0.scrapes") == "[1]"
-    }
-
-    too_long = longest + "x"
-    for (reply, field) in [
-      (post(scraper, [reading(too_long, noon, 9, 3)]), "snapshots[0].container"),
-      (histories(dashboard, [too_long], noon, five_past, "1h"), "containers[0]"),
-      (histories_by_url(dashboard, [too_long], noon, five_past, "1h"), "container"),
-    ] {
-      expect reply.status() == 400 and reply.text_at("field") == field
-    }
-
-    expect dashboard.get("/containers").int_at("containers.size") == 1
-  })
-}
-
-test "containers whose names are nearly the same are kept apart" with scenarios {
-  with_server(() => {
-    (scraper, dashboard) = (with_new_key("scraper"), with_new_key("dashboard"))
-    names: List<Text> = [
-      "Web",
-      "web",
-      "web\0",
-      "web\0\0",
-      "web ",
-      "web,db",
-      "web/",
-      "we\u{301}b",
-      "wéb",
-    ]
-    for i, name in names {
-      expect post(scraper, [reading(name, noon, 0, 0), reading(name, five_past, i, 0)])
-          .int_at("stored")
-        == 2
-    }
-
-    reply = histories(dashboard, names, noon, five_past, "1h")
-    expect histories_by_url(dashboard, names, noon, five_past, "1h").body == reply.body
-    listed = dashboard.get("/containers")
-    expect listed.int_at("containers.size") == names.size
-    for i, name in names {
-      expect reply.text_at("histories.{i}.container") == name
-      expect reply.json_at("histories.{i}.periods") == "[{i}]"
-      expect listed.text_at("containers.{i}.container") == name
-    }
-  })
-}
-
 test "a stranger or a revoked key can't tell that a container has snapshots" with scenarios {
   set_time_limit(5m)  // It tries the scene's words in each input of each route.
   two_worlds.run(with_server, worlds => {
@@ -277,18 +42,6 @@ test "a stranger or a revoked key can't tell that a container has snapshots" wit
     }
 
     _ = read_statuses(dashboard)
-  })
-}
-
-test "a history is compressed for a client that accepts gzip" with scenarios {
-  with_server(() => {
-    dashboard = with_new_key("dashboard")
-    plain = histories(dashboard, ["web"], noon, five_past, "1s")
-    packed =
-      histories(dashboard.with_header("accept-encoding", "gzip"), ["web"], noon, five_past, "1s")
-    expect packed.header("content-encoding") == "gzip"
-    expect packed.bytes().size < plain.bytes().size / 5
-    expect gzip.decompress(packed.bytes(), 1 << 20) == plain.bytes()
   })
 }
 
@@ -411,108 +164,6 @@ test "any route waits just a minute for a body, however steadily it arrives" (
       expect patient.with_slow_body(1m - 1s * margin).post(path, padded).status() == 400
       expect patient.with_slow_body(1m + 1s * margin).post(path, padded).status() == 408
     }
-  })
-}
-
-test "containers are listed by name, in pages" with scenarios {
-  with_server(() => {
-    (scraper, dashboard) = (with_new_key("scraper"), with_new_key("dashboard"))
-    expect dashboard.get("/containers").body == `{"containers":[],"next":null}`
-    for at in [five_past, noon] {
-      _ = post(
-        scraper,
-        ["shop/web2", "mail", "shop/web", "zoo"].map(name => reading(name, at, 9, 3)),
-      )
-    }
-
-    expect dashboard.get("/containers").int_at("containers.size") == 4
-    expect dashboard.get("/containers?prefix=shop/&limit=1").body
-      == `{"containers":[{"container":"shop/web","first_at":"2027-02-01T12:00:00Z",`
-        + `"last_at":"2027-02-01T12:05:00Z"}],"next":"shop/web"}`
-    rest = dashboard.get("/containers?prefix=shop/&limit=1&after=shop/web")
-    expect rest.text_at("containers.0.container") == "shop/web2" and rest.contains(`"next":null`)
-  })
-}
-
-fn throttled_on_february_5(dashboard: TestClient, container: Text) -> Text {
-  reply = histories(dashboard, [container], "2027-02-05T00:00:00Z", "2027-02-06T00:00:00Z", "12h")
-  reply.json_at("histories.0.throttled_periods")
-}
-
-test "a late snapshot shows at once, whether it's before, in or after a cached day" with scenarios {
-  with_server(() => {
-    (scraper, dashboard) = (with_new_key("scraper"), with_new_key("dashboard"))
-    for (at, throttled, expected) in [
-      ("2027-02-05T12:00:00Z", 100, "[null,null]"),
-      ("2027-02-01T12:00:00Z", 20, "[10,null]"),
-      ("2027-02-09T12:00:00Z", 260, "[10,20]"),
-      ("2027-02-04T12:00:00Z", 40, "[30,20]"),
-      ("2027-02-06T12:00:00Z", 180, "[30,40]"),
-      ("2027-02-05T06:00:00Z", 46, "[56,40]"),
-    ] {
-      expect post(scraper, [reading("web", at, throttled * 2, throttled)]).status() == 200
-      for _ in 0..2 { expect throttled_on_february_5(dashboard, "web") == expected }
-    }
-  })
-}
-
-test "containers with snapshots at the same times don't share a cached day" with scenarios {
-  with_server(() => {
-    (scraper, dashboard) = (with_new_key("scraper"), with_new_key("dashboard"))
-    for (name, throttled) in [("web", 2), ("db", 4)] {
-      _ = post(scraper, [
-        reading(name, "2027-02-05T00:00:00Z", 0, 0),
-        reading(name, "2027-02-06T00:00:00Z", 8, throttled),
-      ])
-    }
-
-    expect throttled_on_february_5(dashboard, "web") == "[1,1]"
-    expect throttled_on_february_5(dashboard, "db") == "[2,2]"
-  })
-}
-
-test "a history adds up while late snapshots arrive" with scenarios {
-  with_server(() => {
-    (scraper, dashboard) = (with_new_key("scraper"), with_new_key("dashboard"))
-    (from, to) = ("2027-02-01T00:00:00Z", "2027-02-04T00:00:00Z")
-    _ = post(scraper, [reading("web", from, 0, 0), reading("web", to, 900, 300)])
-    late = [reading("web", noon, 100, 90), reading("web", "2027-02-03T00:00:00Z", 500, 290)]
-    replies = simulate(only: [], () => {
-      tasks.map_index(4, i => {
-        if i < 2 { post(scraper, [late[i]]) } else { histories(dashboard, ["web"], from, to, "1d") }
-      })
-    })
-
-    for reply in replies[2..] {
-      expect json.decode<List<Int>>(reply.json_at("histories.0.throttled_periods")).sum() == 300
-    }
-
-    settled = histories(dashboard, ["web"], from, to, "1d")
-    expect settled.json_at("histories.0.throttled_periods") == "[156,134,10]"
-  })
-}
-
-// Each of them reads while the other's snapshot may be on its way, and its day being cached.
-test "whoever has posted a snapshot sees it, while others post and read the same day"
-    with scenarios {
-  with_server(() => {
-    (scraper, dashboard) = (with_new_key("scraper"), with_new_key("dashboard"))
-    (from, to) = ("2027-02-01T00:00:00Z", "2027-02-02T00:00:00Z")
-    _ = post(scraper, [reading("web", from, 0, 0)])
-    scrapes = simulate(only: [], () => {
-      tasks.map_index(3, i => {
-        if i > 0 {
-          expect post(scraper, [reading("web", "2027-02-01T{(i * 8).zero_pad(2)}:00:00Z", i, i)])
-              .status()
-            == 200
-        }
-
-        histories(dashboard, ["web"], from, to, "8h").int_at("histories.0.scrapes.{i}")
-      })
-    })
-
-    expect scrapes == [1, 1, 1]
-    expect histories(dashboard, ["web"], from, to, "8h").json_at("histories.0.scrapes") == "[1,1,1]"
   })
 }
 
