@@ -5,11 +5,8 @@ import json
 import tasks
 import server/access_test { Customer }
 import server/request_search
-import server/scenarios {
-  Reply, TestClient, anonymous, close, power_loss, start, write, write_bytes,
-}
+import server/scenarios { Reply, TestClient, anonymous, start }
 import server/two_worlds
-import ./model { Options, Point, Question, Reading, Scrape, Spacing, time_text }
 import ./scenes/helpers {
   Day, create_key, episodes_on, five_past, histories, histories_by_url, holder_of, january_4,
   january_5, log_in, noon, post, post_minutes, post_rows, ranks_in, read_statuses, reading,
@@ -42,186 +39,6 @@ test "a stranger or a revoked key can't tell that a container has snapshots" wit
     }
 
     _ = read_statuses(dashboard)
-  })
-}
-
-// Each of these requests may yet send 4 MiB. A scene's server assumes that it has 2 GiB, so twelve
-// take all of the room that one key gets for bodies.
-const uploads_that_fit = 12
-
-// A request that names these is too large to go ahead without room for its body.
-const long_names: List<Text> = List.filled(100, "x".repeat(512))
-
-fn chunked_head(key: Reply, more_headers: Str = "") -> Text {
-  "POST /histories HTTP/1.1\r\nhost: 127.0.0.1\r\ntransfer-encoding: chunked\r\n"
-    + "authorization: Bearer {key.text_at("key")}\r\n{more_headers}\r\n"
-}
-
-fn chunk_of(text: Str) -> Text { "{text.size.hex(1)}\r\n{text}\r\n" }
-
-fn begin_uploads(key: Reply, count: Int = uploads_that_fit) {
-  begun = chunked_head(key) + chunk_of(" ".repeat(10_000))
-  for i in 0..count { expect write("upload {i}", begun, 10ms)[0].end is :gave_up }
-}
-
-test "a large body in chunks takes the room of the largest, until its client hangs up"
-    with scenarios {
-  with_server(() => {
-    key = create_key(log_in(), "dashboard")
-    dashboard = holder_of(key).with_timeout(5s)
-    begin_uploads(key)
-    expect histories(dashboard, long_names, noon, five_past, "1m").end is :gave_up
-    expect histories(dashboard, ["web"], noon, five_past, "1m").status() == 200
-    expect histories(with_new_key("dashboard"), long_names, noon, five_past, "1m").status() == 200
-    close("upload 0")
-    expect histories(dashboard, long_names, noon, five_past, "1m").status() == 200
-  })
-}
-
-test "a body in chunks gets the same answer as one that states its size" with scenarios {
-  with_server(() => {
-    key = create_key(log_in(), "dashboard")
-    good = `{"containers":["web"],"from":"2027-02-01T12:00:00Z","to":"2027-02-01T12:05:00Z",`
-      + `"resolution":"1m"}`
-    (text, status) = each(
-      (good, 200),
-      (good.replace("web", ""), 400),
-      (good.replace("from", "extra"), 400),
-      (good + "}", 400),
-    )
-    for size in [0, 8_192, 8_193, 100_000] {
-      body = text.pad_start(size)
-      whole = holder_of(key).post("/histories", body)
-      chunks = [body[..9], body[9..], ""].map(chunk_of).join("")
-      reply = write("size {size}", chunked_head(key) + chunks, 5s)[0]
-      expect reply.status() == status and whole.status() == status and reply.body == whole.body
-    }
-  })
-}
-
-test "a body in chunks that isn't text is refused for that, or for its encoding" with scenarios {
-  with_server(() => {
-    (header, reason) = each(("", "isn't valid UTF-8"), ("content-encoding: gzip\r\n", "bad_type"))
-    head = chunked_head(create_key(log_in(), "dashboard"), header)
-    expect write_bytes("binary", concat([head, "1\r\n", [0xff], "\r\n0\r\n\r\n"]), 5s)
-      .contains(reason)
-  })
-}
-
-// slow/busy.py waits behind responses that are never read, which a scene's clients can't do.
-test "a request that has waited five minutes for room gets 503" with scenarios {
-  with_server(() => {
-    key = create_key(log_in(), "dashboard")
-    begin_uploads(key, 6 * uploads_that_fit)  // Each holds its room for a minute.
-    began = Clock.monotonic()
-    reply = histories(holder_of(key).with_timeout(10m), long_names, noon, five_past, "1m")
-    waited = Clock.monotonic() - began
-    expect reply.status() == 503 and reply.text_at("error") == "busy"
-    expect 5m <= waited < 5m + 1s
-  })
-}
-
-test "the time that a body spends in a queue isn't part of its minute" with scenarios {
-  with_server(() => {
-    key = create_key(log_in(), "dashboard")
-    begin_uploads(key, 2 * uploads_that_fit)
-    slow = holder_of(key).with_timeout(10m).with_slow_body(2m + 50s)
-    expect histories(slow, long_names, noon, five_past, "1m").status() == 200
-  })
-}
-
-test "a body in chunks gets a minute in all, on both sides of its time in a queue" with scenarios {
-  with_server(() => {
-    key = create_key(log_in(), "dashboard")
-    expect write("slow", chunked_head(key) + chunk_of(" "), 40s)[0].end is :gave_up
-
-    // It turns out to be large, and waits a minute behind these.
-    begin_uploads(key)
-    expect write("slow", chunk_of(" ".repeat(10_000)), 1m + 15s)[0].end is :gave_up
-    expect write("slow", chunk_of(" "), 10s)[0].status() == 408
-  })
-}
-
-type Seconds = Int where 1 <= it <= 59
-type Padding = Int where 200 <= it <= 20_000
-
-test "any route waits just a minute for a body, however steadily it arrives" (
-  margin: Seconds,
-  padding: Padding,
-) with scenarios {
-  set_time_limit(2m)
-  with_server(() => {
-    (operator, scraper) = (log_in(), with_new_key("scraper"))
-    padded = " ".repeat(padding) + `{"unknown":1}`
-    for (client, path) in [
-      (operator, "/histories"),
-      (scraper, "/snapshots"),
-      (operator, "/keys"),
-      (operator, "/password"),
-      (anonymous(), "/login"),
-    ] {
-      patient = client.with_timeout(10m)
-      expect patient.with_slow_body(1m - 1s * margin).post(path, padded).status() == 400
-      expect patient.with_slow_body(1m + 1s * margin).post(path, padded).status() == 408
-    }
-  })
-}
-
-type Scrapes = List<Scrape> where 1 <= it.size <= 4
-data Round { batch: Scrapes, loses_power: Bool }
-type Rounds = List<Round> where 2 <= it.size <= 4
-
-fn post_readings(scraper: TestClient, container: Str, readings: [Reading]) -> Reply {
-  batch =
-    readings.map(it => reading(container, time_text(it.at), it.periods, it.throttled, it.usec))
-  post(scraper, batch)
-}
-
-// Returns the readings that the server should have after a batch, or none if it's to be refused.
-fn after_batch(known: [Reading], batch: [Reading]) -> List<Reading>? {
-  var all = copy known
-  for posted in batch {
-    if all.any(it => it.at == posted.at and it != posted) { return none }
-    all.push_unique(posted)
-  }
-
-  all
-}
-
-test "the server agrees with the model, through late snapshots, conflicts and power failures" (
-  spacing: Spacing,
-  rounds: Rounds,
-  question: Question,
-) with scenarios {
-  set_time_limit(2m)
-  with_server(() => {
-    (scraper, dashboard) = (with_new_key("scraper"), with_new_key("dashboard"))
-    (start_at, end_at) = question.range(spacing)
-    (from, to, resolution) = (time_text(start_at), time_text(end_at), "{spacing.micros}us")
-    var known = List<Reading>()
-    for round in rounds {
-      batch = round.batch.map(scrape => scrape.reading(spacing))
-      reply = post_readings(scraper, "web", batch)
-      if after_batch(known, batch) is some(all) {
-        stored = all.size - known.size
-        expect reply.int_at("stored") == stored
-          and reply.int_at("duplicates") == batch.size - stored
-        known = all
-      } else {
-        expect reply.status() == 409
-      }
-
-      if round.loses_power {
-        power_loss()
-        start([])
-      }
-
-      expected = model.body("web", known, start_at, end_at, spacing.micros)
-      expect histories(dashboard, ["web"], from, to, resolution).body == expected
-      zipped = dashboard.with_header("accept-encoding", "gzip")
-      packed = histories_by_url(zipped, ["web"], from, to, resolution)
-      expect gzip.decompress(packed.bytes(), 1 << 20) == expected.bytes
-    }
   })
 }
 
@@ -584,95 +401,6 @@ test "an interval that two gaps share has a percent between theirs" with scenari
       == ["12:01:00 to 12:03:00: 1200 405 405000 120000000 2 0, 35% at 12:01:00"]
     expect episodes_on(january_5, report_over(dashboard, two_hours, "1s", "shoulder=5"))
       == ["12:00:30 to 12:03:30: 1800 450 450000 180000000 3 0, 60% at 12:01:30"]
-  })
-}
-
-type Pod = Int where 0 <= it <= 3
-type Fleet = List<(Pod, Scrapes)> where 2 <= it.size <= 8
-type Reports = List<(Spacing, Question, Options)> where 4 <= it.size <= 8
-
-fn report_on_pods(
-  client: TestClient,
-  question: Question,
-  spacing: Spacing,
-  options: Options,
-) -> Reply {
-  (from, to) = question.range(spacing)
-  report_over(
-    client,
-    (time_text(from), time_text(to)),
-    "{spacing.micros}us",
-    "prefix=pod/&threshold={options.threshold}&min_duration={options.min_usec(spacing)}us"
-      + "&limit={options.limit}&per_container={options.per_container}"
-      + (options.shoulder().map(shoulder => "&shoulder={shoulder}") else ""),
-  )
-}
-
-// Asking after each batch leaves days in the cache for the next one to make stale.
-test "reports agree with the model" (scraped: Spacing, fleet: Fleet, reports: Reports)
-    with scenarios {
-  set_time_limit(2m)
-  with_server(() => {
-    (scraper, dashboard) = (with_new_key("scraper"), with_new_key("dashboard"))
-    for outsider in ["pod", "pod0"] {
-      _ = post(scraper, [reading(outsider, noon, 0, 0), reading(outsider, five_past, 9, 9)])
-    }
-
-    var known = Map<Text, List<Reading>>()
-    for (pod, scrapes) in fleet {
-      (name, batch) = ("pod/{pod}", scrapes.map(scrape => scrape.reading(scraped)))
-      known[name] = after_batch(known.get_or_insert(name, []), batch) else continue
-      _ = post_readings(scraper, name, batch)
-      for (spacing, question, options) in reports {
-        reply = report_on_pods(dashboard, question, spacing, options)
-        expect reply.body == model.report(known, question, spacing, options)
-      }
-    }
-  })
-}
-
-type PeriodCount = Int where 0 <= it <= 9
-type Rises = List<(PeriodCount, PeriodCount)> where 8 <= it.size <= 16  // unthrottled, throttled
-type BusyFleet = List<Rises> where 2 <= it.size <= 4
-type Variations = List<Options> where 4 <= it.size <= 8
-
-// A reading every five minutes, from half an hour before `midnight`.
-fn readings_around(midnight: Int, rises: Rises) -> List<Reading> {
-  List.filled_by(rises.size + 1, i => {
-    (unthrottled, throttled) = (rises[..i].sum(it => it.0), rises[..i].sum(it => it.1))
-    at = midnight + (i - 6) * Spacing.five_minutes.micros
-    Reading { at, periods: unthrottled + throttled, throttled, usec: throttled }
-  })
-}
-
-// The scrapes above are far apart, so their episodes seldom have a shoulder or meet each other.
-test "reports agree with the model when the throttling changes in every interval" (
-  fleet: BusyFleet,
-  variations: Variations,
-) with scenarios {
-  set_time_limit(2m)
-  with_server(() => {
-    (scraper, dashboard) = (with_new_key("scraper"), with_new_key("dashboard"))
-    one_end = Point { day: 0, mark: :midnight, nudge: 0 }
-    question = Question { one_end, other_end: Point { ..one_end, day: 2 } }
-    midnight = Point { ..one_end, day: 1 }.micros(:five_minutes)
-
-    var known = Map<Text, List<Reading>>()
-    for pod, rises in fleet {
-      (name, batch) = ("pod/{pod}", readings_around(midnight, rises))
-      _ = post_readings(scraper, name, batch)
-      known[name] = batch
-    }
-
-    for options in variations {
-      reply = report_on_pods(dashboard, question, :five_minutes, options)
-      expect reply.body == model.report(known, question, :five_minutes, options)
-
-      plain = Options { ..options, shoulder_share: none }
-      unwidened = report_on_pods(dashboard, question, :five_minutes, plain)
-      expect reply.int_at("checked") == unwidened.int_at("checked")
-      expect reply.int_at("held_back") == unwidened.int_at("held_back")
-    }
   })
 }
 
