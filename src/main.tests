@@ -1,23 +1,39 @@
-// These tests run the real server on a simulated network, disk and clock, which starts just after
-// 09:00 on 2027-03-01.
-import gzip
-import json
+// A scene runs the real server on a simulated network, disk and clock, which starts just after
+// 09:00 on 2027-03-01. This file starts the server for each, and has those that try every route.
+// The others are in scenes/, by subject.
 import server/access_test { Customer }
 import server/request_search
-import server/scenarios { Reply, anonymous, start }
+import server/scenarios { anonymous }
 import server/two_worlds
 import ./scenes/helpers {
-  create_key, five_past, histories, holder_of, log_in, noon, post, ranks_in, read_statuses, reading,
+  create_key, five_past, histories, holder_of, log_in, noon, post, read_statuses, reading,
   report_over, with_new_key,
 }
 
 pub const password = "a long password"
-const admin_settings: [Str] = ["ADMIN_NAME=olga", "ADMIN_PASSWORD={password}"]
 
 pub fn with_server(scene: fn()) { with_operator("olga", scene) }
 
 pub fn with_operator(name: Str, scene: fn()) {
   scenarios.run(main, settings: ["ADMIN_NAME={name}", "ADMIN_PASSWORD={password}"], scene)
+}
+
+// The same, but after a start with UNREADABLE set, the disk can't read that container's snapshots.
+pub fn with_bad_disk(scene: fn()) {
+  operator: [Str] = ["ADMIN_NAME=olga", "ADMIN_PASSWORD={password}"]
+  scenarios.run(main_with_bad_disk, settings: operator, scene)
+}
+
+fn main_with_bad_disk() -> u8 {
+  {
+    var opened = saved_state_disk.open(database)
+    if Env.get("UNREADABLE") is some(container) { opened.fail_reads(container) }
+    with saved_state.Store = edit opened { serve("127.0.0.1", scenarios.port, http.Config {}) }
+  } catch _ {
+    return 1
+  }
+
+  0
 }
 
 test "a stranger or a revoked key can't tell that a container has snapshots" with scenarios {
@@ -38,77 +54,6 @@ test "a stranger or a revoked key can't tell that a container has snapshots" wit
 
     _ = read_statuses(dashboard)
   })
-}
-
-// Like main, but with UNREADABLE set, the disk can't read that container's snapshots.
-fn main_with_bad_disk() -> u8 {
-  {
-    var opened = saved_state_disk.open(database)
-    if Env.get("UNREADABLE") is some(container) { opened.fail_reads(container) }
-    with saved_state.Store = edit opened { serve("127.0.0.1", scenarios.port, http.Config {}) }
-  } catch _ {
-    return 1
-  }
-
-  0
-}
-
-test "a failed read is never shown as a history with nothing in it" with scenarios {
-  scenarios.run(main_with_bad_disk, settings: admin_settings, () => {
-    (scraper, plain) = (with_new_key("scraper"), with_new_key("dashboard"))
-    (from, to) = ("2027-02-01T00:00:00Z", "2027-02-02T00:00:00Z")
-    for name in ["web", "mail"] {
-      _ = post(scraper, [reading(name, from, 0, 0), reading(name, to, 864_001, 12_345, 98_765_431)])
-    }
-
-    start(["UNREADABLE=mail"])
-    dashboard = plain.with_header("accept-encoding", each("identity", "gzip"))
-
-    // A short response hasn't begun, so it gets the failure's status, whether or not it's cached.
-    for resolution in ["1h", "4m"] {
-      expect histories(dashboard, ["web", "mail"], from, to, resolution).status() == 503
-    }
-
-    // A long one breaks off after the history that could be read.
-    whole = histories(dashboard, ["web"], from, to, "10s")
-    broken = histories(dashboard, ["web", "mail"], from, to, "10s")
-    expect whole.end is :status(200) and is_whole(whole)
-    expect broken.end is :truncated and not broken.bytes().is_empty() and not is_whole(broken)
-
-    start(["UNREADABLE=none of them"])
-    expect histories(plain, ["mail"], from, to, "1d").json_at("histories.0.periods") == "[864001]"
-  })
-}
-
-test "a failed read is never shown as a report that lacks a container" with scenarios {
-  scenarios.run(main_with_bad_disk, settings: admin_settings, () => {
-    (scraper, dashboard) = (with_new_key("scraper"), with_new_key("dashboard"))
-    (from, to) = ("2027-02-01T00:00:00Z", "2027-02-02T00:00:00Z")
-    for name in ["cron", "mail", "web"] {
-      _ = post(scraper, [reading(name, from, 0, 0), reading(name, to, 900, 900)])
-    }
-
-    start(["UNREADABLE={each("cron", "mail", "web")}"])
-    for resolution in ["1h", "4m"] {
-      expect report_over(dashboard, (from, to), resolution).status() == 503
-    }
-
-    start(["UNREADABLE=none of them"])
-    expect ranks_in(report_over(dashboard, (from, to), "1h"))
-      == "3 of 3: cron 900, mail 900, web 900"
-  })
-}
-
-fn is_whole(reply: Reply) -> Bool {
-  bytes = reply.bytes()
-  text = if bytes.starts_with("\{") {
-    bytes
-  } else {
-    gzip.decompress(bytes, 1 << 24) catch _ { return false }
-  }
-
-  _ = json.parse(text) catch _ { return false }
-  true
 }
 
 // The two tests below find each route by themselves, and vary the requests that are sent here.
