@@ -10,6 +10,9 @@ const uploads_that_fit = 12
 // A request that names these is too large to go ahead without room for its body.
 const long_names: List<Text> = List.filled(100, "x".repeat(512))
 
+const good_body = `{"containers":["web"],"from":"2027-02-01T12:00:00Z","to":"2027-02-01T12:05:00Z",`
+  + `"resolution":"1m"}`
+
 fn chunked_head(key: Reply, more_headers: Str = "") -> Text {
   "POST /histories HTTP/1.1\r\nhost: 127.0.0.1\r\ntransfer-encoding: chunked\r\n"
     + "authorization: Bearer {key.text_at("key")}\r\n{more_headers}\r\n"
@@ -39,13 +42,11 @@ test "a large body in chunks takes the room of the largest, until its client han
 test "a body in chunks gets the same answer as one that states its size" with scenarios {
   with_server(() => {
     key = create_key(log_in(), "dashboard")
-    good = `{"containers":["web"],"from":"2027-02-01T12:00:00Z","to":"2027-02-01T12:05:00Z",`
-      + `"resolution":"1m"}`
     (text, status) = each(
-      (good, 200),
-      (good.replace("web", ""), 400),
-      (good.replace("from", "extra"), 400),
-      (good + "}", 400),
+      (good_body, 200),
+      (good_body.replace("web", ""), 400),
+      (good_body.replace("from", "extra"), 400),
+      (good_body + "}", 400),
     )
     for size in [0, 8_192, 8_193, 100_000] {
       body = text.pad_start(size)
@@ -53,6 +54,18 @@ test "a body in chunks gets the same answer as one that states its size" with sc
       chunks = [body[..9], body[9..], ""].map(chunk_of).join("")
       reply = write("size {size}", chunked_head(key) + chunks, 5s)[0]
       expect reply.status() == status and whole.status() == status and reply.body == whole.body
+    }
+  })
+}
+
+test "a body can have 4 MiB and no more, whether or not it's sent in chunks" with scenarios {
+  with_server(() => {
+    key = create_key(log_in(), "dashboard")
+    for (size, status) in [(4_194_304, 200), (4_194_305, 413)] {
+      body = good_body.pad_start(size)
+      expect holder_of(key).post("/histories", body).status() == status
+      in_chunks = chunked_head(key) + chunk_of(body) + chunk_of("")
+      expect write("size {size}", in_chunks, 5s)[0].status() == status
     }
   })
 }

@@ -35,6 +35,28 @@ test "a history spreads a missed scrape, skips a restart and covers just its ran
   })
 }
 
+test "weeks begin on Thursdays, and histories come as they were asked for, even twice"
+    with scenarios {
+  with_server(() => {
+    (scraper, dashboard) = (with_new_key("scraper"), with_new_key("dashboard"))
+    (from, to) = ("2026-12-21T00:00:00Z", "2027-01-04T00:00:00Z")
+    _ = post(scraper, [reading("week", from, 0, 0), reading("week", to, 1_400, 140, 14_000)])
+    reply = histories(dashboard, ["week", "nobody", "week"], from, to, "1w")
+    expect reply.json_at("edges")
+      == json.encode([from, "2026-12-24T00:00:00Z", "2026-12-31T00:00:00Z", to])
+    expect reply.int_at("histories.size") == 3
+    for path in ["histories.0", "histories.2"] {
+      expect reply.text_at("{path}.container") == "week"
+      expect reply.json_at("{path}.periods") == "[300,700,400]"
+      expect reply.json_at("{path}.throttled_periods") == "[30,70,40]"
+      expect reply.json_at("{path}.scrapes") == "[1,0,0]"
+    }
+
+    expect reply.text_at("histories.1.container") == "nobody"
+    expect reply.json_at("histories.1.periods") == "[null,null,null]"
+  })
+}
+
 test "a request can name 1,000 containers, and no more" with scenarios {
   with_server(() => {
     dashboard = with_new_key("dashboard")

@@ -1,7 +1,9 @@
 // Containers' names, and the list of them.
 import server/scenarios
 import ../main { with_server }
-import ./helpers { five_past, histories, histories_by_url, noon, post, reading, with_new_key }
+import ./helpers {
+  five_past, histories, histories_by_url, january_5, noon, post, reading, with_new_key,
+}
 
 test "a container's name can have 512 bytes, and no more" with scenarios {
   with_server(() => {
@@ -78,5 +80,31 @@ test "containers are listed by name, in pages" with scenarios {
         + `"last_at":"2027-02-01T12:05:00Z"}],"next":"shop/web"}`
     rest = dashboard.get("/containers?prefix=shop/&limit=1&after=shop/web")
     expect rest.text_at("containers.0.container") == "shop/web2" and rest.contains(`"next":null`)
+  })
+}
+
+test "a page begins after any name, stored or not, and has 1 to 1,000 containers" with scenarios {
+  with_server(() => {
+    (scraper, dashboard) = (with_new_key("scraper"), with_new_key("dashboard"))
+    batch =
+      ["p/a", "p/c", "p/e", "q", "p/a"].map(name => reading(name, january_5.at("12:00:00"), 1, 0))
+    expect post(scraper, batch).body == `{"stored":4,"duplicates":1}`
+    for (options, names, next) in [
+      ("after=p/b&limit=1", "p/c", `"p/c"`),
+      ("after=a", "p/a p/c p/e", "null"),
+      ("after=p/e", "", "null"),
+    ] {
+      page = dashboard.get("/containers?prefix=p/&{options}")
+      listed = List.filled_by(page.int_at("containers.size"), i => {
+        page.text_at("containers.{i}.container")
+      })
+
+      expect listed.join(" ") == names and page.body.ends_with("\"next\":{next}}")
+    }
+
+    for limit in [0, 1_001] {
+      refused = dashboard.get("/containers?limit={limit}")
+      expect refused.status() == 400 and refused.text_at("field") == "limit"
+    }
   })
 }

@@ -17,6 +17,17 @@ fn expect_locked_out(name: Str, session: TestClient) {
   expect read_statuses(session) == [401, 401, 401, 401]
 }
 
+test "starting with another ADMIN_PASSWORD changes no password, and ends no session"
+    with scenarios {
+  with_server(() => {
+    olga = log_in()
+    start(["ADMIN_NAME=olga", "ADMIN_PASSWORD=another long password"])
+    expect try_login("olga").status() == 200
+    expect try_login("olga", "another long password").status() == 401
+    expect olga.get("/keys").status() == 200
+  })
+}
+
 test "a removed operator is locked out, and their keys work until they're revoked" with scenarios {
   with_server(() => {
     olga = log_in()

@@ -4,8 +4,8 @@ import tasks
 import server/scenarios { TestClient }
 import ../main { with_server }
 import ./helpers {
-  Day, episodes_on, five_past, histories_by_url, january_4, log_in, noon, post, post_minutes,
-  post_rows, ranks_in, reading, report_over, sums_at, with_new_key,
+  Day, episodes_on, five_past, histories, histories_by_url, january_4, january_5, log_in, noon,
+  post, post_minutes, post_rows, ranks_in, reading, report_over, sums_at, with_new_key,
 }
 
 const six_minutes = january_4.between("12:00:00", "12:06:00")
@@ -84,6 +84,37 @@ test "a restart ends an episode only if it leaves an interval with nothing cover
     ]
     expect report_over(dashboard, six_minutes, "1m", "prefix=prod/job&min_duration=3m").body
       == `{"checked":1,"held_back":0,"containers":[]}`
+  })
+}
+
+test "a reading of zeros is a restart, and the next counts the whole lifetime again"
+    with scenarios {
+  with_server(() => {
+    (scraper, dashboard) = (with_new_key("scraper"), with_new_key("dashboard"))
+    post_rows(scraper, "zeros", january_5, [
+      ("12:00:00", 6_000, 3_000, 30_000),
+      ("12:01:00", 0, 0, 0),
+      ("12:02:00", 7_200, 3_000, 30_000),
+    ])
+    (from, to) = january_5.between("12:00:00", "12:02:00")
+    history = histories(dashboard, ["zeros"], from, to, "1m")
+    expect history.json_at("histories.0.periods") == "[null,7200]"
+    expect history.json_at("histories.0.throttled_periods") == "[null,3000]"
+    expect history.json_at("histories.0.restarts") == "[0,1]"
+    expect episodes_on(january_5, report_over(dashboard, (from, to), "1m", "prefix=zeros"))
+      == ["12:01:00 to 12:02:00: 7200 3000 30000 60000000 1 1, 41% at 12:01:00"]
+  })
+}
+
+test "throttled time with no periods shows in a history, but is no episode" with scenarios {
+  with_server(() => {
+    (scraper, dashboard) = (with_new_key("scraper"), with_new_key("dashboard"))
+    post_rows(scraper, "tail", january_5, [("12:00:00", 10, 5, 100), ("12:02:00", 10, 5, 1_101)])
+    (from, to) = january_5.between("12:00:00", "12:02:00")
+    history = histories(dashboard, ["tail"], from, to, "1m")
+    expect history.json_at("histories.0.periods") == "[0,0]"
+    expect history.json_at("histories.0.throttled_usec") == "[500,501]"
+    expect ranks_in(report_over(dashboard, (from, to), "1m", "prefix=tail")) == "0 of 1: "
   })
 }
 

@@ -75,3 +75,21 @@ test "an interval that two gaps share has a percent between theirs" with scenari
       == ["12:00:30 to 12:03:30: 1800 450 450000 180000000 3 0, 60% at 12:01:30"]
   })
 }
+
+test "a resolution that leaves intervals with no periods splits an episode" with scenarios {
+  with_server(() => {
+    post_minutes(with_new_key("scraper"), "fine", january_5, [600])
+    (dashboard, one_second) = (with_new_key("dashboard"), january_5.between("12:00:00", "12:00:01"))
+    expect episodes_on(january_5, report_over(dashboard, one_second, "100ms", "prefix=fine"))
+      == ["12:00:00 to 12:00:01: 10 10 10000 1000000 1 0, 100% at 12:00:00"]
+
+    reply = report_over(dashboard, one_second, "50ms", "prefix=fine")
+    split = episodes_on(january_5, reply)
+    expect reply.int_at("containers.0.episode_count") == 10 and split.size == 10
+    expect split[0].starts_with("12:00:00.05 to 12:00:00.1:")
+    expect split.all(it => it.contains(": 1 1 1000 50000 0 0, 100% at "))
+
+    long_only = report_over(dashboard, one_second, "50ms", "prefix=fine&min_duration=100ms")
+    expect ranks_in(long_only) == "0 of 1: "
+  })
+}
