@@ -1,21 +1,17 @@
 // The routes that dashboards read histories from.
 import error
 import json { Json }
-import time
 import server/compression
 import server/http { Request }
 import server/verbs { Verbs }
 import ./access { Reader }
-import ./grid { day_length, Grid, Resolution }
+import ./grid { Grid }
 import ./history
 import ./room
-import ./snapshot { Container, Instant }
+import ./snapshot { Container }
 import ./state { database }
+import ./time_range { WrittenTime }
 import ./usage { Usage }
-
-const max_days = 400
-const max_intervals = 100_000
-const digits = ascii_set("0123456789")
 
 // This has room for the most names, even if JSON's escapes take six bytes for each of theirs.
 const max_body = 4 << 20
@@ -34,27 +30,6 @@ pub fn add_routes(edit router: http.Router<Text>) {
 
 type Containers = List<Container> where 1 <= it.size <= 1_000, "must name 1 to 1000 containers"
 
-// A Timestamp drops the digits after the ninth, so the text is kept beside it.
-pub type WrittenTime { written: Text, timestamp: time.Timestamp }
-
-pub WrittenTime is Shown, FromText {
-  misfit = "must be a date and time, such as 2026-01-02T03:04:05Z"
-
-  fn text(self) -> Text { @written }
-
-  fn read(text: Str) -> WrittenTime? {
-    timestamp = time.Timestamp.parse(text) catch _ { return none }
-    WrittenTime { written: text, timestamp }
-  }
-}
-
-// Trailing zeros don't count.
-fn WrittenTime.has_digits_past_nanoseconds(self) -> Bool {
-  after_point = @written.cut('.').1 else return false
-  fraction = after_point.bytes[..after_point.skip(0, digits)]
-  fraction.size > 9 and fraction[9..].any(digit => digit != '0')
-}
-
 data InUrl is http.Query {
   container: Containers,
   from: WrittenTime,
@@ -65,7 +40,7 @@ data InUrl is http.Query {
 data InBody is Json { containers: Containers, from: WrittenTime, to: WrittenTime, resolution: Text }
 
 fn by_url(reader: Reader, edit out: http.Stream, request: Request, wanted: InUrl) {
-  grid = grid_for(wanted.from, wanted.to, wanted.resolution)
+  grid = time_range.grid_for(wanted.from, wanted.to, wanted.resolution)
   room.for_response(reader, grid, () => send(edit out, request, wanted.container, grid))
 }
 
@@ -108,59 +83,8 @@ fn parse_body(request: Request, take body: List<u8>) -> InBody {
 }
 
 fn answer(reader: Reader, edit out: http.Stream, request: Request, wanted: InBody) {
-  grid = grid_for(wanted.from, wanted.to, wanted.resolution)
+  grid = time_range.grid_for(wanted.from, wanted.to, wanted.resolution)
   room.for_response(reader, grid, () => send(edit out, request, wanted.containers, grid))
-}
-
-pub fn grid_for(from: WrittenTime, to: WrittenTime, resolution_text: Str) -> Grid {
-  // A range is served exactly as it was asked for, or else refused.
-  claim if succeeds {
-    is_exactly(result.start, from) and is_exactly(result.end, to)
-  }
-
-  claim if succeeds {
-    result.end - result.start <= max_days * day_length and result.interval_count() <= max_intervals
-  }
-
-  (start, end) = (exact_instant("from", from), exact_instant("to", to))
-  if end <= start { refuse("to", "must be after from") }
-  if end - start > max_days * day_length { refuse("to", "must be within {max_days} days of from") }
-
-  resolution = error.check_field(
-    "resolution",
-    parse_resolution(resolution_text),
-    "must be a positive length of time, such as 100ms, 5m or 1d",
-  )
-  grid = Grid { start, end, resolution }
-  if grid.interval_count() > max_intervals {
-    refuse("resolution", "would make more than {max_intervals} intervals")
-  }
-
-  grid
-}
-
-spec fn is_exactly(instant: Int, asked: WrittenTime) -> Bool {
-  (seconds, nanos) = asked.timestamp.to_parts()
-  instant * 1_000 == seconds * 1_000_000_000 + nanos
-}
-
-// Rounding would answer for another range than the one that was asked for.
-fn exact_instant(field: Str, asked: WrittenTime) -> Instant {
-  timestamp = asked.timestamp
-  if time.Timestamp.of(timestamp.moment()) != timestamp or asked.has_digits_past_nanoseconds() {
-    refuse(field, "can't be finer than a microsecond")
-  }
-
-  snapshot.instant_in(field, timestamp)
-}
-
-fn parse_resolution(text: Str) -> Resolution? {
-  duration = try time.parse_duration(text)
-  Resolution.of(duration.micros())
-}
-
-fn refuse(field: Str, reason: error.Sentence) {
-  fail error.with_field(error.bad_request(reason), field)
 }
 
 // Each container is read from one version of the store, which isn't held while the client reads.

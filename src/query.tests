@@ -1,3 +1,4 @@
+import ./grid { day_length }
 import ./model { Point, Question, Reading, Scrape, Spacing }
 import ./snapshot { Counters }
 import ./state { State, max_read_at_once }

@@ -10,11 +10,11 @@ import ./access { Reader }
 import ./episodes { Criteria, Episode, Threshold }
 import ./grid { Grid }
 import ./history
-import ./query { WrittenTime }
 import ./ranking { Ranking }
 import ./room
 import ./snapshot { Container, Instant }
 import ./state { database }
+import ./time_range { WrittenTime }
 import ./usage { Excerpt, Usage }
 
 pub fn add_routes(edit router: http.Router<Text>) {
@@ -42,7 +42,7 @@ data Wanted is http.Query {
 }
 
 fn respond(reader: Reader, edit out: http.Stream, request: Request, wanted: Wanted) {
-  grid = query.grid_for(wanted.from, wanted.to, wanted.resolution)
+  grid = time_range.grid_for(wanted.from, wanted.to, wanted.resolution)
   min_covered_usec = error.check_field(
     "min_duration",
     parse_min_duration(wanted.min_duration),
