@@ -7,11 +7,11 @@ import server/verbs { Verbs }
 import ./access { Reader }
 import ./grid { Grid }
 import ./history
+import ./history_json
 import ./room
 import ./snapshot { Container }
 import ./state { database }
 import ./time_range { WrittenTime }
-import ./usage { Usage }
 
 // This has room for the most names, even if JSON's escapes take six bytes for each of theirs.
 const max_body = 4 << 20
@@ -95,48 +95,13 @@ fn send(edit out: http.Stream, request: Request, containers: [Container], grid: 
 
   // Compression can't give a secret away here, since a history holds none.
   compression.send_gzipped(request, edit out, http.json(200, ""), add => {
-    add("\{\"edges\":{edges_json(grid)},\"histories\":[")
+    add(history_json.opening(grid))
     for i, container in containers {
       if i > 0 { add(",") }
       intervals = history.history_of(database.state(), container, grid)
-      add(history_json(container, intervals))
+      add(history_json.item(container, intervals))
     }
 
-    add("]}")
+    add(history_json.closing)
   })
-}
-
-fn edges_json(grid: Grid) -> Text {
-  json.encode(grid.edges().map(edge => snapshot.timestamp_of(edge)))
-}
-
-// This has a column for each field, which takes a fraction of the space of an object for each
-// interval. It's written by hand because the library would put an i128 in quotes.
-fn history_json(container: Str, intervals: [Usage]) -> Text {
-  var text = "\{\"container\":{json.quote(container)}"
-  add_column(edit text, "periods", intervals, it => if_covered(it, it.periods))
-  add_column(edit text, "throttled_periods", intervals, it => if_covered(it, it.throttled_periods))
-  add_column(edit text, "throttled_usec", intervals, it => if_covered(it, it.throttled_usec))
-  add_column(edit text, "covered_usec", intervals, it => i128(it.covered_usec))
-  add_column(edit text, "scrapes", intervals, it => i128(it.scrapes))
-  add_column(edit text, "restarts", intervals, it => i128(it.restarts))
-  text + "}"
-}
-
-// A 0 would say that the container wasn't throttled, when nothing is known.
-fn if_covered(usage: Usage, amount: i128) -> i128? {
-  claim (result is none) == (usage.covered_usec == 0)
-  claim result is none or result == amount
-
-  if usage.covered_usec > 0 { amount } else { none }
-}
-
-fn add_column(edit text: Text, name: Str, intervals: [Usage], cell: fn(Usage) -> i128?) {
-  text.add(",\"{name}\":[")
-  for i, usage in intervals {
-    if i > 0 { text.push(',') }
-    if cell(usage) is some(amount) { text.add("{amount}") } else { text.add("null") }
-  }
-
-  text.push(']')
 }

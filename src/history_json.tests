@@ -1,6 +1,7 @@
 import ./grid { day_length }
+import ./history
 import ./model { Point, Question, Reading, Scrape, Spacing }
-import ./snapshot { Counters }
+import ./snapshot { Container, Counters }
 import ./state { State, max_read_at_once }
 
 fn record(edit state: State, container: Container, reading: Reading) -> Bool {
@@ -15,9 +16,8 @@ fn record(edit state: State, container: Container, reading: Reading) -> Bool {
 
 fn expect_model(state: State, readings: [Reading], start: Int, end: Int, resolution: Int) {
   grid = Grid { start, end, resolution }
-  shown = history_json("web", history.history_of(Frozen.of(copy state), "web", grid))
-  expect "\{\"edges\":{edges_json(grid)},\"histories\":[{shown}]}"
-    == model.body("web", readings, start, end, resolution)
+  shown = item("web", history.history_of(Frozen.of(copy state), "web", grid))
+  expect opening(grid) + shown + closing == model.body("web", readings, start, end, resolution)
 }
 
 type Scrapes = List<Scrape> where it.size <= 8
@@ -65,7 +65,7 @@ test "counters that add up to more than an Int holds are exact, in the cache too
 
   day = Grid { start: midnight, end: midnight + day_length, resolution: day_length }
   for _ in 0..2 {
-    expect history_json("web", history.history_of(Frozen.of(copy state), "web", day))
+    expect item("web", history.history_of(Frozen.of(copy state), "web", day))
       == `{"container":"web","periods":[18446744073709551614],`
         + `"throttled_periods":[18446744073709551614],"throttled_usec":[18446744073709551614],`
         + `"covered_usec":[2],"scrapes":[4],"restarts":[1]}`
