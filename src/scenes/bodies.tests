@@ -79,6 +79,16 @@ test "a body in chunks that isn't text is refused for that, or for its encoding"
   })
 }
 
+test "a body that's text is read whatever encoding it claims, in chunks or not" with scenarios {
+  with_server(() => {
+    key = create_key(log_in(), "dashboard")
+    mislabeled = holder_of(key).with_header("content-encoding", "gzip")
+    expect mislabeled.post("/histories", good_body).status() == 200
+    head = chunked_head(key, "content-encoding: gzip\r\n")
+    expect write("text", head + chunk_of(good_body) + chunk_of(""), 5s)[0].status() == 200
+  })
+}
+
 // slow/busy.py waits behind responses that are never read, which a scene's clients can't do.
 test "a request that has waited five minutes for room gets 503" with scenarios {
   with_server(() => {
