@@ -10,7 +10,7 @@ limits src/main.stet
   nobody may use saved_state.Tx.skip_proof
   // So that a route elsewhere can't get round the checks on scrapers and readers.
   only src/ingest may use src/state.State.record
-  only src/query may use src/history.history_of
+  only src/history_routes may use src/history.history_of
   only src/report may use src/history.excerpt_of
   only src/history may use src/state.State.snapshots_around
   only src/containers, src/report may use src/state.State.next_container

@@ -16,10 +16,10 @@ import server/store
 import ./accounts
 import ./containers
 import ./history
+import ./history_routes
 import ./ingest
 import ./keys
 import ./operators
-import ./query
 import ./report
 import ./state { database }
 
@@ -47,7 +47,7 @@ fn add_routes(edit router: http.Router<Text>) {
   keys.add_routes(edit router)
   ingest.add_routes(edit router)
   containers.add_routes(edit router)
-  query.add_routes(edit router)
+  history_routes.add_routes(edit router)
   report.add_routes(edit router)
   router.health("/healthz", () => true)
 }
