@@ -55,7 +55,7 @@ fn by_body(reader: Reader, edit out: http.Stream, request: Request, body: http.L
 
 fn answer(reader: Reader, edit out: http.Stream, request: Request, wanted: Wanted) {
   grid = time_range.grid_for(wanted.from, wanted.to, wanted.resolution)
-  room.for_response(reader, grid, () => send(edit out, request, wanted.containers, grid))
+  room.for_histories(reader, grid, () => send(edit out, request, wanted.containers, grid))
 }
 
 // Each container is read from one version of the store, which isn't held while the client reads.

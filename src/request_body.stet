@@ -18,7 +18,7 @@ pub fn with_room<T: http.Input + Owned + Copy>(
 ) {
   size = request.header("content-length")?.to_int()
     else return in_chunks<T>(reader, edit out, request, respond)
-  room.for_request(reader, min(size, max_size), () => {
+  room.for_body(reader, min(size, max_size), () => {
     parsed = out.with_full_body(body, given => given)
     respond(edit out, parsed)
   })
@@ -39,7 +39,7 @@ fn in_chunks<T: http.Input + Owned>(
       body.append(chunk)
     }
 
-    room.for_request(reader, max_size, () => {
+    room.for_body(reader, max_size, () => {
       while out.next_chunk(request) is some(chunk) { body.append(chunk) }
       respond(edit out, parse<T>(request, replace(edit body, [])))
     })

@@ -1,5 +1,11 @@
 // Shares out the memory for histories and reports, so that readers take turns when there isn't
 // enough for all.
+//
+// With `least_memory` or more, a small read finds room whatever one other reader holds:
+// - A reader gets only its share of a pool, unless it has a single request that's larger.
+// - Such requests can fill only `bodies` and `responses`, and a small read waits for neither. Its
+//   body needs no room there, and its response can use `spare`.
+// - Whatever goes in `first_chunks` or `spare` fits in what one reader's share leaves.
 import error
 import runtime
 import server/slots
@@ -23,26 +29,42 @@ pub const max_small_body = 8 << 10
 // measured.
 const bytes_for_first_chunks = 96 << 10
 
+const least_memory = 128_000_000
 const assumed_memory = 2 << 30  // if the system doesn't say
 
 // It's long because a response keeps its room until the client has read it.
 const longest_wait = 5m
 
 // Each pool has its own part of the memory limit. A request that needs several takes them in this
-// order. One large response may fill `responses`, so `spare` is kept for small ones.
+// order. A response is either histories or a report.
 table Pool     | divisor: Int {
   first_chunks | 32
-  requests     | 16
+  bodies       | 16
   responses    | 4
   spare        | 16
 }
 
-// With 128 MB, this is the quarter of `spare` that one reader always leaves for the others.
-const max_small_response = 2_000_000
+fn Pool.size(self, memory: Int) -> Int { memory / @divisor }
+
+// This isn't all of it, so that a dashboard that has stopped reading can't hold up the others.
+fn Pool.reader_share(self, memory: Int) -> Int { @size(memory) * 3 / 4 }
+
+fn Pool.left_for_others(self, memory: Int) -> Int { @size(memory) - @reader_share(memory) }
+
+const max_small_response = Pool.spare.left_for_others(least_memory)
+
+claim every memory: Size {
+  if memory >= least_memory {
+    bytes_for_first_chunks <= Pool.first_chunks.left_for_others(memory)
+      and max_small_response <= Pool.spare.left_for_others(memory)
+  }
+}
+
+expect max_small_response == 2_000_000  // NOTES.md and README.md go by this.
 
 // Waits until there's room for a body and the names in it, and holds it while `work` runs.
-pub fn for_request(reader: Reader, body_size: Size, work: fn() fails error.Error) {
-  if body_size <= max_small_body { work() } else { hold(:requests, reader, 2 * body_size, work) }
+pub fn for_body(reader: Reader, body_size: Size, work: fn() fails error.Error) {
+  if body_size <= max_small_body { work() } else { hold(:bodies, reader, 2 * body_size, work) }
 }
 
 // The same, for reading enough of a body to tell whether it's small.
@@ -50,8 +72,8 @@ pub fn for_first_chunks(reader: Reader, work: fn() fails error.Error) {
   hold(:first_chunks, reader, bytes_for_first_chunks, work)
 }
 
-// The same, for a response on this grid.
-pub fn for_response(reader: Reader, grid: Grid, work: fn() fails error.Error) {
+// The same, for any number of histories on this grid.
+pub fn for_histories(reader: Reader, grid: Grid, work: fn() fails error.Error) {
   hold_response(reader, response_bytes(grid), work)
 }
 
@@ -72,8 +94,18 @@ fn response_bytes(grid: Grid) -> Size {
 }
 
 fn hold_response(reader: Reader, bytes: Size, work: fn() fails error.Error) {
-  if bytes > max_small_response { return hold(:responses, reader, bytes, work) }
-  if not try_hold(:responses, reader, bytes, 0s, work) { hold(:spare, reader, bytes, work) }
+  if bytes <= max_small_response {
+    hold_small_response(reader, bytes, work)
+  } else {
+    hold(:responses, reader, bytes, work)
+  }
+}
+
+// It uses `responses` only if that has room at once, since a stalled reader may keep that full for
+// minutes. Otherwise it takes its turn for `spare`.
+fn hold_small_response(reader: Reader, bytes: Size, work: fn() fails error.Error) {
+  had_room = try_hold(:responses, reader, bytes, patience: 0s, work)
+  if not had_room { hold(:spare, reader, bytes, work) }
 }
 
 fn hold(pool: Pool, reader: Reader, bytes: Size, work: fn() fails error.Error) {
@@ -95,10 +127,8 @@ fn try_hold(
 ) -> Bool {
   claim if succeeds and result { slots.run_when_free_by_size<()> returned some(_) }
 
-  for_all = (runtime.read(:memory_limit) else assumed_memory) / pool.divisor
-
-  // So that a dashboard that has stopped reading can't hold up all of the others.
-  for_one = for_all * 3 / 4
+  memory = runtime.read(:memory_limit) else assumed_memory
+  (for_one, for_all) = (pool.reader_share(memory), pool.size(memory))
   slots.run_when_free_by_size("{pool.name} of {reader.id}", bytes, for_one, patience, () => {
     slots.run_when_free_by_size(pool.name, bytes, for_all, patience, work) is not none
   }) else false
