@@ -27,7 +27,7 @@ spec fn percent_at(history: Excerpt, i: Int) -> Int {
   interval = history.intervals.get(i - history.skipped) else return 0
   if interval.periods <= 0 { return 0 }
   own = 100 * interval.throttled_periods / interval.periods
-  min(max(own, interval.lowest_gap), interval.highest_gap)
+  min(max(own, interval.lowest_percent), interval.highest_percent)
 }
 
 spec fn sum_over(history: Excerpt, column: Column, first: Int, past: Int) -> Int {
@@ -204,9 +204,9 @@ fn is_held_back(interval: Usage, threshold: Threshold) -> Bool {
 
 fn percent_of(interval: Usage) -> i128 {
   // With no periods, or with gaps that all have one percent, there's nothing to work out.
-  if interval.lowest_gap >= interval.highest_gap { return interval.highest_gap }
+  if interval.lowest_percent >= interval.highest_percent { return interval.highest_percent }
   own = interval.throttled_periods * 100 / interval.periods
-  own.clamp(interval.lowest_gap, interval.highest_gap)
+  own.clamp(interval.lowest_percent, interval.highest_percent)
 }
 
 pub fn total_of(episodes: [Episode]) -> Usage {

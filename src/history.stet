@@ -18,7 +18,7 @@ const finest_cached = 300_000_000  // five minutes
 pub spec fn is_history(intervals: [Usage], snapshots: [Snapshot], grid: Grid) -> Bool {
   intervals.size == grid.interval_count()
     and (every i in 0..intervals.size {
-      intervals[i].has_gaps_of(snapshots, grid.edge(i), grid.edge(i + 1))
+      intervals[i].has_percents_of(snapshots, grid.edge(i), grid.edge(i + 1))
     })
     and every column: Column {
       every i in 0..intervals.size {
@@ -64,7 +64,7 @@ pub fn history_of(state: Frozen<State>, container: Container, grid: Grid) -> Lis
 pub spec fn is_excerpt(excerpt: Excerpt, snapshots: [Snapshot], grid: Grid) -> Bool {
   excerpt.skipped + excerpt.intervals.size <= grid.interval_count()
     and (every i in 0..excerpt.intervals.size {
-      excerpt.intervals[i].has_gaps_of(
+      excerpt.intervals[i].has_percents_of(
         snapshots,
         grid.edge(excerpt.skipped + i),
         grid.edge(excerpt.skipped + i + 1),

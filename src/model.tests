@@ -103,7 +103,7 @@ data Events {
 }
 
 // Deals out the change between two readings, one period at a time.
-fn Events.add_pair(edit self, earlier: Reading, later: Reading) {
+fn Events.add_gap_or_restart(edit self, earlier: Reading, later: Reading) {
   periods = later.periods - earlier.periods
   throttled = later.throttled - earlier.throttled
   usec = later.usec - earlier.usec
@@ -155,7 +155,7 @@ fn edges_between(start: Int, end: Int, resolution: Int) -> List<Int> {
 fn history_of(container: Str, readings: [Reading], edges: [Int]) -> History {
   in_order = readings.sorted_by(it => it.at)
   var events = Events {}
-  for i in 1..in_order.size { events.add_pair(in_order[i - 1], in_order[i]) }
+  for i in 1..in_order.size { events.add_gap_or_restart(in_order[i - 1], in_order[i]) }
 
   covered = List.filled_by(edges.size - 1, i => {
     events.covered.sum(((from, to)) => max(min(to, edges[i + 1]) - max(from, edges[i]), 0))

@@ -1,4 +1,4 @@
-// How the change between two consecutive snapshots is spread over the time between them.
+// How the change between two consecutive snapshots is spread over the gap between them.
 //
 // Everything comes from one running total, which rises from nothing at the earlier snapshot to the
 // whole change at the later one. An interval's share is the difference between that total at its
@@ -24,15 +24,15 @@ pub spec fn goes_backwards(earlier: Counters, later: Counters) -> Bool {
 }
 
 // The time between two consecutive snapshots of one series, and how much the counters rose in it.
-pub data Span { start: Instant, end: Instant, change: Counters } where start < end
+pub data Gap { start: Instant, end: Instant, change: Counters } where start < end
 
 // Returns none if the container restarted between the two.
-pub fn span_between(earlier: Snapshot, later: Snapshot) -> Span? {
+pub fn gap_between(earlier: Snapshot, later: Snapshot) -> Gap? {
   require earlier.at < later.at
   claim (result is none) == goes_backwards(earlier.counters, later.counters)
-  claim if result is some(span) {
-    span.start == earlier.at and span.end == later.at and every counter: Counter {
-      value_of(span.change, counter)
+  claim if result is some(gap) {
+    gap.start == earlier.at and gap.end == later.at and every counter: Counter {
+      value_of(gap.change, counter)
         == value_of(later.counters, counter) - value_of(earlier.counters, counter)
     }
   }
@@ -42,7 +42,7 @@ pub fn span_between(earlier: Snapshot, later: Snapshot) -> Span? {
     try Count.of(later.counters.throttled_periods - earlier.counters.throttled_periods)
   throttled_usec = try Count.of(later.counters.throttled_usec - earlier.counters.throttled_usec)
   if throttled_periods > periods { return none }
-  Span {
+  Gap {
     start: earlier.at,
     end: later.at,
     change: Counters { periods, throttled_periods, throttled_usec },
@@ -52,7 +52,7 @@ pub fn span_between(earlier: Snapshot, later: Snapshot) -> Span? {
 pub type Percent = u8 where it <= 100
 
 // How many in a hundred of its periods were throttled, rounded down.
-pub fn Span.percent(self) -> Percent {
+pub fn Gap.percent(self) -> Percent {
   proved require @change.periods > 0
   claim result == 100 * @change.throttled_periods / @change.periods
 
@@ -61,7 +61,7 @@ pub fn Span.percent(self) -> Percent {
 
 // How much of a counter's change is taken to have happened by the time `at`. Periods go by the
 // clock, throttled periods go by the periods, and throttled time goes by the throttled periods.
-pub spec fn Span.risen(self, counter: Counter, at: Int) -> Int {
+pub spec fn Gap.risen(self, counter: Counter, at: Int) -> Int {
   if at <= @start { return 0 }
   if at >= @end { return value_of(@change, counter) }
 
@@ -81,9 +81,9 @@ spec fn fraction(amount: Int, part: Int, whole: Int) -> Int {
   if whole <= 0 { 0 } else { amount * part / whole }
 }
 
-// The part of a span's change that falls from `start` until `end`. Being Counters, it can't be
+// The part of a gap's change that falls from `start` until `end`. Being Counters, it can't be
 // negative or have more throttled periods than periods.
-pub fn Span.share(self, start: Instant, end: Instant) -> Counters {
+pub fn Gap.share(self, start: Instant, end: Instant) -> Counters {
   proved require start <= end
   claim never panics
   claim every counter: Counter {
@@ -99,7 +99,7 @@ pub fn Span.share(self, start: Instant, end: Instant) -> Counters {
   }
 }
 
-fn Span.risen_by(self, at: Instant) -> Counters {
+fn Gap.risen_by(self, at: Instant) -> Counters {
   claim every counter: Counter { value_of(result, counter) == @risen(counter, at) }
 
   if at <= @start {
@@ -129,17 +129,17 @@ fn scale(amount: Count, part: Count, whole: Count) -> Count {
   Int(i128(amount) * i128(part) / i128(whole))
 }
 
-proof fn only_rises(span: Span, start: Int, end: Int) {
+proof fn only_rises(gap: Gap, start: Int, end: Int) {
   require start <= end
-  claim span.risen(:periods, start) <= span.risen(:periods, end)
-  claim span.risen(:throttled_periods, start) <= span.risen(:throttled_periods, end)
-  claim span.risen(:throttled_usec, start) <= span.risen(:throttled_usec, end)
-  claim span.risen(:throttled_periods, end) - span.risen(:throttled_periods, start)
-    <= span.risen(:periods, end) - span.risen(:periods, start)
+  claim gap.risen(:periods, start) <= gap.risen(:periods, end)
+  claim gap.risen(:throttled_periods, start) <= gap.risen(:throttled_periods, end)
+  claim gap.risen(:throttled_usec, start) <= gap.risen(:throttled_usec, end)
+  claim gap.risen(:throttled_periods, end) - gap.risen(:throttled_periods, start)
+    <= gap.risen(:periods, end) - gap.risen(:periods, start)
 
-  length = span.end - span.start
-  (from, to) = ((start - span.start).clamp(0, length), (end - span.start).clamp(0, length))
-  Counters { periods, throttled_periods, throttled_usec } = span.change
+  length = gap.end - gap.start
+  (from, to) = ((start - gap.start).clamp(0, length), (end - gap.start).clamp(0, length))
+  Counters { periods, throttled_periods, throttled_usec } = gap.change
   (periods_from, periods_to) = (fraction(periods, from, length), fraction(periods, to, length))
 
   // Each total is a fraction of the clock or of another total, and so rises when that does.

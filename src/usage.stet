@@ -3,7 +3,7 @@ part proofs/usage, proofs/nearby
 
 import json { Json }
 import ./snapshot { Instant, Snapshot }
-import ./spread { Counter, Percent, Span, goes_backwards, value_of }
+import ./spread { Counter, Gap, Percent, goes_backwards, value_of }
 
 // What happened in one interval. The three counters' amounts are i128s because an interval can hold
 // several series, each of which may rise by as much as an Int holds.
@@ -15,18 +15,18 @@ pub type Usage {
   pub readonly scrapes: Int = 0,       // How many snapshots were taken in it.
   pub readonly restarts: Int = 0,      // How many of those start a new series.
 
-  // The lowest and highest percents of the gaps that give it periods. A gap is the span between two
-  // consecutive snapshots of a series.
-  pub readonly lowest_gap: Percent = 100,
-  pub readonly highest_gap: Percent = 0,
+  // The lowest and highest percents of the gaps that give it periods. With no periods it has no
+  // such gap, and these are 100 and 0 so that `min` and `max` will take the first gap's percent.
+  pub readonly lowest_percent: Percent = 100,
+  pub readonly highest_percent: Percent = 0,
 }
   claim 0 <= @throttled_periods <= @periods and @throttled_usec >= 0
   // So a history loses nothing by showing an interval that isn't covered as unknown.
   claim @covered_usec > 0 or (@covered_usec == 0 and @periods == 0 and @throttled_usec == 0)
   claim if @periods > 0 {
-    @lowest_gap <= @highest_gap
+    @lowest_percent <= @highest_percent
   } else {
-    @lowest_gap == 100 and @highest_gap == 0
+    @lowest_percent == 100 and @highest_percent == 0
   }
 
 // This is for the cache, where the short names halve its size.
@@ -37,8 +37,8 @@ pub Usage is Json {
   covered_usec as "c"
   scrapes as "s"
   restarts as "r"
-  lowest_gap as "l"
-  highest_gap as "h"
+  lowest_percent as "l"
+  highest_percent as "h"
   omits_defaults = true
 }
 
@@ -70,8 +70,8 @@ pub fn Usage.extend(edit self, next: Usage) {
   @covered_usec += next.covered_usec
   @scrapes += next.scrapes
   @restarts += next.restarts
-  @lowest_gap = min(@lowest_gap, next.lowest_gap)
-  @highest_gap = max(@highest_gap, next.highest_gap)
+  @lowest_percent = min(@lowest_percent, next.lowest_percent)
+  @highest_percent = max(@highest_percent, next.highest_percent)
 }
 
 // A history with the empty intervals at either end left out, or some of them.
@@ -105,14 +105,15 @@ pub spec fn accounts_for(found: [Snapshot], at: Int, start: Int, end: Int) -> Bo
     or any it in found { it.at == at }
 }
 
-// What `later`, and the time from `earlier` until it, have added to a column before the time `at`.
-spec fn pair_adds(earlier: Snapshot, later: Snapshot, column: Column, at: Int) -> Int {
+// What `later` has added to a column before the time `at`, along with the gap or the restart that
+// lies between it and `earlier`.
+spec fn snapshot_adds(earlier: Snapshot, later: Snapshot, column: Column, at: Int) -> Int {
   if earlier.at >= later.at { return 0 }
   is_restart = goes_backwards(earlier.counters, later.counters)
   match column {
     :counter(counter) => {
-      span = spread.span_between(earlier, later) else return 0
-      span.risen(counter, at)
+      gap = spread.gap_between(earlier, later) else return 0
+      gap.risen(counter, at)
     }
     :covered_usec => if is_restart { 0 } else { min(max(at, earlier.at), later.at) - earlier.at }
     :scrapes => if later.at < at { 1 } else { 0 }
@@ -128,7 +129,7 @@ pub spec fn total_by(snapshots: [Snapshot], count: Int, column: Column, at: Int)
   }
 
   total_by(snapshots, count - 1, column, at)
-    + pair_adds(snapshots[count - 2], snapshots[count - 1], column, at)
+    + snapshot_adds(snapshots[count - 2], snapshots[count - 1], column, at)
 }
 
 // What a column should show for the time from `start` until just before `end`.
@@ -144,8 +145,8 @@ spec fn is_gap_at(earlier: Snapshot, later: Snapshot, percent: Int, start: Int, 
   throttled = later.counters.throttled_periods - earlier.counters.throttled_periods
   periods > 0
     and percent == 100 * throttled / periods
-    and pair_adds(earlier, later, :counter(:periods), start)
-      < pair_adds(earlier, later, :counter(:periods), end)
+    and snapshot_adds(earlier, later, :counter(:periods), start)
+      < snapshot_adds(earlier, later, :counter(:periods), end)
 }
 
 pub spec fn has_gap_at(snapshots: [Snapshot], percent: Int, start: Int, end: Int) -> Bool {
@@ -155,13 +156,13 @@ pub spec fn has_gap_at(snapshots: [Snapshot], percent: Int, start: Int, end: Int
 }
 
 // Whether it has the lowest and highest percents of the gaps that give periods to that time.
-pub spec fn Usage.has_gaps_of(self, snapshots: [Snapshot], start: Int, end: Int) -> Bool {
+pub spec fn Usage.has_percents_of(self, snapshots: [Snapshot], start: Int, end: Int) -> Bool {
   (every percent: Int {
-    if has_gap_at(snapshots, percent, start, end) { @lowest_gap <= percent <= @highest_gap }
+    if has_gap_at(snapshots, percent, start, end) { @lowest_percent <= percent <= @highest_percent }
   })
     and if @periods > 0 {
-      has_gap_at(snapshots, @lowest_gap, start, end)
-        and has_gap_at(snapshots, @highest_gap, start, end)
+      has_gap_at(snapshots, @lowest_percent, start, end)
+        and has_gap_at(snapshots, @highest_percent, start, end)
     }
 }
 
@@ -176,7 +177,7 @@ pub fn apportion(snapshots: [Snapshot], edges: [Instant]) -> List<Usage> {
     }
   }
 
-  claim every i in 0..result.size { result[i].has_gaps_of(snapshots, edges[i], edges[i + 1]) }
+  claim every i in 0..result.size { result[i].has_percents_of(snapshots, edges[i], edges[i + 1]) }
   claim every column: Column {
     result.sum(usage => usage.amount(column))
       == rise(snapshots, column, edges[0], edges[edges.size - 1])
@@ -190,7 +191,7 @@ pub fn apportion(snapshots: [Snapshot], edges: [Instant]) -> List<Usage> {
 fn usage_in(snapshots: [Snapshot], start: Instant, end: Instant) -> Usage {
   proved require in_order(snapshots) and start <= end
   claim every column: Column { result.amount(column) == rise(snapshots, column, start, end) }
-  claim result.has_gaps_of(snapshots, start, end)
+  claim result.has_percents_of(snapshots, start, end)
 
   first = snapshots.partition_point(snapshot => snapshot.at < start)
   past = snapshots.partition_point(snapshot => snapshot.at < end)
@@ -198,7 +199,7 @@ fn usage_in(snapshots: [Snapshot], start: Instant, end: Instant) -> Usage {
   proof scrapes_before(snapshots, snapshots.size, first, start)
   proof scrapes_before(snapshots, snapshots.size, past, end)
 
-  // The pairs that the loop leaves out lie wholly before the interval, or wholly after it.
+  // The gaps and restarts that the loop leaves out lie wholly before the interval, or after it.
   spec from = min(max(first, 1), snapshots.size)
   spec until = min(past + 1, snapshots.size)
   prove every column: Column {
@@ -212,7 +213,7 @@ fn usage_in(snapshots: [Snapshot], start: Instant, end: Instant) -> Usage {
         == total_by(snapshots, until, column, start)
   }
 
-  // Each pair that reaches into the interval, by the position of its later snapshot.
+  // Each gap or restart that reaches into the interval, by the position of its later snapshot.
   for i in max(first, 1)..min(past + 1, snapshots.size) {
     invariant every column: Column {
       column is :scrapes
@@ -224,18 +225,18 @@ fn usage_in(snapshots: [Snapshot], start: Instant, end: Instant) -> Usage {
     invariant every j in 1..min(i, snapshots.size) {
       every percent: Int {
         if is_gap_at(snapshots[j - 1], snapshots[j], percent, start, end) {
-          usage.lowest_gap <= percent <= usage.highest_gap
+          usage.lowest_percent <= percent <= usage.highest_percent
         }
       }
     }
 
     invariant if usage.periods > 0 {
-      has_gap_at(snapshots, usage.lowest_gap, start, end)
-        and has_gap_at(snapshots, usage.highest_gap, start, end)
+      has_gap_at(snapshots, usage.lowest_percent, start, end)
+        and has_gap_at(snapshots, usage.highest_percent, start, end)
     }
 
-    if spread.span_between(snapshots[i - 1], snapshots[i]) is some(span) {
-      usage.add_share(span, start, end)
+    if spread.gap_between(snapshots[i - 1], snapshots[i]) is some(gap) {
+      usage.add_share(gap, start, end)
     } else if i < past {
       usage.restarts += 1
     }
@@ -244,17 +245,17 @@ fn usage_in(snapshots: [Snapshot], start: Instant, end: Instant) -> Usage {
   usage
 }
 
-fn Usage.add_share(edit self, span: Span, start: Instant, end: Instant) {
+fn Usage.add_share(edit self, gap: Gap, start: Instant, end: Instant) {
   proved require start <= end
 
-  share = span.share(start, end)
+  share = gap.share(start, end)
   @periods += share.periods
   @throttled_periods += share.throttled_periods
   @throttled_usec += share.throttled_usec
-  @covered_usec += end.clamp(span.start, span.end) - start.clamp(span.start, span.end)
+  @covered_usec += end.clamp(gap.start, gap.end) - start.clamp(gap.start, gap.end)
   if share.periods > 0 {
-    percent = span.percent()
-    @lowest_gap = min(@lowest_gap, percent)
-    @highest_gap = max(@highest_gap, percent)
+    percent = gap.percent()
+    @lowest_percent = min(@lowest_percent, percent)
+    @highest_percent = max(@highest_percent, percent)
   }
 }

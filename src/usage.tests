@@ -25,8 +25,8 @@ test "a restart is counted where its series begins, and nothing is counted acros
       throttled_periods: 1,
       covered_usec: 5,
       scrapes: 2,
-      lowest_gap: 10,
-      highest_gap: 10,
+      lowest_percent: 10,
+      highest_percent: 10,
     },
     Usage {},
     Usage {
@@ -35,8 +35,8 @@ test "a restart is counted where its series begins, and nothing is counted acros
       covered_usec: 10,
       scrapes: 1,
       restarts: 1,
-      lowest_gap: 50,
-      highest_gap: 50,
+      lowest_percent: 50,
+      highest_percent: 50,
     },
   ]
 }
@@ -58,6 +58,7 @@ test "several series in one interval can add up to more than an Int holds" {
 // The second gap's one period falls in its last microsecond, and the third gap is idle.
 test "only the gaps that give an interval periods bound its percent" {
   snapshots = [at(0, 0, 0), at(5, 30, 10), at(12, 31, 11), at(15, 31, 11), at(20, 40, 15)]
-  expect apportion(snapshots, [0, 10, 20]).map(it => (Int(it.lowest_gap), Int(it.highest_gap)))
+  expect apportion(snapshots, [0, 10, 20])
+      .map(it => (Int(it.lowest_percent), Int(it.highest_percent)))
     == [(33, 33), (44, 100)]
 }

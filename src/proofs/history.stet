@@ -50,8 +50,9 @@ spec fn is_joined(whole: [Usage], earlier: [Usage], next: [Usage], splits_interv
     and (every i in earlier.size..whole.size { whole[i] == next[i - earlier.size + shared] })
     and (if splits_interval {
       last = earlier.size - 1
-      whole[last].lowest_gap == min(earlier[last].lowest_gap, next[0].lowest_gap)
-        and whole[last].highest_gap == max(earlier[last].highest_gap, next[0].highest_gap)
+      whole[last].lowest_percent == min(earlier[last].lowest_percent, next[0].lowest_percent)
+        and whole[last].highest_percent
+          == max(earlier[last].highest_percent, next[0].highest_percent)
     })
     and every column: Column {
       every i in 0..whole.size {
@@ -115,7 +116,7 @@ proof fn the_rest_is_empty(excerpt: Excerpt, snapshots: [Snapshot], part: Grid, 
   }
 
   prove every i in 0..excerpt.intervals.size {
-    excerpt.intervals[i].has_gaps_of(
+    excerpt.intervals[i].has_percents_of(
       snapshots,
       grid.edge(excerpt.skipped + i),
       grid.edge(excerpt.skipped + i + 1),

@@ -10,7 +10,7 @@ pub proof fn a_series_adds_up(snapshots: [Snapshot], first: Int, last: Int, coun
 
   if first < last {
     a_series_adds_up(snapshots, first, last - 1, counter)
-    only_one_pair_counts(
+    only_one_snapshot_adds(
       snapshots,
       snapshots.size,
       last,
@@ -37,7 +37,7 @@ pub proof fn a_series_is_covered(
   if first < last {
     middle = snapshots[last - 1].at
     a_series_is_covered(snapshots, first, last - 1, min(start, middle), min(end, middle))
-    only_one_pair_counts(
+    only_one_snapshot_adds(
       snapshots,
       snapshots.size,
       last,
@@ -131,7 +131,7 @@ proof fn counts_so_far(snapshots: [Snapshot], count: Int, start: Int, end: Int) 
   if count > 0 { counts_so_far(snapshots, count - 1, start, end) }
 }
 
-proof fn only_one_pair_counts(
+proof fn only_one_snapshot_adds(
   snapshots: [Snapshot],
   count: Int,
   later: Int,
@@ -146,8 +146,8 @@ proof fn only_one_pair_counts(
     == if count <= later {
       0
     } else {
-      pair_adds(snapshots[later - 1], snapshots[later], column, end)
-        - pair_adds(snapshots[later - 1], snapshots[later], column, start)
+      snapshot_adds(snapshots[later - 1], snapshots[later], column, end)
+        - snapshot_adds(snapshots[later - 1], snapshots[later], column, start)
     }
 }
 
