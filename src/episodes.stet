@@ -17,13 +17,15 @@ pub data Criteria { threshold: Threshold, shoulder: Threshold, min_covered_usec:
 // reaches `peak_percent`.
 pub data Episode { first: Int, past: Int, usage: Usage, peak_percent: i128, peak: Int }
 
-spec fn is_held(history: Excerpt, i: Int, threshold: Int) -> Bool {
-  history.amount(i, :counter(:periods)) > 0 and percent_at(history, i) >= threshold
+// The claims go by `spec_reaches` and `spec_percent`, and the code by `reaches` and `percent_of`.
+// They're kept apart so that one slip can't change both.
+spec fn spec_reaches(history: Excerpt, i: Int, threshold: Int) -> Bool {
+  history.amount(i, :counter(:periods)) > 0 and spec_percent(history, i) >= threshold
 }
 
 // An interval gets whole periods, so if it has few, its own percent can be far from any that was
 // scraped. That's why it's kept between those of its gaps.
-spec fn percent_at(history: Excerpt, i: Int) -> Int {
+spec fn spec_percent(history: Excerpt, i: Int) -> Int {
   interval = history.intervals.get(i - history.skipped) else return 0
   if interval.periods <= 0 { return 0 }
   own = 100 * interval.throttled_periods / interval.periods
@@ -37,9 +39,9 @@ spec fn sum_over(history: Excerpt, column: Column, first: Int, past: Int) -> Int
 // Whether these intervals all reach `percent`, and can't be made longer.
 spec fn is_run(history: Excerpt, first: Int, past: Int, percent: Int) -> Bool {
   first < past
-    and (every i in first..past { is_held(history, i, percent) })
-    and not is_held(history, first - 1, percent)
-    and not is_held(history, past, percent)
+    and (every i in first..past { spec_reaches(history, i, percent) })
+    and not spec_reaches(history, first - 1, percent)
+    and not spec_reaches(history, past, percent)
 }
 
 // Whether they're a run at the threshold that lasts long enough: an episode before it's widened.
@@ -61,9 +63,9 @@ pub spec fn Episode.matches(self, history: Excerpt) -> Bool {
     @usage.amount(column) == sum_over(history, column, @first, @past)
   })
     and @first <= @peak < @past
-    and percent_at(history, @peak) == @peak_percent
-    and (every i in @first..@past { percent_at(history, i) <= @peak_percent })
-    and every i in @first..@peak { percent_at(history, i) < @peak_percent }
+    and spec_percent(history, @peak) == @peak_percent
+    and (every i in @first..@past { spec_percent(history, i) <= @peak_percent })
+    and every i in @first..@peak { spec_percent(history, i) < @peak_percent }
 }
 
 // Whether they're in order of time, and no interval is in two of them.
@@ -100,8 +102,8 @@ pub fn episodes_in(history: Excerpt, criteria: Criteria) -> List<Episode> {
 
   var episodes = List<Episode>(), next: Int = history.skipped
   while next < history.end() {
-    invariant not (is_held(history, next - 1, criteria.threshold)
-      and is_held(history, next, criteria.threshold))
+    invariant not (spec_reaches(history, next - 1, criteria.threshold)
+      and spec_reaches(history, next, criteria.threshold))
     invariant every it in episodes {
       is_episode(history, it.first, it.past, criteria) and it.matches(history) and it.past <= next
     }
@@ -114,7 +116,7 @@ pub fn episodes_in(history: Excerpt, criteria: Criteria) -> List<Episode> {
       }
     }
 
-    if is_held_back(history.at(next), criteria.threshold) {
+    if reaches(history.at(next), criteria.threshold) {
       run = run_from(history, next, criteria.threshold)
       if run.usage.covered_usec >= criteria.min_covered_usec {
         // A later run that this one widens over is part of the same episode.
@@ -154,26 +156,26 @@ pub proof fn shoulder_never_changes_who_is_held_back(
 // Takes in the intervals on both sides of a run, for as long as they reach `shoulder`.
 fn widened(history: Excerpt, run: Episode, shoulder: Threshold) -> Episode {
   proved require run.matches(history)
-  proved require every i in run.first..run.past { is_held(history, i, shoulder) }
+  proved require every i in run.first..run.past { spec_reaches(history, i, shoulder) }
   claim result.first <= run.first and run.past <= result.past
   claim is_run(history, result.first, result.past, shoulder) and result.matches(history)
 
   var first = run.first
-  while is_held_back(history.at(first - 1), shoulder) { first -= 1 }
+  while reaches(history.at(first - 1), shoulder) { first -= 1 }
 
-  is_wider = first < run.first or is_held_back(history.at(run.past), shoulder)
+  is_wider = first < run.first or reaches(history.at(run.past), shoulder)
   if is_wider { run_from(history, first, shoulder) } else { run }
 }
 
 // Goes on from a held-back interval for as long as they stay held back.
 fn run_from(history: Excerpt, first: Int, threshold: Threshold) -> Episode {
-  proved require is_held(history, first, threshold)
+  proved require spec_reaches(history, first, threshold)
   claim result.first == first and result.matches(history)
-  claim every i in first..result.past { is_held(history, i, threshold) }
-  claim not is_held(history, result.past, threshold)
+  claim every i in first..result.past { spec_reaches(history, i, threshold) }
+  claim not spec_reaches(history, result.past, threshold)
 
   var run = Episode { first, past: first, usage: Usage.empty(), peak_percent: 0, peak: first }
-  while is_held_back(history.at(run.past), threshold) {
+  while reaches(history.at(run.past), threshold) {
     invariant every column: Column {
       run.usage.amount(column) == sum_over(history, column, first, run.past)
     }
@@ -198,13 +200,16 @@ fn run_from(history: Excerpt, first: Int, threshold: Threshold) -> Episode {
   run
 }
 
-fn is_held_back(interval: Usage, threshold: Threshold) -> Bool {
+fn reaches(interval: Usage, threshold: Threshold) -> Bool {
   percent_of(interval) >= i128(threshold)
 }
 
 fn percent_of(interval: Usage) -> i128 {
-  // With no periods, or with gaps that all have one percent, there's nothing to work out.
-  if interval.lowest_percent >= interval.highest_percent { return interval.highest_percent }
+  if interval.periods == 0 { return 0 }
+
+  // This saves a division where its gaps all have one percent, as they do at a fine resolution.
+  if interval.lowest_percent == interval.highest_percent { return interval.highest_percent }
+
   own = interval.throttled_periods * 100 / interval.periods
   own.clamp(interval.lowest_percent, interval.highest_percent)
 }

@@ -31,5 +31,5 @@ pub proof fn no_episode_is_hidden(
     if has_gap_at(snapshots, percent, grid.edge(i), grid.edge(i + 1)) { percent >= threshold }
   }
 
-  claim is_held(excerpt, i, threshold)
+  claim spec_reaches(excerpt, i, threshold)
 }
