@@ -14,6 +14,11 @@ import ./usage { Column, Excerpt, Usage, give_the_same, in_order, rise }
 // Finer days would crowd the cache, and save little, since they have few snapshots to an interval.
 const finest_cached = 300_000_000  // five minutes
 
+// Whether this much time is worth caching. Only whole days are, since requests seldom share a part.
+fn is_worth_caching(length: Int, resolution: Int) -> Bool {
+  length >= day_length and resolution >= finest_cached
+}
+
 // Whether there's an item for each of the grid's intervals, which shows what the snapshots give it.
 pub spec fn is_history(intervals: [Usage], snapshots: [Snapshot], grid: Grid) -> Bool {
   intervals.size == grid.interval_count()
@@ -47,7 +52,7 @@ pub fn history_of(state: Frozen<State>, container: Container, grid: Grid) -> Lis
     if tasks.is_canceled() { fail error.stopped("the request was canceled") }
 
     splits_interval = day.start != grid.start and day.start % grid.resolution != 0
-    next = day_of(state, container, day)
+    next = cached_or_read(state, container, day)
     spec earlier = intervals
     join(edit intervals, next, splits_interval)
     prove if done > 0 and cache_was_right() {
@@ -109,7 +114,7 @@ fn around_life(seen: Seen, grid: Grid) -> Grid? {
       and min(grid.end, seen.last + 1) <= part.end <= grid.end
   }
 
-  uses_cache = grid.resolution >= finest_cached and seen.last - seen.first >= day_length
+  uses_cache = is_worth_caching(seen.last - seen.first, grid.resolution)
   unit = if uses_cache { day_length } else { 1 }
   start = max(grid.start, seen.first / unit * unit)
   end = min(grid.end, (seen.last / unit + 1) * unit)
@@ -141,16 +146,21 @@ spec fn DayKey.fits(self, state: State) -> Bool {
     and @snapshots.stands_for(state.snapshots_of(@container), @day.start, @day.end)
 }
 
-fn day_of(state: Frozen<State>, container: Container, day: Grid) -> List<Usage> {
+// Returns the intervals of a day, or of part of one.
+fn cached_or_read(state: Frozen<State>, container: Container, day: Grid) -> List<Usage> {
+  proved require day.end - day.start <= day_length
   claim if succeeds and cache_was_right() { is_history(result, state.snapshots_of(container), day) }
 
-  is_whole_day = day.end - day.start == day_length
-  if not is_whole_day or day.resolution < finest_cached { return work_out(state, container, day) }
+  if not is_worth_caching(day.end - day.start, day.resolution) {
+    return read_uncached(state, container, day)
+  }
 
   snapshots = fingerprint_of(state, container, day)
-  if snapshots.count == 0 { return work_out(state, container, day) }  // That costs next to nothing.
 
-  cached_day(state, DayKey { container, day, snapshots })
+  // That costs next to nothing.
+  if snapshots.count == 0 { return read_uncached(state, container, day) }
+
+  read_through_cache(state, DayKey { container, day, snapshots })
 }
 
 fn fingerprint_of(state: Frozen<State>, container: Container, day: Grid) -> Fingerprint {
@@ -162,43 +172,43 @@ fn fingerprint_of(state: Frozen<State>, container: Container, day: Grid) -> Fing
 }
 
 // What's cached under a key is the history for that key, as it stood when it was worked out.
-fn cached_day(state: Frozen<State>, key: DayKey) -> List<Usage> {
+fn read_through_cache(state: Frozen<State>, key: DayKey) -> List<Usage> {
   proved require key.fits(state)
   claim before cached.any_answer<DayKey, List<Usage>>(_, _, question, _) { question == key }
-  claim before work_out(version, container, day) {
+  claim before read_uncached(version, container, day) {
     identical(version, state) and container == key.container and day == key.day
   }
 
-  cached.any_answer("days", 24h, key, () => work_out(state, key.container, key.day))
+  cached.any_answer("days", 24h, key, () => read_uncached(state, key.container, key.day))
 }
 
 // A proof can't see into server/cached, so the claims about cached days rest on this.
 spec fn cache_was_right() -> Bool {
-  every cached_day(state, key) returned intervals {
+  every read_through_cache(state, key) returned intervals {
     is_history(intervals, state.snapshots_of(key.container), key.day)
   }
 }
 
-// This is called once for a range, and not for its parts, so that `cached_day` can claim which
-// range.
-fn work_out(state: Frozen<State>, container: Container, grid: Grid) -> List<Usage> {
+// Works out a range from the store. Unlike `read_in_halves`, it's called just once for the whole
+// range, so `read_through_cache` can claim which range that is.
+fn read_uncached(state: Frozen<State>, container: Container, grid: Grid) -> List<Usage> {
   claim if succeeds { is_history(result, state.snapshots_of(container), grid) }
 
-  in_parts(state, container, grid)
+  read_in_halves(state, container, grid)
 }
 
-// A range with too many snapshots for one read is worked out in halves.
-fn in_parts(state: Frozen<State>, container: Container, grid: Grid) -> List<Usage> {
+// A range with too many snapshots for one read is halved until its parts have few enough.
+fn read_in_halves(state: Frozen<State>, container: Container, grid: Grid) -> List<Usage> {
   decreases grid.end - grid.start
   claim if succeeds { is_history(result, state.snapshots_of(container), grid) }
 
-  at_once = store.read_state(copy state, rows => from_rows(rows, container, grid))
+  at_once = store.read_state(copy state, rows => try_read_at_once(rows, container, grid))
   if take at_once is some(intervals) { return intervals }
 
   middle = (grid.start + grid.end) / 2
   (first, second) = (Grid { ..grid, end: middle }, Grid { ..grid, start: middle })
-  var intervals = in_parts(state, container, first)
-  next = in_parts(state, container, second)
+  var intervals = read_in_halves(state, container, first)
+  next = read_in_halves(state, container, second)
   spec earlier = intervals
   join(edit intervals, next, splits_interval: middle % grid.resolution != 0)
   proof joins_up(state.snapshots_of(container), first, second, earlier, next, intervals)
@@ -206,7 +216,7 @@ fn in_parts(state: Frozen<State>, container: Container, grid: Grid) -> List<Usag
 }
 
 // Returns none if the range has too many snapshots to read at once.
-fn from_rows(state: State, container: Container, grid: Grid) -> List<Usage>? {
+fn try_read_at_once(state: State, container: Container, grid: Grid) -> List<Usage>? {
   claim match result {
     some(intervals) => is_history(intervals, state.snapshots_of(container), grid)
     none => grid.end - grid.start >= 2
