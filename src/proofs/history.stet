@@ -17,6 +17,7 @@ pub proof fn a_history_adds_up(
   }
 }
 
+// Whether `whole` is `earlier` and then `next`, with only an interval that they share changed.
 spec fn is_joined(whole: [Usage], earlier: [Usage], next: [Usage], splits_interval: Bool) -> Bool {
   shared = if splits_interval { 1 } else { 0 }
   earlier.size >= shared
@@ -24,22 +25,16 @@ spec fn is_joined(whole: [Usage], earlier: [Usage], next: [Usage], splits_interv
     and whole.size == earlier.size + next.size - shared
     and (every i in 0..earlier.size - shared { whole[i] == earlier[i] })
     and (every i in earlier.size..whole.size { whole[i] == next[i - earlier.size + shared] })
-    and (if splits_interval {
-      last = earlier.size - 1
-      whole[last].lowest_percent == min(earlier[last].lowest_percent, next[0].lowest_percent)
-        and whole[last].highest_percent
-          == max(earlier[last].highest_percent, next[0].highest_percent)
-    })
+    and if splits_interval {
+      is_merged(whole[earlier.size - 1], earlier[earlier.size - 1], next[0])
+    }
+}
+
+spec fn is_merged(whole: Usage, first: Usage, second: Usage) -> Bool {
+  whole.lowest_percent == min(first.lowest_percent, second.lowest_percent)
+    and whole.highest_percent == max(first.highest_percent, second.highest_percent)
     and every column: Column {
-      every i in 0..whole.size {
-        whole[i].amount(column)
-          == (if i < earlier.size { earlier[i].amount(column) } else { 0 })
-            + (if i >= earlier.size - shared {
-              next[i - earlier.size + shared].amount(column)
-            } else {
-              0
-            })
-      }
+      whole.amount(column) == first.amount(column) + second.amount(column)
     }
 }
 
