@@ -9,7 +9,7 @@ import sys
 import time
 
 sys.path.insert(0, os.path.join(os.path.dirname(os.path.abspath(__file__)), "..", "test", "support"))
-from service import DAY, Service, at
+from service import DAY, Service, at, snapshot_of
 
 
 def ask(key, containers):
@@ -18,11 +18,9 @@ def ask(key, containers):
 
 with Service(STET_MEMORY="128M") as service:
     scraper, dashboard = service.new_key("scraper"), service.new_key("dashboard")
-    batch = [
-        {"container": "w", "at": at(second), "periods": second * 10, "throttled_periods": second * 3, "throttled_usec": second * 91_170}
-        for second in [0, 30 * DAY]
-    ]
-    service.post("/snapshots", scraper, {"snapshots": batch})
+    service.post_snapshots(scraper, [
+        snapshot_of("w", second, second * 10, second * 3, second * 91_170) for second in [0, 30 * DAY]
+    ])
 
     never_read = [ask(dashboard, ["w"] * 300) for _ in range(10)]
     time.sleep(2)

@@ -9,7 +9,7 @@ import os
 import sys
 
 sys.path.insert(0, os.path.join(os.path.dirname(os.path.abspath(__file__)), "..", "test", "support"))
-from service import DAY, Service, at, timed
+from service import DAY, Service, snapshot_of, timed
 
 MIDNIGHT = 1100 * DAY  # 2027-01-05
 WANTED = (MIDNIGHT + 1e-6, MIDNIGHT + DAY, "1d")
@@ -22,10 +22,7 @@ os.sched_setaffinity(0, [min(os.sched_getaffinity(0))])  # so that every request
 
 with Service(STET_MEMORY="4G") as service:
     scraper, dashboard = service.new_key("scraper"), service.new_key("dashboard")
-    service.post_snapshots(scraper, [
-        {"container": "dense", "at": at(MIDNIGHT + i / 10), "periods": i, "throttled_periods": i // 3, "throttled_usec": 9 * i}
-        for i in range(860_000)
-    ])
+    service.post_snapshots(scraper, [snapshot_of("dense", MIDNIGHT + i / 10, i, i // 3, 9 * i) for i in range(860_000)])
 
     # The last two need more CPU time than any request's limit could be set to.
     for method, count, encoding in [("POST", 300, "identity"), ("POST", 600, "gzip"), ("GET", 600, "gzip")]:

@@ -12,7 +12,7 @@ import sys
 import time
 
 sys.path.insert(0, os.path.join(os.path.dirname(os.path.abspath(__file__)), "..", "test", "support"))
-from service import DAY, Service, at, check_totals, timed
+from service import DAY, Service, check_totals, snapshot_of, timed
 
 END = 28 * DAY
 COUNTERS = ["periods", "throttled_periods", "throttled_usec"]
@@ -27,7 +27,7 @@ gaps = {name: [] for name in names}
 
 def scrape(second):
     """Returns a snapshot of each container. A few have restarted."""
-    snapshots, stamp = [], at(second)
+    snapshots = []
     for name in names:
         gaps[name].append(None)
         if second > 0 and rng.random() < 0.0001:
@@ -40,7 +40,7 @@ def scrape(second):
             if second <= END:
                 for counter, amount in zip(COUNTERS, change):
                     totals[name][counter] += amount
-        snapshots.append({"container": name, "at": stamp, **dict(zip(COUNTERS, latest[name]))})
+        snapshots.append(snapshot_of(name, second, *latest[name]))
     return snapshots
 
 
@@ -61,7 +61,7 @@ with Service() as service, concurrent.futures.ThreadPoolExecutor(1) as pool:
     with timed(f"storing {len(seconds) * len(names)} snapshots"):
         for i in range(0, len(seconds), 16):
             batch = [snapshot for second in seconds[i:i + 16] for snapshot in scrape(second)]
-            service.post("/snapshots", scraper, {"snapshots": batch})
+            service.post_snapshots(scraper, batch)
 
     later = itertools.count(END + 60, 60)
 
@@ -69,7 +69,7 @@ with Service() as service, concurrent.futures.ThreadPoolExecutor(1) as pool:
         reading, slowest = pool.submit(read, *args, **options), 0
         for second in itertools.islice(later, 10):
             began = time.monotonic()
-            service.post("/snapshots", scraper, {"snapshots": scrape(second)})
+            service.post_snapshots(scraper, scrape(second))
             slowest = max(slowest, time.monotonic() - began)
         result = reading.result()
         print(f"  the slowest scrape meanwhile: {slowest:.2f} s")

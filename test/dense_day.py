@@ -4,21 +4,14 @@ import os
 import sys
 
 sys.path.insert(0, os.path.join(os.path.dirname(os.path.abspath(__file__)), "support"))
-from service import DAY, Service, at, check_totals, timed
+from service import DAY, Service, check_totals, snapshot_of, timed
 
 PERIODS = DAY * 10
-
-
-def snapshot(n):
-    return {"container": "web", "at": at(n / 10), "periods": n, "throttled_periods": n // 3, "throttled_usec": n * 7}
-
 
 with Service(STET_MEMORY="128M") as service:
     scraper, dashboard = service.new_key("scraper"), service.new_key("dashboard")
     with timed(f"storing {PERIODS + 1} snapshots"):
-        for first in range(0, PERIODS + 1, 5000):
-            batch = [snapshot(n) for n in range(first, min(first + 5000, PERIODS + 1))]
-            service.post("/snapshots", scraper, {"snapshots": batch})
+        service.post_snapshots(scraper, [snapshot_of("web", n / 10, n, n // 3, n * 7) for n in range(PERIODS + 1)])
 
     totals = {"periods": PERIODS, "throttled_periods": PERIODS // 3, "throttled_usec": PERIODS * 7, "restarts": 0}
     for seconds in [1, 3600, DAY]:

@@ -5,7 +5,7 @@ import os
 import sys
 
 sys.path.insert(0, os.path.join(os.path.dirname(os.path.abspath(__file__)), "support"))
-from service import DAY, Service, at, check_totals, timed
+from service import DAY, Service, check_totals, snapshot_of, timed
 
 MOST = 2**63 - 1
 names = [f"{i:04}".ljust(512, "x") for i in range(1000)]
@@ -13,11 +13,7 @@ accented_names = [f"{i:04}" + "é" * 254 for i in range(1000)]  # Python sends e
 
 # Each container's counters rise by the most that they can, restart, and do it again.
 readings = [(0, 0), (100 * DAY, MOST), (101 * DAY, 0), (399 * DAY, MOST), (400 * DAY, MOST)]
-batch = [
-    {"container": name, "at": at(time), "periods": n, "throttled_periods": n, "throttled_usec": n}
-    for name in names
-    for time, n in readings
-]
+batch = [snapshot_of(name, second, n, n, n) for name in names for second, n in readings]
 totals = {"periods": 2 * MOST, "throttled_periods": 2 * MOST, "throttled_usec": 2 * MOST, "restarts": 1}
 
 with Service() as service:

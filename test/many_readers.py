@@ -8,15 +8,10 @@ import sys
 import time
 
 sys.path.insert(0, os.path.join(os.path.dirname(os.path.abspath(__file__)), "support"))
-from service import DAY, Service, at, timed
+from service import DAY, Service, at, snapshot_of, timed
 
 END = 28 * DAY
 names = ["web", "db", "mail"]
-
-
-def snapshot(name, second):
-    n = second * 10
-    return {"container": name, "at": at(second), "periods": n, "throttled_periods": n // 3, "throttled_usec": n * 9_117}
 
 
 def read(key, resolution):
@@ -37,9 +32,11 @@ def ask_and_never_read(key):
 
 with Service(STET_MEMORY="256M") as service:
     scraper, dashboards = service.new_key("scraper"), [service.new_key("dashboard") for _ in range(4)]
-    batch = [snapshot(name, second) for name in names for second in range(0, END + 1, 60)]
-    for first in range(0, len(batch), 5000):
-        service.post("/snapshots", scraper, {"snapshots": batch[first:first + 5000]})
+    service.post_snapshots(scraper, [
+        snapshot_of(name, second, second * 10, second * 10 // 3, second * 91_170)
+        for name in names
+        for second in range(0, END + 1, 60)
+    ])
 
     read_together(dashboards[:1], ["30s"] * 40)
 

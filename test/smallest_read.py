@@ -69,11 +69,10 @@ def check_behind(stalls):
 for memory in ["128M", "200M"]:
     with Service(STET_MEMORY=memory) as service:
         scraper, hog, other = service.new_key("scraper"), service.new_key("dashboard"), service.new_key("dashboard")
-        last = snapshot_of("web", END, 24_192_000, 8_000_000) | {"throttled_usec": 90_000_000_000}
         service.post_snapshots(scraper, [
-            it | {"container": name}
+            snapshot_of(name, *reading)
             for name in ["web"] + [f"pod/{i}" for i in range(2000)]
-            for it in [snapshot_of("web", START, 0, 0), last]
+            for reading in [(START, 0, 0, 0), (END, 24_192_000, 8_000_000, 90_000_000_000)]
         ])
 
         for stall in STALLS:

@@ -128,8 +128,8 @@ class Service:
         return json.loads(body)
 
 
-def snapshot_of(container, second, periods, throttled):
-    return {"container": container, "at": at(second), "periods": periods, "throttled_periods": throttled, "throttled_usec": 0}
+def snapshot_of(container, second, periods, throttled, usec=0):
+    return {"container": container, "at": at(second), "periods": periods, "throttled_periods": throttled, "throttled_usec": usec}
 
 
 def check_totals(history, expected):
