@@ -3,17 +3,16 @@
 
 Run it with the built program's path in PROGRAM, and a free port in PORT.
 """
-import json
 import os
 import sys
 import time
 
 sys.path.insert(0, os.path.join(os.path.dirname(os.path.abspath(__file__)), "..", "test", "support"))
-from service import DAY, Service, at, snapshot_of
+from service import DAY, Service, snapshot_of
 
 
 def ask(key, containers):
-    return service.send("/histories", key, {"containers": containers, "from": at(0), "to": at(28 * DAY), "resolution": "1m"})
+    return service.histories(key, containers, 0, 28 * DAY, "1m", accepts_gzip=False)
 
 
 with Service(STET_MEMORY="128M") as service:
@@ -25,8 +24,7 @@ with Service(STET_MEMORY="128M") as service:
     never_read = [ask(dashboard, ["w"] * 300) for _ in range(10)]
     time.sleep(2)
     began = time.monotonic()
-    reply = ask(dashboard, ["w"]).getresponse()
+    assert ask(dashboard, ["w"]).json(503)["error"] == "busy"
     waited = time.monotonic() - began
-    print(f"{reply.status} after {waited:.1f} s")
-    assert reply.status == 503 and json.load(reply)["error"] == "busy"
+    print(f"503 after {waited:.1f} s")
     assert 300 <= waited < 310

@@ -3,8 +3,6 @@
 
 Run it with the built program's path in PROGRAM, and a free port in PORT.
 """
-import gzip
-import json
 import os
 import sys
 
@@ -25,17 +23,13 @@ with Service(STET_MEMORY="4G") as service:
     service.post_snapshots(scraper, [snapshot_of("dense", MIDNIGHT + i / 10, i, i // 3, 9 * i) for i in range(860_000)])
 
     # The last two need more CPU time than any request's limit could be set to.
-    for method, count, encoding in [("POST", 300, "identity"), ("POST", 600, "gzip"), ("GET", 600, "gzip")]:
+    for method, count, accepts_gzip in [("POST", 300, False), ("POST", 600, True), ("GET", 600, True)]:
         with timed(f"{count} histories by {method}"):
-            reply = service.ask_for_histories(method, dashboard, ["dense"] * count, *WANTED, encoding).getresponse()
-            body = reply.read()
-        assert reply.status == 200, body
-        assert json.loads(gzip.decompress(body) if encoding == "gzip" else body)["histories"] == [HISTORY] * count
+            reply = service.histories(dashboard, ["dense"] * count, *WANTED, method, accepts_gzip).json()
+        assert reply["histories"] == [HISTORY] * count
 
     # These slow each other down, so that a single day of a single history takes over a minute.
     with timed("700 readers"):
-        readers = [service.ask_for_histories("GET", dashboard, ["dense"], *WANTED) for _ in range(700)]
-        for connection in readers:
-            reply = connection.getresponse()
-            assert reply.status == 200, reply.read()
-            assert json.load(reply)["histories"] == [HISTORY]
+        readers = [service.histories(dashboard, ["dense"], *WANTED, "GET", accepts_gzip=False) for _ in range(700)]
+        for call in readers:
+            assert call.json()["histories"] == [HISTORY]

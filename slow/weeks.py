@@ -6,6 +6,7 @@ Run it with the built program's path in PROGRAM, and a free port in PORT.
 import bisect
 import concurrent.futures
 import itertools
+import json
 import os
 import random
 import sys
@@ -65,20 +66,25 @@ with Service() as service, concurrent.futures.ThreadPoolExecutor(1) as pool:
 
     later = itertools.count(END + 60, 60)
 
-    def while_scraping(read, *args, **options):
-        reading, slowest = pool.submit(read, *args, **options), 0
+    def while_scraping(what, ask, *args):
+        def read():
+            with timed(what):
+                return ask(*args).read()
+
+        reading, slowest = pool.submit(read), 0
         for second in itertools.islice(later, 10):
             began = time.monotonic()
             service.post_snapshots(scraper, scrape(second))
             slowest = max(slowest, time.monotonic() - began)
-        result = reading.result()
+        result = json.loads(reading.result())
         print(f"  the slowest scrape meanwhile: {slowest:.2f} s")
         return result
 
     resolutions = ["1m", "5m", "5m", "15m", "15m", "1h", "1h", "1d", "1d"]
     in_episodes = {}
     for resolution in resolutions:
-        for history in while_scraping(service.histories, dashboard, names, 0, END, resolution)["histories"]:
+        reply = while_scraping(f"histories at {resolution}", service.histories, dashboard, names, 0, END, resolution)
+        for history in reply["histories"]:
             check_totals(history, totals[history["container"]])
             in_episodes[resolution, history["container"]] = throttled_in_episodes(history)
 
@@ -86,6 +92,6 @@ with Service() as service, concurrent.futures.ThreadPoolExecutor(1) as pool:
     service.kill()
     service.start()
     for resolution in resolutions:
-        report = while_scraping(service.report, dashboard, 0, END, resolution)
+        report = while_scraping(f"a report at {resolution}", service.report, dashboard, 0, END, resolution)
         ranked = sorted((-in_episodes[resolution, name], name) for name in names)
         assert [(-it["throttled_periods"], it["container"]) for it in report["containers"]] == ranked[:50]

@@ -1,6 +1,5 @@
 #!/usr/bin/env python3
 """Damages the stored snapshots, and recovers them by running README.md's commands just as they're shown."""
-import json
 import os
 import pathlib
 import subprocess
@@ -8,7 +7,7 @@ import sys
 import tempfile
 
 sys.path.insert(0, os.path.join(os.path.dirname(os.path.abspath(__file__)), "support"))
-from service import DAY, LOGIN, Service, snapshot_of
+from service import DAY, LOGIN, Call, Service, snapshot_of
 
 README = (pathlib.Path(__file__).resolve().parent.parent / "README.md").read_text()
 COUNT = 200_000  # enough that some have moved from the journal to a table's file
@@ -38,11 +37,11 @@ def flip_a_bit():
 
 
 def login_status(name):
-    return service.send("/login", None, LOGIN | {"name": name}).getresponse().status
+    return Call("POST", "/login", body=LOGIN | {"name": name}).status()
 
 
-def ask_for_report():
-    return service.ask_for_report(dashboard["key"], 0, 400 * DAY, "1d").getresponse()
+def report_on_everything(key):
+    return service.report(key, 0, 400 * DAY, "1d")
 
 
 with tempfile.TemporaryDirectory() as folder:
@@ -50,35 +49,34 @@ with tempfile.TemporaryDirectory() as folder:
     os.environ.pop("DATA", None)
     with Service(DATA="data", STET_MEMORY="128M") as service:
         scraper = service.new_key("scraper")
-        dashboard = service.post("/keys", service.log_in(), {"purpose": "dashboard", "label": "test"})
+        dashboard = service.create_key("dashboard")
         service.post_snapshots(scraper, [snapshot_of("web", n, n, n // 3) for n in range(COUNT)])
-        backed_up = service.histories(dashboard["key"], ["web"], 0, 3 * DAY, "1m")
+        backed_up = service.histories(dashboard["key"], ["web"], 0, 3 * DAY, "1m").json()
         stop()
         run_steps("Backing up")
         [backup] = pathlib.Path().glob("backup-*")
 
         start()
         later = {"snapshots": [snapshot_of("web", COUNT, COUNT, COUNT // 3)]}
-        service.post("/snapshots", scraper, later)
-        assert service.send(f"/keys/{dashboard['id']}", service.log_in(), None, "DELETE").getresponse().status == 204
-        assert ask_for_report().status == 401
+        Call("POST", "/snapshots", scraper, later).json()
+        assert Call("DELETE", f"/keys/{dashboard['id']}", service.log_in()).status() == 204
+        assert report_on_everything(dashboard["key"]).status() == 401
         reader = service.new_key("dashboard")
         stop()
 
         flip_a_bit()
         start(**REPLACE_OLGA)
-        reply = service.ask_for_report(reader, 0, 400 * DAY, "1d").getresponse()
-        assert (reply.status, json.load(reply)["error"]) == (500, "damaged")
+        assert report_on_everything(reader).json(500)["error"] == "damaged"
         assert (login_status("olga"), login_status("pavel")) == (401, 200)
         stop()
 
         # The revoked key and the removed operator are back, and the later snapshot is lost.
         run_steps("Restoring", BACKUP=str(backup))
         start()
-        assert service.histories(dashboard["key"], ["web"], 0, 3 * DAY, "1m") == backed_up
-        assert ask_for_report().status == 200
+        assert service.histories(dashboard["key"], ["web"], 0, 3 * DAY, "1m").json() == backed_up
+        assert report_on_everything(dashboard["key"]).status() == 200
         assert (login_status("olga"), login_status("pavel")) == (200, 401)
-        assert service.post("/snapshots", scraper, later)["stored"] == 1
+        assert Call("POST", "/snapshots", scraper, later).json()["stored"] == 1
         stop()
 
         start(**REPLACE_OLGA)

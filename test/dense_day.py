@@ -15,6 +15,6 @@ with Service(STET_MEMORY="128M") as service:
 
     totals = {"periods": PERIODS, "throttled_periods": PERIODS // 3, "throttled_usec": PERIODS * 7, "restarts": 0}
     for seconds in [1, 3600, DAY]:
-        [history] = service.histories(dashboard, ["web"], 0, DAY, f"{seconds}s")["histories"]
+        [history] = service.histories(dashboard, ["web"], 0, DAY, f"{seconds}s").json()["histories"]
         assert history["periods"] == history["scrapes"] == [seconds * 10] * (DAY // seconds)
         check_totals(history, totals)

@@ -28,7 +28,7 @@ with Service(STET_MEMORY="256M") as service:
 
     for method in ["GET", "POST"]:
         # Part of a day isn't cached, and these compress so well that nothing is sent until they end.
-        running = [service.ask_for_histories(method, dashboard, ["web"] * 1000, 1, DAY, "1d", "gzip") for _ in range(5)]
+        running = [service.histories(dashboard, ["web"] * 1000, 1, DAY, "1d", method) for _ in range(5)]
         for second in range(20):
             time.sleep(0.1)
             began = time.monotonic()
@@ -36,6 +36,6 @@ with Service(STET_MEMORY="256M") as service:
             assert time.monotonic() - began < 5
 
         assert not is_idle_for_a_second()
-        for connection in running:
-            connection.close()
+        for call in running:
+            call.hang_up()
         assert any(is_idle_for_a_second() for _ in range(10)), f"the work for {method} went on"

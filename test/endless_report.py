@@ -18,15 +18,15 @@ with Service(STET_MEMORY="256M") as service:
     ])
 
     # The first takes all of this key's room, and the others wait for it.
-    running = [service.ask_for_report(dashboard, 0, END, "25s") for _ in range(3)]
+    running = [service.report(dashboard, 0, END, "25s") for _ in range(3)]
     for second in range(20):
         time.sleep(0.1)
         began = time.monotonic()
         service.post_snapshots(scraper, [snapshot_of("db", second, second, second)])
         assert time.monotonic() - began < 5
 
-    for connection in running:
-        connection.close()
+    for call in running:
+        call.hang_up()
     began = time.monotonic()
-    assert service.report(dashboard, 0, END, "25s", prefix="db")["containers"][0]["throttled_periods"] == 19
+    assert service.report(dashboard, 0, END, "25s", prefix="db").json()["containers"][0]["throttled_periods"] == 19
     assert time.monotonic() - began < 15

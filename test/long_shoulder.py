@@ -17,7 +17,7 @@ def fastest_report(**options):
     times = []
     for _ in range(3):
         began = time.monotonic()
-        body = service.report_bytes(dashboard, 0, END, "1s", **options)
+        body = service.report(dashboard, 0, END, "1s", **options).read()
         times.append(time.monotonic() - began)
     print(f"{options}: {min(times):.2f} s")
     return json.loads(body), min(times)

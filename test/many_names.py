@@ -4,22 +4,20 @@
 The names take room too, even while their request waits, and even if it doesn't state its size.
 """
 import concurrent.futures
-import gzip
 import json
 import os
 import sys
 
 sys.path.insert(0, os.path.join(os.path.dirname(os.path.abspath(__file__)), "support"))
-from service import DAY, Service, at, timed
+from service import DAY, Service, timed
 
 names = [f"{i:04}".ljust(512, "x") for i in range(1000)]
-wanted = {"containers": names, "from": at(0), "to": at(DAY), "resolution": "1h"}
 
 with Service(STET_MEMORY="256M") as service:
     dashboard = service.new_key("dashboard")
 
     def read(in_chunks):
-        return gzip.decompress(service.post_for_bytes("/histories", dashboard, wanted, in_chunks))
+        return service.histories(dashboard, names, 0, DAY, "1h", in_chunks=in_chunks).read()
 
     alone = read(in_chunks=False)
     assert [history["container"] for history in json.loads(alone)["histories"]] == names

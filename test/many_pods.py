@@ -15,9 +15,9 @@ MONTH = (DECEMBER, DECEMBER + 28 * DAY)
 
 def read_together(keys, count, *args, **options):
     """Checks that each reader gets just what it would have got alone, and returns that."""
-    alone = service.report_bytes(keys[0], *args, **options)
+    alone = service.report(keys[0], *args, **options).read()
     with timed(f"{count} readers"), concurrent.futures.ThreadPoolExecutor(count) as pool:
-        assert all(pool.map(lambda i: service.report_bytes(keys[i % len(keys)], *args, **options) == alone, range(count)))
+        assert all(pool.map(lambda i: service.report(keys[i % len(keys)], *args, **options).read() == alone, range(count)))
     return json.loads(alone)
 
 
@@ -32,7 +32,8 @@ with Service(STET_MEMORY="256M") as service:
     # The time outside a pod's life is skipped, even where it's part of the same interval.
     for resolution in ["4w", "1h", "5m", "1m"]:
         began = time.monotonic()
-        report = service.report(dashboards[0], *MONTH, resolution, prefix="pod/")
+        with timed(f"a report on four weeks at {resolution}"):
+            report = service.report(dashboards[0], *MONTH, resolution, prefix="pod/").json()
         assert time.monotonic() - began < 10
         assert report["checked"] == report["held_back"] == 10_000
         assert [it["container"] for it in report["containers"]] == [f"pod/{i}" for i in range(9999, 9949, -1)]

@@ -1,22 +1,20 @@
 #!/usr/bin/env python3
 """Has many dashboards ask a small server for weeks of history at the same moment."""
 import concurrent.futures
-import gzip
 import os
 import random
 import sys
 import time
 
 sys.path.insert(0, os.path.join(os.path.dirname(os.path.abspath(__file__)), "support"))
-from service import DAY, Service, at, snapshot_of, timed
+from service import DAY, Service, snapshot_of, timed
 
 END = 28 * DAY
 names = ["web", "db", "mail"]
 
 
 def read(key, resolution):
-    wanted = {"containers": names, "from": at(0), "to": at(END), "resolution": resolution}
-    return gzip.decompress(service.post_for_bytes("/histories", key, wanted))
+    return service.histories(key, names, 0, END, resolution).read()
 
 
 def read_together(keys, resolutions):
@@ -27,7 +25,7 @@ def read_together(keys, resolutions):
 
 
 def ask_and_never_read(key):
-    return service.send("/histories", key, {"containers": names * 100, "from": at(0), "to": at(END), "resolution": "1m"})
+    return service.histories(key, names * 100, 0, END, "1m", accepts_gzip=False)
 
 
 with Service(STET_MEMORY="256M") as service:
@@ -51,7 +49,7 @@ with Service(STET_MEMORY="256M") as service:
     assert time.monotonic() - began < 30
 
     # Hanging up gives its room back.
-    for connection in stalled:
-        connection.close()
+    for call in stalled:
+        call.hang_up()
     read(dashboards[0], "25s")
     assert time.monotonic() - began < 50

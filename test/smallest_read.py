@@ -1,13 +1,11 @@
 #!/usr/bin/env python3
 """Has one key stall a small server in every way, while another asks for one minute of one container."""
-import gzip
-import json
 import os
 import sys
 import time
 
 sys.path.insert(0, os.path.join(os.path.dirname(os.path.abspath(__file__)), "support"))
-from service import DAY, Service, snapshot_of
+from service import DAY, Call, Service, Unfinished, snapshot_of
 
 START = 1072 * DAY  # 2026-12-08
 END = START + 28 * DAY
@@ -18,15 +16,15 @@ RESOLUTIONS = ["24.193s", "30s", "1m", "5m", "1h"]
 
 
 def unread_histories(method, resolution, count):
-    return lambda: service.ask_for_histories(method, hog, ["web"] * count, START, END, resolution)
+    return lambda: service.histories(hog, ["web"] * count, START, END, resolution, method, accepts_gzip=False)
 
 
 def endless_report(resolution, **options):
-    return lambda: service.ask_for_report(hog, START, END, resolution, **options)
+    return lambda: service.report(hog, START, END, resolution, **options)
 
 
 def endless_body(sent, stated_size):
-    return lambda: service.begin_body("/histories", hog, b" " * sent, stated_size)
+    return lambda: Call("POST", "/histories", hog, Unfinished(sent, stated_size))
 
 
 STALLS = [
@@ -38,32 +36,25 @@ STALLS = [
 ]
 
 
-def answer_to(connection):
-    connection.sock.settimeout(5)
-    reply = connection.getresponse()
-    assert reply.status == 200, reply.read()
-    return json.load(gzip.open(reply) if reply.getheader("content-encoding") else reply)
-
-
 def check_smallest_reads():
     for method, in_chunks in [("GET", False), ("POST", False), ("POST", True)]:
-        reply = answer_to(service.ask_for_histories(method, other, ["web"], *MINUTE, in_chunks=in_chunks))
-        assert reply["histories"][0]["periods"] == [600]
-    assert answer_to(service.ask_for_report(other, *MINUTE, prefix="web"))["containers"][0]["periods"] == 600
+        call = service.histories(other, ["web"], *MINUTE, method, accepts_gzip=False, in_chunks=in_chunks, timeout=5)
+        assert call.json()["histories"][0]["periods"] == [600]
+    assert service.report(other, *MINUTE, prefix="web", timeout=5).json()["containers"][0]["periods"] == 600
 
 
 def check_behind(stalls):
-    connections = [stall() for stall in stalls]
+    calls = [stall() for stall in stalls]
     time.sleep(0.3)
     check_smallest_reads()
 
     # Nor do they wait behind the same key's larger reads, which may have to wait for the stalled ones.
     for names in [["web"], ["x" * 512] * 100]:
-        connections.append(service.ask_for_histories("POST", other, names, START, END, "25s", in_chunks=True))
+        calls.append(service.histories(other, names, START, END, "25s", accepts_gzip=False, in_chunks=True))
     time.sleep(0.1)
     check_smallest_reads()
-    for connection in connections:
-        connection.close()
+    for call in calls:
+        call.hang_up()
 
 
 for memory in ["128M", "200M"]:

@@ -1,18 +1,24 @@
-"""Starts the built server, and calls it. PROGRAM is its path, and PORT is a free port."""
+"""Starts the built server, and calls it. PROGRAM is its path, and PORT is a free port.
+
+Every request is a Call. `Service.histories` and `Service.report` start one for those routes, and a
+script makes its own for any other.
+"""
 import contextlib
+import dataclasses
 import datetime
 import gzip
 import http.client
 import json
 import os
+import select
 import subprocess
 import tempfile
 import time
 import urllib.parse
-import urllib.request
 
 START = datetime.datetime(2024, 1, 1, tzinfo=datetime.timezone.utc)
 DAY = 86_400
+TIMEOUT = 330  # seconds, which outlasts a queue's five minutes
 LOGIN = {"name": "olga", "password": "a long password"}
 
 
@@ -25,6 +31,76 @@ def timed(what):
     began = time.monotonic()
     yield
     print(f"{what}: {time.monotonic() - began:.2f} s", flush=True)
+
+
+@dataclasses.dataclass
+class Unfinished:
+    """A body that stops after some spaces. It's sent in chunks, unless it states a size."""
+    spaces: int = 1
+    stated_size: int | None = None
+
+
+class Call:
+    """Sends a request on a connection of its own, and leaves the response unread until it's asked for.
+
+    The body is None, a value to send as JSON, or an Unfinished.
+    """
+
+    def __init__(self, method, path, token=None, body=None, accepts_gzip=False, in_chunks=False, timeout=TIMEOUT):
+        self.accepts_gzip = accepts_gzip
+        self.connection = http.client.HTTPConnection("127.0.0.1", os.environ["PORT"], timeout=timeout)
+        headers = {"accept-encoding": "gzip" if accepts_gzip else "identity"}
+        if token:
+            headers["authorization"] = f"Bearer {token}"
+        data, framing = encode(body, in_chunks)
+        self.connection.request(method, path, data, headers | framing)
+
+    def send_chunk(self, data):
+        self.connection.send(chunk_of(data))
+
+    def has_answer(self):
+        return bool(select.select([self.connection.sock], [], [], 0)[0])
+
+    def status(self):
+        with contextlib.closing(self.connection):
+            return self.connection.getresponse().status
+
+    def read(self, status=200):
+        """Checks the response's status, and returns its body, decompressed."""
+        with contextlib.closing(self.connection):
+            reply = self.connection.getresponse()
+            body = reply.read()
+        assert reply.status == status, (reply.status, body)
+        return gzip.decompress(body) if self.accepts_gzip and status == 200 else body
+
+    def json(self, status=200):
+        return json.loads(self.read(status))
+
+    def hang_up(self):
+        self.connection.close()
+
+
+def encode(body, in_chunks):
+    """Returns the bytes to send for a body, and the headers that describe them."""
+    if body is None:
+        return None, {}
+
+    chunked = {"transfer-encoding": "chunked"}
+    if isinstance(body, Unfinished):
+        start = b" " * body.spaces
+        return (start, {"content-length": body.stated_size}) if body.stated_size else (chunk_of(start), chunked)
+
+    data, headers = json.dumps(body, separators=(",", ":")).encode(), {"content-type": "application/json"}
+    if not in_chunks:
+        return data, headers
+
+    # The first is short, so that even a small body takes several. An empty one ends them.
+    pieces = [data[:10], *(data[i:i + 65_536] for i in range(10, len(data), 65_536)), b""]
+    return b"".join(map(chunk_of, pieces)), headers | chunked
+
+
+def chunk_of(data):
+    return b"%x\r\n%s\r\n" % (len(data), data)
 
 
 class Service:
@@ -50,82 +126,33 @@ class Service:
         self.process.kill()
         self.process.wait()
 
-    def send(self, path, token, body, method="POST"):
-        """Sends a request, and returns its connection with the response unread."""
-        connection = http.client.HTTPConnection("127.0.0.1", os.environ["PORT"], timeout=330)
-        headers = {"content-type": "application/json"} | ({"authorization": f"Bearer {token}"} if token else {})
-        connection.request(method, path, None if body is None else json.dumps(body, separators=(",", ":")), headers)
-        return connection
-
-    def begin_body(self, path, token, start=b" ", stated_size=None):
-        """Sends the start of a body, in chunks unless it has a stated size, and returns its connection."""
-        connection = http.client.HTTPConnection("127.0.0.1", os.environ["PORT"], timeout=330)
-        connection.putrequest("POST", path)
-        connection.putheader("authorization", f"Bearer {token}")
-        connection.putheader(*(("content-length", stated_size) if stated_size else ("transfer-encoding", "chunked")))
-        connection.endheaders(start if stated_size else b"%x\r\n%s\r\n" % (len(start), start))
-        return connection
-
-    def post_for_bytes(self, path, token, body, in_chunks=False):
-        headers = {"content-type": "application/json", "accept-encoding": "gzip"}
-        if token:
-            headers["authorization"] = f"Bearer {token}"
-        url = f"http://127.0.0.1:{os.environ['PORT']}{path}"
-        data = json.dumps(body).encode()
-        if in_chunks:  # A list is sent with no Content-Length.
-            data = [data[i:i + 65_536] for i in range(0, len(data), 65_536)]
-        with urllib.request.urlopen(urllib.request.Request(url, data, headers), timeout=300) as reply:
-            return reply.read()
-
-    def post_snapshots(self, key, snapshots):
-        for first in range(0, len(snapshots), 5000):
-            self.post("/snapshots", key, {"snapshots": snapshots[first:first + 5000]})
-
-    def post(self, path, token, body):
-        return json.loads(self.post_for_bytes(path, token, body))
-
     def log_in(self):
-        return self.post("/login", None, LOGIN)["token"]
+        return Call("POST", "/login", body=LOGIN).json()["token"]
+
+    def create_key(self, purpose):
+        return Call("POST", "/keys", self.log_in(), {"purpose": purpose, "label": "test"}).json(201)
 
     def new_key(self, purpose):
-        return self.post("/keys", self.log_in(), {"purpose": purpose, "label": "test"})["key"]
+        return self.create_key(purpose)["key"]
 
-    def histories(self, key, containers, start, end, resolution):
-        wanted = {"containers": containers, "from": at(start), "to": at(end), "resolution": resolution}
-        with timed(f"{len(containers)} containers over {(end - start) / DAY:g} days at {resolution}"):
-            packed = self.post_for_bytes("/histories", key, wanted)
-        return json.loads(gzip.decompress(packed))
+    def post_snapshots(self, key, snapshots):
+        """Stores any number of them, in as many batches as that takes."""
+        for first in range(0, len(snapshots), 5000):
+            Call("POST", "/snapshots", key, {"snapshots": snapshots[first:first + 5000]}).json()
 
-    def ask_for_histories(self, method, key, containers, start, end, resolution, encoding="identity", in_chunks=False):
-        """Sends the request, and returns its connection with the response unread."""
+    def histories(self, key, containers, start, end, resolution, method="POST", accepts_gzip=True, **how):
+        """Starts a Call for histories. `how` has any more of its arguments."""
         wanted = {"from": at(start), "to": at(end), "resolution": resolution}
-        headers = {"authorization": f"Bearer {key}", "accept-encoding": encoding}
-        connection = http.client.HTTPConnection("127.0.0.1", os.environ["PORT"], timeout=330)
         if method == "GET":
-            query = urllib.parse.urlencode(wanted | {"container": containers}, doseq=True)
-            connection.request("GET", f"/histories?{query}", None, headers)
+            path, body = "/histories?" + urllib.parse.urlencode(wanted | {"container": containers}, doseq=True), None
         else:
-            body = json.dumps(wanted | {"containers": containers}).encode()
-            connection.request("POST", "/histories", [body[:10], body[10:]] if in_chunks else body, headers)
-        return connection
+            path, body = "/histories", wanted | {"containers": containers}
+        return Call(method, path, key, body, accepts_gzip, **how)
 
-    def ask_for_report(self, key, start, end, resolution, **options):
-        """Sends the request, and returns its connection with the response unread."""
+    def report(self, key, start, end, resolution, timeout=TIMEOUT, **options):
+        """Starts a Call for a report. `options` has any more of its parameters."""
         query = urllib.parse.urlencode({"from": at(start), "to": at(end), "resolution": resolution} | options)
-        connection = http.client.HTTPConnection("127.0.0.1", os.environ["PORT"], timeout=330)
-        connection.request("GET", f"/episodes?{query}", None, {"authorization": f"Bearer {key}", "accept-encoding": "gzip"})
-        return connection
-
-    def report_bytes(self, *args, **options):
-        with contextlib.closing(self.ask_for_report(*args, **options)) as connection:
-            reply = connection.getresponse()
-            assert reply.status == 200, reply.read()
-            return gzip.decompress(reply.read())
-
-    def report(self, key, start, end, resolution, **options):
-        with timed(f"a report over {(end - start) / DAY:g} days at {resolution}"):
-            body = self.report_bytes(key, start, end, resolution, **options)
-        return json.loads(body)
+        return Call("GET", f"/episodes?{query}", key, accepts_gzip=True, timeout=timeout)
 
 
 def snapshot_of(container, second, periods, throttled, usec=0):
