@@ -271,7 +271,7 @@ The numbers are those of the rules in NOTES.md.
 - That many of the largest reports at once fit in a small server's memory (8), and that a long one
   doesn't hold up a scraper (the scripts in test/), or run out of CPU time (slow/long_report.py).
 - That histories succeed however long they take (15, slow/long_history.py). That they don't hold up a
-  scraper, and stop at a hang-up (test/endless_history.py).
+  scraper, and stop at a hang-up (test/endless_reads.py).
 - That a report takes about as long with `shoulder` as without it (test/long_shoulder.py).
 - That valid requests are accepted up to each limit, and refused past it. That a `from` or `to` is
   refused for digits past the nanoseconds, since the proof starts from the time as it was parsed.
