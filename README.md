@@ -1,30 +1,47 @@
 # Throttling History Service
-An HTTP service that stores the CPU throttling counters scraped from containers, and serves them as
-histories at any resolution. It spreads the counters' change over missed scrapes, and counts nothing
-across a restart. It also reports which containers were held back most, and when. NOTES.md has the
-finer rules.
+This service is for people who run containers under CPU quotas, and need to know *when* a quota held a
+container back. It feeds their dashboards and capacity reviews.
 
-## Running it
-Build it with `stet build`, and start it with an operator's name and password:
+Linux gives a container its quota of CPU time anew in each *period*, which is usually 100 ms. If the
+container uses up its quota, it's paused until the next period, which makes the current one a
+*throttled period*. Linux keeps only running totals of the periods, the throttled periods and the time
+spent throttled. They're `nr_periods`, `nr_throttled` and `throttled_usec` in the cgroup's cpu.stat.
 
-    ADMIN_NAME=olga ADMIN_PASSWORD='a long password' tmp/main
+You supply a *scraper*, which reads those three counters and posts them over HTTP as *snapshots*. The
+service stores them, and answers two questions. A *history* shows how much a container was throttled in
+each interval, at any resolution. A *report* shows which containers were held back most, and when. The
+service spreads the counters' change over missed scrapes, and counts nothing across a restart.
 
-`HOST` and `PORT` say where it listens (127.0.0.1:8080), `HOSTS` lists the names that it answers to,
-and `DATA` is the folder for its data (data). Log in, and make a key for a scraper and one for a
-dashboard. Each key is shown once, as `key`.
+## Trying it
+Build the server with `stet build`, and then run these commands in one shell. They need jq, and curl 7.82
+or later. The first ones start the server with an operator's name and password, and wait until it's ready:
 
-    curl 127.0.0.1:8080/login --json '{"name": "olga", "password": "a long password"}'
-    curl 127.0.0.1:8080/keys -H "Authorization: Bearer $TOKEN" --json '{"purpose": "scraper", "label": "node 1"}'
-    curl 127.0.0.1:8080/keys -H "Authorization: Bearer $TOKEN" --json '{"purpose": "dashboard", "label": "wall"}'
+```sh
+ADMIN_NAME=olga ADMIN_PASSWORD='a long password' tmp/main &
+SERVER=$!
+URL=http://127.0.0.1:${PORT:-8080}
+curl -s --retry 5 --retry-connrefused "$URL/healthz"
+```
 
-The scraper posts `nr_periods`, `nr_throttled` and `throttled_usec` from each cgroup's cpu.stat, and
-the dashboard asks for histories:
+Log in, and make a key for a scraper and one for a dashboard. Each key is shown only once.
 
-    curl 127.0.0.1:8080/snapshots -H "Authorization: Bearer $SCRAPER_KEY" --json '{"snapshots": [
-      {"container": "web", "at": "2027-01-04T12:00:00Z", "periods": 1000, "throttled_periods": 100, "throttled_usec": 5000},
-      {"container": "web", "at": "2027-01-04T12:02:00Z", "periods": 2200, "throttled_periods": 401, "throttled_usec": 8010}]}'
-    curl --compressed -H "Authorization: Bearer $DASHBOARD_KEY" \
-      '127.0.0.1:8080/histories?container=web&from=2027-01-04T12:00:00Z&to=2027-01-04T12:03:00Z&resolution=1m'
+```sh
+TOKEN=$(curl -s "$URL/login" --json '{"name": "olga", "password": "a long password"}' | jq -r .token)
+SCRAPER_KEY=$(curl -s "$URL/keys" -H "Authorization: Bearer $TOKEN" \
+  --json '{"purpose": "scraper", "label": "node 1"}' | jq -r .key)
+DASHBOARD_KEY=$(curl -s "$URL/keys" -H "Authorization: Bearer $TOKEN" \
+  --json '{"purpose": "dashboard", "label": "wall"}' | jq -r .key)
+```
+
+Post two snapshots that were taken two minutes apart, and ask for the history of three minutes:
+
+```sh
+curl -s "$URL/snapshots" -H "Authorization: Bearer $SCRAPER_KEY" --json '{"snapshots": [
+  {"container": "web", "at": "2027-01-04T12:00:00Z", "periods": 1000, "throttled_periods": 100, "throttled_usec": 5000},
+  {"container": "web", "at": "2027-01-04T12:02:00Z", "periods": 2200, "throttled_periods": 401, "throttled_usec": 8010}]}'
+curl -s --compressed -H "Authorization: Bearer $DASHBOARD_KEY" \
+  "$URL/histories?container=web&from=2027-01-04T12:00:00Z&to=2027-01-04T12:03:00Z&resolution=1m"
+```
 
 ```json
 {"edges": ["2027-01-04T12:00:00Z", "2027-01-04T12:01:00Z", "2027-01-04T12:02:00Z", "2027-01-04T12:03:00Z"],
@@ -33,44 +50,14 @@ the dashboard asks for histories:
    "covered_usec": [60000000, 60000000, 0], "scrapes": [1, 0, 1], "restarts": [0, 0, 0]}]}
 ```
 
-Interval `i` runs from `edges[i]` until just before `edges[i + 1]`, and has item `i` of each column.
-`covered_usec` is how much of it lies between two snapshots of one series. Where that's 0, nothing is
-known and the three counters are null. `scrapes` counts the snapshots taken in it, so a covered
-interval with none was reconstructed, and `restarts` counts those that start a new series.
+The two minutes share the 301 throttled periods, and nothing is known of the third. Now ask for a report
+on who was held back for two minutes or more in four weeks, and then stop the server:
 
-| Route | Caller | What it does |
-|-|-|-|
-| `POST /snapshots` | scraper | Stores up to 5,000 snapshots (4 MiB), in any order |
-| `GET /histories` | dashboard, operator | Takes `container` once for each container, `from`, `to` and `resolution`, such as `100ms`, `5m` or `1d` |
-| `POST /histories` | dashboard, operator | The same as JSON, with a list named `containers`, for more names than fit in a URL (4 MiB) |
-| `GET /episodes` | dashboard, operator | Reports who was held back, and when (A capacity review, below) |
-| `GET /containers` | dashboard, operator | Lists containers, with their first and last snapshots' times. Takes `prefix`, `limit`, and the last page's `next` as `after` |
-| `POST /keys`, `GET /keys`, `DELETE /keys/:id` | operator | Makes, lists and revokes keys. Ten minutes after login, making one takes `password` too |
-| `POST /login`, `POST /logout`, `POST /password` | operator | The last takes `password` and `new_password` |
-| `GET /healthz` | anyone | Says whether it's ready, but not whether its data is sound (Damaged data, below) |
-
-One request may ask for 1,000 histories, 400 days and 100,000 intervals. Histories are streamed, in
-gzip if the client accepts it, and whole days at 5m or coarser are cached. With 300 containers scraped
-each minute, four weeks at 1h took 6 s the first time and 0.4 s after that (slow/weeks.py).
-Raise `STET_MEMORY` if readers have to take turns for memory, or if a repeated request is no faster
-because its days don't fit in the cache, which gets a 32nd of it.
-
-Histories may take as long as they need, and coarse ones may send nothing until the end, so give a client
-or a proxy a long enough timeout. They don't hold up scrapers, and hanging up stops the work.
-
-With 128 MB or more, a small read, such as a minute of one container, is answered at once, however large
-one other key's histories, reports or bodies are. A body that takes over a minute to arrive gets 408.
-There are two limits:
-- **Larger reads may wait their turn** for memory, and get 503 after five minutes in a queue. Those have
-  over about 2,000 intervals, a body of over 8 KiB, or room for thousands of episodes in a report.
-- **A flood of unread requests may get others a 503,** even for the smallest read, as 1,000 from one key
-  did with 256 MB. Revoke a key that does that.
-
-## A capacity review
-Begin by asking which containers their quotas hurt most. With the two snapshots that were posted above:
-
-    curl --compressed -H "Authorization: Bearer $DASHBOARD_KEY" \
-      '127.0.0.1:8080/episodes?from=2027-01-01T00:00:00Z&to=2027-01-29T00:00:00Z&resolution=1m&min_duration=2m'
+```sh
+curl -s --compressed -H "Authorization: Bearer $DASHBOARD_KEY" \
+  "$URL/episodes?from=2027-01-01T00:00:00Z&to=2027-01-29T00:00:00Z&resolution=1m&min_duration=2m"
+kill $SERVER
+```
 
 ```json
 {"checked": 1, "held_back": 1, "containers": [
@@ -84,7 +71,17 @@ Begin by asking which containers their quotas hurt most. With the two snapshots 
       "peak_percent": 25, "peak_at": "2027-01-04T12:00:00Z"}]}]}
 ```
 
-Then fetch the history around an episode, as above, to see how it began and ended.
+## Reading a history
+Interval `i` runs from `edges[i]` until just before `edges[i + 1]`, and has item `i` of each column.
+A *series* is a run of snapshots in which no counter goes backwards, and `covered_usec` is how much of the
+interval lies between two snapshots of one series. Where that's 0, nothing is known and the three counters
+are null. `scrapes` counts the snapshots taken in it, so a covered interval with none was reconstructed,
+and `restarts` counts those that start a new series.
+
+## Reading a report
+Begin a capacity review with a report, to see which containers their quotas hurt most. It lists their
+*episodes*, the times when they were held back. Then fetch the history around an episode, to see how it
+began and ended.
 
 | Parameter | Default | Meaning |
 |-|-|-|
@@ -126,10 +123,61 @@ throttled in those two minutes, and not which minute had more.
 **A very fine resolution can split an episode,** because an interval with no periods ends one. At 600
 periods a minute, any resolution under `100ms` leaves some intervals with none.
 
-There's no limit on how many containers are checked. Four weeks of 10,000 that lived for an hour each
-took 0.3 s (test/many_pods.py). Long-lived ones take about as long as their histories, and share
-their cache (slow/weeks.py). Nothing is sent until all have been read, so give a client or a proxy
-a long enough timeout. Hanging up stops the work.
+## Routes and settings
+| Route | Caller | What it does |
+|-|-|-|
+| `POST /snapshots` | scraper | Stores a batch of snapshots, in any order |
+| `GET /histories` | dashboard, operator | Takes `container` once for each container, `from`, `to` and `resolution`, such as `100ms`, `5m` or `1d` |
+| `POST /histories` | dashboard, operator | The same as JSON, with a list named `containers`, for more names than fit in a URL |
+| `GET /episodes` | dashboard, operator | Reports who was held back, and when (Reading a report, above) |
+| `GET /containers` | dashboard, operator | Lists containers, with their first and last snapshots' times. Takes `prefix`, `limit`, and the last page's `next` as `after` |
+| `POST /keys`, `GET /keys`, `DELETE /keys/:id` | operator | Makes, lists and revokes keys. Ten minutes after login, making one takes `password` too |
+| `POST /login`, `POST /logout`, `POST /password` | operator | The last takes `password` and `new_password` |
+| `GET /healthz` | anyone | Says whether it's ready, but not whether its data is sound (Damaged data, below) |
+
+`HOST` and `PORT` say where the server listens (127.0.0.1:8080), `HOSTS` lists the names that it answers
+to, `DATA` is the folder for its data (data), and `STET_MEMORY` is its memory limit, such as `256M`.
+
+## Limits
+### Requests
+- A batch may have 5,000 snapshots.
+- One request may ask for 1,000 histories, 400 days and 100,000 intervals.
+- A report has the same limits on its range. It lists up to 1,000 containers and 100 episodes of each, and
+  there's no limit on how many it checks.
+- A body of snapshots, or one that asks for histories, may have 4 MiB. Any body that takes over a minute
+  to arrive gets 408.
+
+### Scraping
+A snapshot is kept for good, even a wrong one, and it doesn't say when its container started. So:
+- **Give each container one scraper.** Any scraper's key can post for it, and two whose clocks differ
+  cause false restarts, and count some periods twice.
+- **Skip a reading that failed, and never post it as zeros.** Zeros show as a restart, and the next
+  scrape then counts the container's whole lifetime again.
+- **A restart isn't seen if every counter has caught up by the next scrape.** That gap then shows
+  too little, as if it were one series.
+- Throttled periods that rise by more than elapsed periods, as in +151 and +150, show as a restart,
+  and that scrape's throttling is lost.
+
+### Time
+Histories and reports may take as long as they need. A report sends nothing until every container has been
+read, and coarse histories may send nothing until the end, so **give a client or a proxy a long enough
+timeout.** They don't hold up scrapers, and hanging up stops the work.
+
+Histories are streamed, in gzip if the client accepts it, and whole days at 5m or coarser are cached. With
+300 containers scraped each minute, four weeks at 1h took 6 s the first time and 0.4 s after that. A report
+on such long-lived containers takes about as long, and shares that cache (slow/weeks.py). One on four
+weeks of 10,000 that lived for an hour each took 0.3 s (test/many_pods.py).
+
+### Memory
+With 128 MB or more, a small read, such as a minute of one container, is answered at once, however large
+one other key's histories, reports or bodies are. That has two limits:
+- **Larger reads may wait their turn** for memory, and get 503 after five minutes in a queue. Those have
+  over about 2,000 intervals, a body of over 8 KiB, or room for thousands of episodes in a report.
+- **A flood of unread requests may get others a 503,** even for the smallest read, as 1,000 from one key
+  did with 256 MB. Revoke a key that does that.
+
+Raise `STET_MEMORY` if readers have to take turns for memory, or if a repeated request is no faster
+because its days don't fit in the cache, which gets a 32nd of it.
 
 ## If a password leaks
 Whoever has it can change it, so replace the operator. Restart with a name that has never been used,
@@ -193,17 +241,6 @@ gzip -t "$BACKUP" &&
 Start the server where only you can reach it, as it is without `HOST`. Remove those operators again
 (If a password leaks, above), one at each start, and change again any password that you had changed.
 Then go through `GET /keys`, revoke those keys again, and make new ones in place of any that were lost.
-
-## Limits on scraping
-A snapshot is kept for good, even a wrong one, and it doesn't say when its container started. So:
-- **Give each container one scraper.** Any scraper's key can post for it, and two whose clocks differ
-  cause false restarts, and count some periods twice.
-- **Skip a reading that failed, and never post it as zeros.** Zeros show as a restart, and the next
-  scrape then counts the container's whole lifetime again.
-- **A restart isn't seen if every counter has caught up by the next scrape.** That gap then shows
-  too little, as if it were one series.
-- Throttled periods that rise by more than elapsed periods, as in +151 and +150, show as a restart,
-  and that scrape's throttling is lost.
 
 ## What's proved, and what's tested
 The numbers are those of the rules in NOTES.md.
