@@ -242,91 +242,39 @@ Start the server where only you can reach it, as it is without `HOST`. Remove th
 (If a password leaks, above), one at each start, and change again any password that you had changed.
 Then go through `GET /keys`, revoke those keys again, and make new ones in place of any that were lost.
 
-## What's proved, and what's tested
-The numbers are those of the rules in NOTES.md.
+## What's proved, and what's only tested
+The numbers are those of the rules in NOTES.md, and `stet prove --list-claims` prints the claims.
 
-**Proved of histories,** for any stored snapshots, any range and any resolution:
-- A history has one item for each interval, and its six columns hold just what the container's stored
-  snapshots give that interval.
-- No interval has more throttled periods than elapsed periods, or a negative amount of a counter (1).
-- From one snapshot of a series to a later one, the intervals add up to exactly each counter's
-  change (2).
-- A snapshot starts a new series exactly when a counter, or the number of periods that weren't
-  throttled, is lower than in the one before it. Nothing is counted between those two (3).
-- All of the time within a series is covered. None is covered across a restart, before the first
-  snapshot or after the last. `scrapes` and `restarts` count those that fall in the interval.
-- The edges begin and end exactly at `from` and `to`, and always rise, so intervals can't overlap (4).
+**These are proved,** for any stored snapshots, range and resolution:
+- A history's intervals cover exactly its range, and never overlap (4). Each shows just what the stored
+  snapshots give it, and never more throttled periods than periods (1).
+- Within a series, the intervals add up to exactly each counter's change (2). Nothing is counted across a
+  restart (3), before the first snapshot or after the last.
 - A cached day isn't used again once a late snapshot has changed it (6).
+- A container's episodes are just those that are defined above, with the sums and peaks of its history's
+  intervals (11). `shoulder` widens them just as it's described, and never changes whether there are any (13).
+- Every episode has periods from a gap that reaches its peak, and so the threshold. An interval that has
+  periods, all from gaps that reach the threshold, is held back (14).
+- A ranking leaves out a container or an episode only if it's full of others that rank above it (12).
+- If a batch gets 200, each of its snapshots has been stored. No route changes or removes one (5).
+- Every route but `POST /login` and `GET /healthz` needs a session or a key (7), and none removes an
+  operator.
 
-**Proved of reports:**
-- A report works from the same intervals as the container's history. It skips the time before the
-  first snapshot and after the last, and looking up those two is only tested (11).
-- An interval's percent is its own, kept between the lowest and highest percents of just the gaps that
-  give it periods (11).
-- Every episode has periods from a gap that reaches both the threshold and the episode's peak. An
-  interval that has periods, all from gaps that reach the threshold, is held back (14).
-- Every run of held-back intervals that lasts long enough is found, and widened as far as `shoulder`
-  allows. Nothing else is an episode. Those that meet are one, and no interval is in two (11).
-- An episode's sums and peak are those of its intervals, and a container's sums are those of all its
-  episodes (11).
-- A `shoulder` that equals `threshold` widens nothing (13). No `shoulder` changes whether a container
-  has an episode (13), and no episode has an interval whose percent is below it (13). That it defaults
-  to `threshold`, and leaves `checked` and `held_back` alone, is only tested.
-- A container shows as many episodes as were asked for, or all if it has fewer. They're in order of
-  time, and none that's left out ranks above one of them (12).
-- Containers are ranked in order, up to `limit`, and one is left out only if the list is full of others
-  that rank above it (12). That each is ranked once, by its own throttled periods and then by name, is
-  only tested.
+The proofs are about requests that succeed, and don't say that a valid one does. They trust the store and
+the cache to return what was put in them. They go by whole periods, so where an interval has a few from
+gaps on both sides of the threshold, rounding can decide whether it's held back.
 
-**Proved of the server:**
-- No route changes or removes a stored snapshot, and sending one again changes nothing (5). Every write
-  is also checked for a changed or lost snapshot, including an operator's removal (9).
-- If a batch gets 200, each of its snapshots has been stored.
-- Every route but `POST /login` and `GET /healthz` needs a session or a key (7).
-- No route removes an operator.
-- A history or a report waits its turn for memory, and fails if it never gets one. It reads at most
-  8,192 snapshots in each read of the store, plus one on each side. That this keeps the server from
-  running out of memory is only tested (8).
+**These are only tested:**
+- Requests are read correctly and held to their limits, and answers are written correctly. A report
+  finds each container and its first and last snapshots, applies its options, counts it, and ranks it by
+  its throttled periods and name. Tests compare whole answers with a plain model (src/model.tests).
+- Each request sees the latest snapshots through the real cache (6).
+- A batch is kept whole or not at all through crashes and disk faults, and a refusal names the first
+  snapshot at fault (10). A failed read gives an error or a broken response, and never a wrong answer.
+- Each route takes only its own kinds of caller (7). Revoked keys, ended sessions and removed operators
+  are locked out (9), and keys and passwords aren't logged or saved in the clear.
+- Readers don't run the server out of memory (8), and one key doesn't hold up another's smallest read (16).
+  Long reads succeed (15), don't hold up scrapers, and stop at a hang-up.
+- The list of containers is right, and this page's example and its commands for backups work as shown.
 
-**Where the proofs stop:**
-- They're about requests that succeed, and don't say that a valid one does.
-- They're about the intervals as they're reconstructed, in whole periods. Where an interval has a few
-  periods from gaps on both sides of the threshold, that rounding can decide whether it's held back.
-- They trust the store and the cache to return what was put in them.
-- They begin after a request has been read, and end before its answer is put together and written as
-  JSON.
-
-**Only tested:**
-- Reading requests, and passing on just what they asked for. Writing the JSON, with its nulls and
-  gzip, and with each container in its place. That each request sees the latest snapshots through
-  the real cache. The whole server is compared with a plain model (src/model.tests) at resolutions
-  from a microsecond to a week, with snapshots and ranges that lie a microsecond from midnights and
-  edges.
-- Putting a report together from those proved parts: the prefix, the options, the counts, the times of
-  its episodes and its JSON. Whole reports are compared with the model too, and are checked while
-  snapshots arrive. That a failed read gives an error, and never a report that lacks a container.
-- That many of the largest reports at once fit in a small server's memory (8), and that a long one
-  doesn't hold up a scraper (the scripts in test/), or run out of CPU time (slow/long_report.py).
-- That histories succeed however long they take (15, slow/long_history.py). That they don't hold up a
-  scraper, and stop at a hang-up (test/endless_reads.py).
-- That a report takes about as long with `shoulder` as without it (test/long_shoulder.py).
-- That valid requests are accepted up to each limit, and refused past it. That a `from` or `to` is
-  refused for digits past the nanoseconds, since the proof starts from the time as it was parsed.
-- That a refused batch stores nothing and names the first snapshot at fault, for every pair of 18
-  kinds of fault (10).
-- That a batch is kept whole or not at all through crashes and disk faults, and that a failed read
-  gives an error or a broken response, and never an empty history.
-- Which kind of caller may use each route, that a revoked key or an ended session can't, and that
-  such a caller can't tell what's stored. Also that keys and passwords aren't logged or saved in
-  the clear.
-- That `REMOVE_ADMIN` matches a name as login does, and never removes the last operator. That a
-  removed operator stays locked out, and their keys keep working (9).
-- That a turn sets aside enough memory, even for a body that's sent in chunks (the scripts in test/).
-  That a request gets 503 after five minutes in a queue.
-- That a dashboard that stops reading leaves room for others' smaller requests, with 256 MB of memory
-  (test/many_readers.py). That one key's stalled histories, reports and bodies don't hold up another's
-  smallest read, with 128 MB (16, test/smallest_read.py).
-- That a body gets just a minute to arrive, not counting its time in a queue.
-- The list of containers.
-- That the commands above back up and restore the data, with the losses that they warn of
-  (test/backup.py).
+`stet test --scripts` runs the tests, apart from the scripts in slow/, which take minutes each.
