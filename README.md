@@ -10,7 +10,8 @@ spent throttled. They're `nr_periods`, `nr_throttled` and `throttled_usec` in th
 You supply a *scraper*, which reads those three counters and posts them over HTTP as *snapshots*. The
 service stores them, and answers two questions. A *history* shows how much a container was throttled in
 each interval, at any resolution. A *report* shows which containers were held back most, and when. The
-service spreads the counters' change over missed scrapes, and counts nothing across a restart.
+service spreads the counters' change over missed scrapes, and counts nothing across a restart. NOTES.md
+has the finer rules.
 
 ## Trying it
 Build the server with `stet build`, and then run these commands in one shell. They need jq, and curl 7.82
@@ -270,11 +271,12 @@ gaps on both sides of the threshold, rounding can decide whether it's held back.
   its throttled periods and name. Tests compare whole answers with a plain model (src/model.tests).
 - Each request sees the latest snapshots through the real cache (6).
 - A batch is kept whole or not at all through crashes and disk faults, and a refusal names the first
-  snapshot at fault (10). A failed read gives an error or a broken response, and never a wrong answer.
+  snapshot at fault (10). A failed read gives an error or a broken response, and never an empty history or
+  a report that lacks a container.
 - Each route takes only its own kinds of caller (7). Revoked keys, ended sessions and removed operators
   are locked out (9), and keys and passwords aren't logged or saved in the clear.
 - Readers don't run the server out of memory (8), and one key doesn't hold up another's smallest read (16).
   Long reads succeed (15), don't hold up scrapers, and stop at a hang-up.
 - The list of containers is right, and this page's example and its commands for backups work as shown.
 
-`stet test --scripts` runs the tests, apart from the scripts in slow/, which take minutes each.
+`stet test --scripts` runs the tests, apart from the scripts in slow/, which take too long.

@@ -29,7 +29,7 @@ fn cached_or_read(state: Frozen<State>, container: Container, day: Grid) -> List
 
   snapshots = fingerprint_of(state, container, day)
 
-  // That costs next to nothing.
+  // A day with no snapshots of its own costs next to nothing to read.
   if snapshots.count == 0 { return read_uncached(state, container, day) }
 
   read_through_cache(state, DayKey { container, day, snapshots })
